@@ -1,8 +1,14 @@
 // The reasons for saying no to a player. A command that's refused changes nothing.
 
-pub table Refusal | message: Str {
-  unknown_command | "that isn't a command; try `help`"
-  bad_name        | "a name has 1 to 16 letters, digits or hyphens, and starts with a letter"
-  market_exists   | "there's already a market with that name"
-  server_full     | "there's no room for another market"
+pub table Refusal     | message: Str {
+  unknown_command     | "that isn't a command; try `help`"
+  bad_name            | "a name has 1 to 16 letters, digits or hyphens, and starts with a letter"
+  market_exists       | "there's already a market with that name"
+  server_full         | "there's no room for another market"
+  bad_order           | "write an order like `buy cod at 12 if squid unless hake`"
+  unknown_fish        | "the fish are cod, hake, sole, squid, crab and mussels"
+  bad_price           | "a price is a whole number from 1 to 99"
+  bad_count           | "a condition counts from 1 to 9 lots"
+  unclear_condition   | "join fish as in `if cod and hake` or `unless cod or hake`"
+  too_many_conditions | "a runner can remember four conditions for each order"
 }

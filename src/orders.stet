@@ -1,0 +1,109 @@
+// An owner's written orders, and how to read them from plain English.
+import ./fish { Fish, Price }
+import ./refusal { Refusal }
+
+const max_conditions = 4
+
+pub type Count = Int where 1 <= it <= 9
+
+// Both are about what the runner has bought so far this morning. `needs` is written "if", and
+// holds with at least that many lots of the fish. `forbids` is "unless", and holds with fewer.
+pub type Sense = needs | forbids
+pub data Condition { sense: Sense, count: Count, fish: Fish }
+
+// An order buys one lot at most, for `limit` or less, at a moment when all its conditions hold.
+pub data Order { fish: Fish, limit: Price, conditions: List<Condition> = [] }
+  where conditions.size <= max_conditions
+
+pub fn Condition.holds(self, lots_held: Int) -> Bool {
+  match @sense {
+    :needs => lots_held >= @count
+    :forbids => lots_held < @count
+  }
+}
+
+// ## Writing
+
+table Sense.word(self) -> Str {
+  :needs   => "if"
+  :forbids => "unless"
+}
+
+pub fn Condition.describe(self) -> Text {
+  amount = if @count == 1 { "" } else { "{@count} " }
+  "{@sense.word()} we have {amount}{@fish.name}"
+}
+
+pub fn Order.describe(self) -> Text {
+  var text = "buy {@fish.name} at {@limit}"
+  for condition in @conditions { text.add(" {condition.describe()}") }
+  text
+}
+
+// ## Reading
+
+// Reads the words that follow "buy", as in "cod at twelve unless we already have hake".
+pub fn parse(words: [Str]) -> Order {
+  [fish, "at", price, ..] = words else fail Refusal.bad_order
+  Order {
+    fish: parse_fish(fish),
+    limit: Price.of(parse_number(price) else fail Refusal.bad_price) else fail Refusal.bad_price,
+    conditions: parse_conditions(words[3..].filter(word => word is not "we" | "already" | "have")),
+  }
+}
+
+fn parse_conditions(words: [Str]) -> List<Condition> {
+  var conditions = List<Condition>(), rest = words
+  while not rest.is_empty() {
+    if conditions.size >= max_conditions { fail Refusal.too_many_conditions }
+    sense = parse_sense(rest[0], conditions.last()?.sense)
+    rest = rest[1..]
+
+    var count: Count = 1
+    if rest.first() is some(word) and parse_number(word) is some(number) {
+      count = Count.of(number) else fail Refusal.bad_count
+      rest = rest[1..]
+    }
+
+    fish = parse_fish(rest.first() else fail Refusal.bad_order)
+    conditions.push(Condition { sense, count, fish })
+    rest = rest[1..]
+  }
+
+  conditions
+}
+
+// "if a and b" and "unless a or b" each mean two conditions that both have to hold. The other two
+// pairings mean something that an order can't say, so they're refused and not guessed at.
+fn parse_sense(word: Str, previous: Sense?) -> Sense {
+  match (word, previous) {
+    ("if", _) | ("and", some(:needs)) => :needs
+    ("unless", _) | ("or", some(:forbids)) => :forbids
+    ("and" | "or", some(_)) => fail Refusal.unclear_condition
+    else => fail Refusal.bad_order
+  }
+}
+
+fn parse_fish(word: Str) -> Fish { Fish.from_name(word) else fail Refusal.unknown_fish }
+
+const below_twenty: List<Text> = """
+  zero one two three four five six seven eight nine ten eleven twelve thirteen fourteen fifteen
+  sixteen seventeen eighteen nineteen
+  """.words()
+  .map(word => "{word}")
+
+const tens: List<Text> = [
+  "twenty", "thirty", "forty", "fifty", "sixty", "seventy", "eighty", "ninety",
+]
+
+// Reads "12", "twelve" or "twenty-one".
+fn parse_number(word: Str) -> Int? {
+  if word.to_int() is some(number) { return number }
+  if below_twenty.find_where(name => name == word) is some(number) { return number }
+
+  (first, second) = word.cut('-')
+  round = 20 + 10 * (try tens.find_where(name => name == first))
+  unit_word = second else return round
+  units = try below_twenty.find_where(name => name == unit_word)
+  if 1 <= units <= 9 { round + units } else { none }
+}
