@@ -1,0 +1,129 @@
+// One morning's auction. All the prices fall together, and the runners follow their orders.
+import ./fish { Fish, Price }
+import ./orders { Condition, Order }
+
+const slowest_pace = 5
+const closing_tick = 99 * slowest_pace  // No lot is still on offer by then.
+
+pub type Pace = Int where 1 <= it <= slowest_pace
+
+// A lot's price starts at `opening` and drops by one coin every `pace` ticks. Where it would drop
+// below `floor`, the lot is withdrawn.
+pub data Lot { fish: Fish, opening: Price, floor: Price, pace: Pace } where floor <= opening
+
+pub data Runner { purse: Size, orders: List<Order> }
+
+// `lot`, `runner` and `order` are positions in their lists. `was_tie` says that another runner
+// could have taken the lot in the same tick.
+pub data Sale {
+  tick: Size,
+  lot: Size,
+  fish: Fish,
+  price: Price,
+  runner: Size,
+  order: Size,
+  was_tie: Bool,
+}
+
+// `line` is the runners' positions in order of priority, as the auction opens.
+pub data Auction { lots: List<Lot>, runners: List<Runner>, line: List<Size> }
+
+// The sales in the order they were made, and the line as they left it.
+pub data Outcome { sales: List<Sale>, line: List<Size> }
+
+// Returns none once the lot has been withdrawn.
+pub fn Lot.price_at(self, tick: Size) -> Price? {
+  price = @opening - tick / @pace
+  if price >= @floor { price } else { none }
+}
+
+// ## What a runner has done so far
+
+pub fn spent(sales: [Sale], runner: Size) -> Int {
+  sales.filter(sale => sale.runner == runner).sum(sale => sale.price)
+}
+
+pub fn basket(sales: [Sale], runner: Size) -> List<Fish> {
+  sales.filter(sale => sale.runner == runner).map(sale => sale.fish)
+}
+
+// Returns the first of the order's conditions that stops it after these sales.
+pub fn unmet_condition(order: Order, sales: [Sale], runner: Size) -> Condition? {
+  order.conditions.first_where(condition => {
+    not condition.holds(sales.count(sale => sale.runner == runner and sale.fish == condition.fish))
+  })
+}
+
+// ## The auction
+
+// Returns the price at which an order can take a lot in this tick, after these sales.
+fn Auction.bid(self, sales: [Sale], tick: Size, runner: Size, order: Size, lot: Size) -> Price? {
+  written = @runners[runner].orders[order]
+  if @lots[lot].fish != written.fish { return none }
+  price = try @lots[lot].price_at(tick)
+  if price > written.limit { return none }
+  if sales.any(sale => sale.lot == lot) { return none }
+  if sales.any(sale => sale.runner == runner and sale.order == order) { return none }
+  if spent(sales, runner) + price > @runners[runner].purse { return none }
+  if unmet_condition(written, sales, runner) is not none { return none }
+  price
+}
+
+// Returns the cheapest lot that an order can take, and its price. Of equals, it's the first.
+fn Auction.best_lot(self, sales: [Sale], tick: Size, runner: Size, order: Size) -> (Size, Price)? {
+  var best: (Size, Price)? = none
+  for lot in 0..@lots.size {
+    price = @bid(sales, tick, runner, order, lot) else continue
+    if best is some((_, lowest)) and lowest <= price { continue }
+    best = (lot, price)
+  }
+
+  best
+}
+
+fn Auction.is_contested(self, sales: [Sale], tick: Size, buyer: Size, lot: Size) -> Bool {
+  for rival in 0..@runners.size {
+    for order in 0..@runners[rival].orders.size {
+      if rival != buyer and @bid(sales, tick, rival, order, lot) is not none { return true }
+    }
+  }
+
+  false
+}
+
+// Returns the purchase that a runner would make now, by the first of its orders that can buy.
+fn Auction.purchase(self, sales: [Sale], tick: Size, runner: Size) -> Sale? {
+  for order in 0..@runners[runner].orders.size {
+    (lot, price) = @best_lot(sales, tick, runner, order) else continue
+    was_tie = @is_contested(sales, tick, runner, lot)
+    return Sale { tick, lot, fish: @lots[lot].fish, price, runner, order, was_tie }
+  }
+
+  none
+}
+
+// The runner nearest the front of the line who can buy anything goes first.
+fn Auction.next_sale(self, sales: [Sale], line: [Size], tick: Size) -> Sale? {
+  for runner in line {
+    if @purchase(sales, tick, runner) is some(sale) { return sale }
+  }
+
+  none
+}
+
+pub fn Auction.run(self) -> Outcome {
+  var sales = List<Sale>(), line = @line
+  for tick in 0..closing_tick {
+    // A sale can enable or cancel other orders, so they're all read again after each one.
+    loop {
+      sale = @next_sale(sales, line, tick) else break
+      if sale.was_tie {
+        line = line.filter(runner => runner != sale.runner) + [sale.runner]
+      }
+
+      sales.push(sale)
+    }
+  }
+
+  Outcome { sales, line }
+}
