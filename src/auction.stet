@@ -1,4 +1,6 @@
 // One morning's auction. All the prices fall together, and the runners follow their orders.
+part auction_rules
+
 import ./fish { Fish, Price }
 import ./orders { Condition, Order }
 
@@ -58,6 +60,9 @@ pub fn unmet_condition(order: Order, sales: [Sale], runner: Size) -> Condition? 
 
 // Returns the price at which an order can take a lot in this tick, after these sales.
 fn Auction.bid(self, sales: [Sale], tick: Size, runner: Size, order: Size, lot: Size) -> Price? {
+  claim (result is not none) == is_eligible(self, sales, tick, runner, order, lot)
+  claim if result is some(price) { price == asking_price(@lots[lot], tick) }
+
   written = @runners[runner].orders[order]
   if @lots[lot].fish != written.fish { return none }
   price = try @lots[lot].price_at(tick)
@@ -71,6 +76,10 @@ fn Auction.bid(self, sales: [Sale], tick: Size, runner: Size, order: Size, lot: 
 
 // Returns the cheapest lot that an order can take, and its price. Of equals, it's the first.
 fn Auction.best_lot(self, sales: [Sale], tick: Size, runner: Size, order: Size) -> (Size, Price)? {
+  claim if result is some((lot, price)) {
+    is_eligible(self, sales, tick, runner, order, lot) and price == asking_price(@lots[lot], tick)
+  }
+
   var best: (Size, Price)? = none
   for lot in 0..@lots.size {
     price = @bid(sales, tick, runner, order, lot) else continue
@@ -93,6 +102,8 @@ fn Auction.is_contested(self, sales: [Sale], tick: Size, buyer: Size, lot: Size)
 
 // Returns the purchase that a runner would make now, by the first of its orders that can buy.
 fn Auction.purchase(self, sales: [Sale], tick: Size, runner: Size) -> Sale? {
+  claim if result is some(sale) { follows_an_order(self, sales, sale) }
+
   for order in 0..@runners[runner].orders.size {
     (lot, price) = @best_lot(sales, tick, runner, order) else continue
     was_tie = @is_contested(sales, tick, runner, lot)
@@ -104,6 +115,8 @@ fn Auction.purchase(self, sales: [Sale], tick: Size, runner: Size) -> Sale? {
 
 // The runner nearest the front of the line who can buy anything goes first.
 fn Auction.next_sale(self, sales: [Sale], line: [Size], tick: Size) -> Sale? {
+  claim if result is some(sale) { follows_an_order(self, sales, sale) }
+
   for runner in line {
     if @purchase(sales, tick, runner) is some(sale) { return sale }
   }
@@ -112,6 +125,19 @@ fn Auction.next_sale(self, sales: [Sale], line: [Size], tick: Size) -> Sale? {
 }
 
 pub fn Auction.run(self) -> Outcome {
+  // Every sale was allowed by the order that it names, at the moment when it was made.
+  claim every at, sale in result.sales { follows_an_order(self, result.sales[..at], sale) }
+
+  // No runner comes home in debt.
+  claim every who, runner in @runners { total_paid(result.sales, who) <= runner.purse }
+
+  // No lot is sold twice, and no order buys twice.
+  claim every at, sale in result.sales {
+    every other in result.sales[..at] {
+      other.lot != sale.lot and (other.runner != sale.runner or other.order != sale.order)
+    }
+  }
+
   var sales = List<Sale>(), line = @line
   for tick in 0..closing_tick {
     // A sale can enable or cancel other orders, so they're all read again after each one.
