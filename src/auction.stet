@@ -29,6 +29,7 @@ pub data Sale {
 
 // `line` is the runners' positions in order of priority, as the auction opens.
 pub data Auction { lots: List<Lot>, runners: List<Runner>, line: List<Size> }
+  where every runner in 0..runners.size { line.has(runner) }
 
 // The sales in the order they were made, and the line as they left it.
 pub data Outcome { sales: List<Sale>, line: List<Size> }
@@ -80,6 +81,10 @@ fn Auction.best_lot(self, sales: [Sale], tick: Size, runner: Size, order: Size) 
     is_eligible(self, sales, tick, runner, order, lot) and price == asking_price(@lots[lot], tick)
   }
 
+  claim if result is none {
+    every lot: Int { not is_eligible(self, sales, tick, runner, order, lot) }
+  }
+
   var best: (Size, Price)? = none
   for lot in 0..@lots.size {
     price = @bid(sales, tick, runner, order, lot) else continue
@@ -91,6 +96,8 @@ fn Auction.best_lot(self, sales: [Sale], tick: Size, runner: Size, order: Size) 
 }
 
 fn Auction.is_contested(self, sales: [Sale], tick: Size, buyer: Size, lot: Size) -> Bool {
+  claim result == has_rival(self, sales, tick, buyer, lot)
+
   for rival in 0..@runners.size {
     for order in 0..@runners[rival].orders.size {
       if rival != buyer and @bid(sales, tick, rival, order, lot) is not none { return true }
@@ -103,6 +110,13 @@ fn Auction.is_contested(self, sales: [Sale], tick: Size, buyer: Size, lot: Size)
 // Returns the purchase that a runner would make now, by the first of its orders that can buy.
 fn Auction.purchase(self, sales: [Sale], tick: Size, runner: Size) -> Sale? {
   claim if result is some(sale) { follows_an_order(self, sales, sale) }
+  claim if result is some(sale) {
+    sale.tick == tick
+      and sale.runner == runner
+      and sale.was_tie == has_rival(self, sales, tick, runner, sale.lot)
+  }
+
+  claim if result is none { can_buy_nothing(self, sales, tick, runner) }
 
   for order in 0..@runners[runner].orders.size {
     (lot, price) = @best_lot(sales, tick, runner, order) else continue
@@ -116,6 +130,10 @@ fn Auction.purchase(self, sales: [Sale], tick: Size, runner: Size) -> Sale? {
 // The runner nearest the front of the line who can buy anything goes first.
 fn Auction.next_sale(self, sales: [Sale], line: [Size], tick: Size) -> Sale? {
   claim if result is some(sale) { follows_an_order(self, sales, sale) }
+  claim if result is some(sale) { sale.tick == tick and respects_line(self, sales, line, sale) }
+  claim if result is none {
+    every runner in line { can_buy_nothing(self, sales, tick, runner) }
+  }
 
   for runner in line {
     if @purchase(sales, tick, runner) is some(sale) { return sale }
@@ -127,6 +145,19 @@ fn Auction.next_sale(self, sales: [Sale], line: [Size], tick: Size) -> Sale? {
 pub fn Auction.run(self) -> Outcome {
   // Every sale was allowed by the order that it names, at the moment when it was made.
   claim every at, sale in result.sales { follows_an_order(self, result.sales[..at], sale) }
+
+  // Each lot went to the first eligible order, and no eligible order was left at the end.
+  claim every at, sale in result.sales { is_next_in_time(self, result.sales[..at], sale) }
+  claim every tick: Int {
+    if tick >= latest_tick(result.sales) { is_quiet(self, result.sales, tick) }
+  }
+
+  // Within a tick, the line decided.
+  claim every at, sale in result.sales {
+    respects_line(self, result.sales[..at], line_after(@line, result.sales[..at]), sale)
+  }
+
+  claim result.line == line_after(@line, result.sales)
 
   // No runner comes home in debt.
   claim every who, runner in @runners { total_paid(result.sales, who) <= runner.purse }
@@ -140,8 +171,18 @@ pub fn Auction.run(self) -> Outcome {
 
   var sales = List<Sale>(), line = @line
   for tick in 0..closing_tick {
+    invariant line == line_after(@line, sales)
+    invariant every runner in 0..@runners.size { line.has(runner) }
+    invariant latest_tick(sales) <= tick
+    invariant every past in latest_tick(sales)..tick { is_quiet(self, sales, past) }
+
     // A sale can enable or cancel other orders, so they're all read again after each one.
     loop {
+      invariant line == line_after(@line, sales)
+      invariant every runner in 0..@runners.size { line.has(runner) }
+      invariant latest_tick(sales) <= tick
+      invariant every past in latest_tick(sales)..tick { is_quiet(self, sales, past) }
+
       sale = @next_sale(sales, line, tick) else break
       if sale.was_tie {
         line = line.filter(runner => runner != sale.runner) + [sale.runner]

@@ -40,3 +40,50 @@ spec fn follows_an_order(auction: Auction, earlier: [Sale], sale: Sale) -> Bool 
     and sale.fish == auction.lots[sale.lot].fish
     and sale.price == asking_price(auction.lots[sale.lot], sale.tick)
 }
+
+// ## Who comes first
+
+spec fn can_buy_nothing(auction: Auction, earlier: [Sale], tick: Int, runner: Int) -> Bool {
+  every order: Int, lot: Int { not is_eligible(auction, earlier, tick, runner, order, lot) }
+}
+
+// Whether no order at all is eligible in this tick.
+spec fn is_quiet(auction: Auction, earlier: [Sale], tick: Int) -> Bool {
+  every runner in 0..auction.runners.size { can_buy_nothing(auction, earlier, tick, runner) }
+}
+
+spec fn latest_tick(sales: [Sale]) -> Int {
+  if sales.size == 0 { 0 } else { sales[sales.size - 1].tick }
+}
+
+// Whether the clock ran forward to this sale without passing over any eligible order.
+spec fn is_next_in_time(auction: Auction, earlier: [Sale], sale: Sale) -> Bool {
+  latest_tick(earlier) <= sale.tick
+    and every tick in latest_tick(earlier)..sale.tick { is_quiet(auction, earlier, tick) }
+}
+
+spec fn has_rival(auction: Auction, earlier: [Sale], tick: Int, buyer: Int, lot: Int) -> Bool {
+  any rival: Int, order: Int {
+    rival != buyer and is_eligible(auction, earlier, tick, rival, order, lot)
+  }
+}
+
+// Whether nobody ahead of the buyer could have bought, and the sale says if it was a tie.
+spec fn respects_line(auction: Auction, earlier: [Sale], line: [Size], sale: Sale) -> Bool {
+  sale.was_tie == has_rival(auction, earlier, sale.tick, sale.runner, sale.lot)
+    and any place in 0..line.size {
+      line[place] == sale.runner
+        and every ahead in 0..place { can_buy_nothing(auction, earlier, sale.tick, line[ahead]) }
+    }
+}
+
+// Each winner of a tie goes to the back.
+spec fn line_after(opening: [Size], sales: [Sale]) -> [Size] {
+  sale = sales.last() else return opening
+  before = line_after(opening, sales[..sales.size - 1])
+  if sale.was_tie {
+    before.filter(runner => runner != sale.runner) + [sale.runner]
+  } else {
+    before
+  }
+}
