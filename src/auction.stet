@@ -40,6 +40,9 @@ pub fn Lot.price_at(self, tick: Size) -> Price? {
   if price >= @floor { price } else { none }
 }
 
+// The last tick in which the lot is on offer.
+pub fn Lot.last_tick(self) -> Int { (@opening - @floor + 1) * @pace - 1 }
+
 // ## What a runner has done so far
 
 pub fn spent(sales: [Sale], runner: Size) -> Int {
