@@ -1,4 +1,5 @@
 // These tests run the real main on a simulated network, disk and clock.
+import tasks
 import server/scenarios { power_loss, start, write_bytes }
 
 with scenarios
@@ -12,11 +13,72 @@ fn send(connection: Str, line: Str) -> Text {
   write_bytes(connection, "{line}\n", 5s).bytes().utf8_lossy().trim_end()
 }
 
+// Returns the line that ends the reply, without the news or the listing around it.
+fn ask(connection: Str, line: Str) -> Text {
+  send(connection, line)
+      .lines()
+      .first_where(each => each.starts_with("ok") or each.starts_with("no:"))
+    else ""
+}
+
+// Opens or joins a market, and returns the command that resumes the seat.
+fn sit(connection: Str, line: Str) -> Text {
+  ask(connection, line).cut_text("send: ").1 else panic("no seat")
+}
+
+// ## Taking a seat
+
 test "a market's name stays taken after a power failure" {
   with_server(() => {
-    expect send("ann", "open quay ann").contains("your key is")
+    expect send("ann", "open quay ann").contains("ok, you have a seat")
     power_loss()
     start([])
     expect send("bo", "open quay bo").ends_with("no: there's already a market with that name")
+  })
+}
+
+test "a key opens its own seat, and a wrong one closes the connection" {
+  with_server(() => {
+    ann = sit("ann", "open quay ann")
+    bo = sit("bo", "JOIN Quay Bo\r")
+    expect send("bo", "markets") == "  market  restaurants\n  quay    ann, bo\nok"
+    expect ask("phone", ann) == "ok, welcome back, ann"
+    expect ask("phone", bo) == "ok, welcome back, bo"
+
+    _ = sit("cy", "open pier cy")
+    reply = write_bytes("cy", "{ann.replace("quay", "pier")}\n", 1s)
+    expect reply.bytes() == "no: that key opens no seat at that market\n"
+    expect reply.is_closed()
+  })
+}
+
+test "of many who join at once, only five get a seat, and only one gets each name" {
+  with_server(() => {
+    _ = sit("ann", "open quay ann")
+    simulate(only: [], () => {
+      twins = tasks.map_index(2, i => ask("twin-{i}", "join quay twin"))
+      expect twins.count(reply => reply.starts_with("ok")) == 1
+      others = tasks.map_index(6, i => ask("guest-{i}", "join quay guest-{i}"))
+      expect others.count(reply => reply.starts_with("ok")) == 4
+    })
+
+    expect send("ann", "markets").contains("No market is waiting")
+  })
+}
+
+test "a stranger's first line closes the connection, but a player's typo doesn't" {
+  with_server(() => {
+    reply = write_bytes("stranger", "EHLO\nopen quay ann\n", 1s)
+    expect reply.is_closed()
+    expect ask("ann", "join quay ann") == "no: there's no market with that name"
+    expect ask("ann", "opn quay ann") == "no: that isn't a command; try `help`"
+    expect ask("ann", "\nquit") == "ok, goodbye"
+  })
+}
+
+test "one address can't open markets without end" {
+  with_server(() => {
+    replies = List.filled_by(25, i => ask("ann", "open quay-{i} ann"))
+    expect replies.count(reply => reply.starts_with("ok")) == 20
   })
 }

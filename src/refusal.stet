@@ -11,4 +11,9 @@ pub table Refusal     | message: Str {
   bad_count           | "a condition counts from 1 to 9 lots"
   unclear_condition   | "join fish as in `if cod and hake` or `unless cod or hake`"
   too_many_conditions | "a runner can remember four conditions for each order"
+  too_many_openings   | "you've opened a lot of markets; try again later"
+  no_such_market      | "there's no market with that name"
+  market_full         | "every seat at that market is taken"
+  name_taken          | "a restaurant at that market already has that name"
+  wrong_key           | "that key opens no seat at that market"
 }

@@ -7,7 +7,19 @@ import ./refusal { Refusal }
 
 const max_markets = 1_000
 
-pub type State { markets: store.Table<Name, Market> = store.Table(max_rows: max_markets) }
+data MarketIndexes { with_room: store.Index<Name> }
+
+MarketIndexes is store.Indexes<Name, Market> {
+  fn add_keys(edit self, name: Name, row: Market) {
+    if row.has_room() { @with_room.add(name) }
+  }
+}
+
+pub type State {
+  markets: store.Table<Name, Market, store.InMemory, MarketIndexes> =
+    store.Table(max_rows: max_markets),
+}
+
 pub State is store.Tables
 
 pub const database = saved_state.Database<State>.new()
@@ -20,4 +32,16 @@ pub fn State.open(edit self, name: Name, take market: Market) {
   if @markets.has(name) { fail Refusal.market_exists }
   if @markets.size() >= max_markets { fail Refusal.server_full }
   @markets.insert(name, market)
+}
+
+pub fn State.market(self, name: Name) -> Market {
+  @markets.get(name) else fail Refusal.no_such_market
+}
+
+pub fn State.edit_market(edit self, name: Name, make_edit: fn(edit Market) fails Refusal) {
+  if not @markets.update(name, found => make_edit(edit found)) { fail Refusal.no_such_market }
+}
+
+pub fn State.markets_with_room(self) -> List<(Name, Market)> {
+  @markets.all_by(it => it.with_room).to_list()
 }

@@ -1,13 +1,11 @@
-// Handles one connection. A change gets its reply only once it's on disk.
+// Handles one connection: it reads each line, and sends the reply.
 import error
 import net
 import server/listener
-import server/rules
-import ./market { Market }
-import ./names
+import ./commands { Session }
 import ./protocol
 import ./refusal { Refusal }
-import ./state { database }
+import ./texts
 
 const max_line_size = 512
 
@@ -18,31 +16,44 @@ pub const options: listener.Options = listener.Options {
   files_per_connection: 0,
 }
 
+data Reply { text: Text, is_last: Bool = false }
+
 pub fn handle_connection(edit connection: listener.Connection) {
+  var session = Session(connection.source()), is_first_line = true
+  connection.send("{texts.greeting}\n")
   loop {
+    // A seated player may only listen for a long time. TCP keepalive drops a dead one.
+    connection.idle_timeout = if session.is_seated() { forever } else { options.idle_timeout }
     connection.mark_idle()  // A shutdown doesn't wait for a connection that is between requests.
     line = connection.read_line(max_line_size)
-    reply = respond(protocol.parse(line)) catch e {
-      match e {
-        Refusal(reason) => "no: {reason.message}"
-        error.Error(failure) => {
-          Log.line("can't save a change: {failure}")
-          return connection.send("no: the server couldn't save that\n")
-        }
-      }
-    }
+    if line.trim().is_empty() { continue }
 
-    connection.send("{reply}\n")
+    reply = respond(edit session, line, is_first_line)
+    connection.send("{reply.text}\n")
+    if reply.is_last { return }
+    is_first_line = false
   }
 }
 
-fn respond(command: protocol.Command) -> Text {
-  match command {
-    :open(market, restaurant) => {
-      key = names.new_key()
-      opened = Market(restaurant, names.hash_key(key))
-      database.change(rules.no_caller(), (state, _) => state.open(market, opened))
-      "ok, your key is {key}"
+fn respond(edit session: Session, line: [u8], is_first_line: Bool) -> Reply {
+  {
+    command = protocol.parse(line)
+    Reply { text: session.run(command), is_last: command is :quit }
+  } catch e {
+    match e {
+      Refusal(reason) => {
+        // People mistype, so only a first line shows that the client speaks some other protocol.
+        is_stranger = is_first_line and reason is :unknown_command
+        Reply { text: "no: {reason.message}", is_last: is_stranger or reason is :wrong_key }
+      }
+      error.Error(failure) => {
+        Log.line("can't save a change: {failure}")
+        if failure.had_no_effect() {
+          return Reply { text: "no: the server couldn't save that; try again" }
+        }
+
+        Reply { text: "no: that may not have been saved; resume and check", is_last: true }
+      }
     }
   }
 }

@@ -1,0 +1,67 @@
+// Carries out a player's commands. A change gets its reply only once it's on disk.
+import server/rate
+import server/rules
+import ./market { Market }
+import ./names { KeyHash, Name }
+import ./protocol { Command }
+import ./refusal { Refusal }
+import ./state { database }
+import ./texts
+import ./views
+
+// Without this, one client could quickly use up the server's room for markets.
+const openings = rate.Rate { name: "openings", n: 20, per: 1h }
+
+// The key is checked again at every command, since a seat or a market can go away.
+data Seating { market: Name, key: KeyHash }
+
+// What one connection remembers. `source` stands for the client's address.
+pub type Session { source: u64, seating: Seating? = none }
+
+pub fn Session.new(source: u64) -> Session { Session { source } }
+
+pub fn Session.is_seated(self) -> Bool { @seating is not none }
+
+// Returns the reply, whose last line starts with "ok".
+pub fn Session.run(edit self, command: Command) -> Text {
+  match command {
+    :help => "{texts.help}\nok"
+    :quit => "ok, goodbye"
+    :markets => "{views.markets(database.state().markets_with_room())}ok"
+    :open(name, restaurant) => @open(name, restaurant)
+    :join(name, restaurant) => @join(name, restaurant)
+    :resume(name, key) => @resume(name, names.hash_key(key))
+  }
+}
+
+// ## Taking a seat
+
+fn Session.open(edit self, name: Name, restaurant: Name) -> Text {
+  if not rate.spend(openings, "{@source}", 1) { fail Refusal.too_many_openings }
+  key = names.new_key()
+  opened = Market(restaurant, names.hash_key(key))
+  database.change(rules.no_caller(), (state, _) => state.open(name, opened))
+  @sit_down(name, key)
+}
+
+fn Session.join(edit self, name: Name, restaurant: Name) -> Text {
+  key = names.new_key()
+  hash = names.hash_key(key)
+  database.change(rules.no_caller(), (state, _) => {
+    state.edit_market(name, joined => joined.join(restaurant, hash))
+  })
+
+  @sit_down(name, key)
+}
+
+fn Session.sit_down(edit self, name: Name, key: Str) -> Text {
+  @seating = Seating { market: name, key: names.hash_key(key) }
+  "ok, you have a seat. To come back to it later, send: resume {name} {key}"
+}
+
+fn Session.resume(edit self, name: Name, key: KeyHash) -> Text {
+  current = database.state().market(name)
+  seat = current.seat_of(key)
+  @seating = Seating { market: name, key }
+  "ok, welcome back, {current.seats[seat].name}"
+}
