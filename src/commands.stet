@@ -1,6 +1,8 @@
 // Carries out a player's commands. A change gets its reply only once it's on disk.
+import random { Rng }
 import server/rate
 import server/rules
+import ./kitchen { Menu }
 import ./market { Market }
 import ./names { KeyHash, Name }
 import ./protocol { Command }
@@ -31,7 +33,41 @@ pub fn Session.run(edit self, command: Command) -> Text {
     :open(name, restaurant) => @open(name, restaurant)
     :join(name, restaurant) => @join(name, restaurant)
     :resume(name, key) => @resume(name, names.hash_key(key))
+    :start(mornings) => {
+      @change((game, _, rng) => game.start(mornings, edit rng))
+      "ok, the game has started"
+    }
+    :board => "{@show(views.board)}ok"
+    :menus => "{views.menus(@speciality())}ok"
   }
+}
+
+fn Session.seat(self) -> Seating { @seating else fail Refusal.not_seated }
+
+fn Session.show(self, view: fn(Market, KeyHash) -> Text fails Refusal) -> Text {
+  seat = @seat()
+  view(database.state().market(seat.market), seat.key)
+}
+
+fn Session.change(
+  self,
+  make_edit: pure fn(edit Market, KeyHash, edit Rng) fails Refusal uses nothing,
+) {
+  seat = @seat()
+  database.change(rules.no_caller(), (state, _) => {
+    var rng = random.new(Random.below(Int.max_value()))
+    state.edit_market(seat.market, game => {
+      _ = game.seat_of(seat.key)
+      make_edit(edit game, seat.key, edit rng)
+    })
+  })
+}
+
+// Anyone may read the menus, but only a player in a game has a speciality.
+fn Session.speciality(self) -> Menu? {
+  seat = try @seating
+  game = database.state().market(seat.market)
+  if game.phase is :gathering { none } else { game.papers(seat.key).speciality }
 }
 
 // ## Taking a seat

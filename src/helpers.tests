@@ -1,7 +1,9 @@
-// Short ways to set up an auction.
+// Short ways to set up an auction or a game.
 import random { Rng }
 import ./auction { Auction, Lot, Pace, Runner }
 import ./fish { Fish }
+import ./market { Market }
+import ./names { KeyHash }
 import ./orders { Condition, Order }
 
 pub fn order(text: Str) -> Order {
@@ -45,4 +47,14 @@ fn random_order(edit rng: Rng) -> Order {
   })
 
   Order { fish: Fish.all[rng.below(3)], limit: 3 + 2 * rng.below(5), conditions }
+}
+
+pub fn key(seat: Int) -> KeyHash { names.hash_key("key {seat}") }
+
+// A game of three mornings, in which `key(n)` opens seat n.
+pub fn started(seats: Int, seed: Int) -> Market {
+  var rng = random.new(seed), game = Market("ann", key(0))
+  for at in 1..seats { game.join("guest-{at}", key(at)) }
+  game.start(3, edit rng)
+  game
 }

@@ -82,3 +82,23 @@ test "one address can't open markets without end" {
     expect replies.count(reply => reply.starts_with("ok")) == 20
   })
 }
+
+// ## Playing
+
+// Starts a game between ann and bo, and returns the commands that resume their seats.
+fn start_game(command: Str) -> (Text, Text) {
+  seats = (sit("ann", "open quay ann"), sit("bo", "join quay bo"))
+  expect ask("ann", command) == "ok, the game has started"
+  seats
+}
+
+test "a game can't be started from outside, and shows its lots once it has" {
+  with_server(() => {
+    expect ask("cy", "start") == "no: `open`, `join` or `resume` a market first"
+    expect not send("cy", "menus").contains("your speciality")
+    _ = start_game("start 2")
+    expect send("bo", "board").contains("Morning 1 of 2")
+    expect send("bo", "menus").count("your speciality") == 1
+    expect ask("cy", "join quay cy") == "no: that game has already started"
+  })
+}

@@ -1,6 +1,9 @@
 // Turns a line from a player into a command.
+import ./market { Mornings }
 import ./names { Name }
 import ./refusal { Refusal }
+
+const usual_mornings = 5
 
 pub type Command =
   | help
@@ -9,6 +12,9 @@ pub type Command =
   | open(market: Name, restaurant: Name)
   | join(market: Name, restaurant: Name)
   | resume(market: Name, key: Text)
+  | start(Mornings)
+  | board
+  | menus
 
 pub fn parse(line: [u8]) -> Command {
   text = line.utf8_lossy().lower_ascii()
@@ -19,8 +25,16 @@ pub fn parse(line: [u8]) -> Command {
     ["open", market, restaurant] => :open(parse_name(market), parse_name(restaurant))
     ["join", market, restaurant] => :join(parse_name(market), parse_name(restaurant))
     ["resume", market, key] => :resume(parse_name(market), key)
+    ["start"] => :start(usual_mornings)
+    ["start", mornings] => :start(parse_mornings(mornings))
+    ["board"] => :board
+    ["menus"] => :menus
     else => fail Refusal.unknown_command
   }
 }
 
 fn parse_name(word: Str) -> Name { Name.of(word) else fail Refusal.bad_name }
+
+fn parse_mornings(word: Str) -> Mornings {
+  Mornings.of(word.to_int() else fail Refusal.bad_length) else fail Refusal.bad_length
+}

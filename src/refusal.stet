@@ -16,4 +16,9 @@ pub table Refusal     | message: Str {
   market_full         | "every seat at that market is taken"
   name_taken          | "a restaurant at that market already has that name"
   wrong_key           | "that key opens no seat at that market"
+  not_seated          | "`open`, `join` or `resume` a market first"
+  bad_length          | "a game has 1 to 10 mornings"
+  too_few_seats       | "a game needs two restaurants"
+  already_started     | "that game has already started"
+  not_started         | "the game hasn't started; `start` it when everyone is here"
 }

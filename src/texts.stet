@@ -8,6 +8,9 @@ pub const help = """
     open MARKET NAME         open a market, with your restaurant in the first seat
     join MARKET NAME         take a seat
     resume MARKET KEY        come back to your seat
+    start [MORNINGS]         begin, for 5 mornings unless you say
+  Before each dawn:
+    board                    see the lots and how their prices will fall
   At any time:
-    help, quit
+    menus, help, quit
   """
