@@ -39,6 +39,16 @@ pub fn Session.run(edit self, command: Command) -> Text {
     }
     :board => "{@show(views.board)}ok"
     :menus => "{views.menus(@speciality())}ok"
+    :buy(order) => {
+      @change((game, key, _) => game.write(key, order))
+      "{@show(views.sheet)}ok"
+    }
+    :cancel(number) => {
+      @change((game, key, _) => game.cancel(key, number))
+      "{@show(views.sheet)}ok"
+    }
+    :orders => "{@show(views.sheet)}ok"
+    :rehearse => "{@show(views.rehearsal)}ok"
   }
 }
 

@@ -102,3 +102,16 @@ test "a game can't be started from outside, and shows its lots once it has" {
     expect ask("cy", "join quay cy") == "no: that game has already started"
   })
 }
+
+test "orders are read back as the runner understands them" {
+  with_server(() => {
+    _ = start_game("start")
+    expect send("ann", "buy cod at twelve, unless we already have hake")
+      == "  1. buy cod at 12 unless we have hake\nok"
+    expect ask("ann", "buy cod at 0") == "no: a price is a whole number from 1 to 99"
+    _ = send("ann", "buy hake at 3")
+    expect send("ann", "cancel 1") == "  1. buy hake at 3\nok"
+    expect send("ann", "rehearse").contains("You would cook nothing, for 0 points.")
+    expect send("bo", "orders").ends_with("You have written no orders.\nok")
+  })
+}

@@ -1,19 +1,22 @@
 // One game. Nothing here waits or uses a port.
 import random { Rng }
 import server/store
-import ./auction { Lot }
+import ./auction { Auction, Lot, Runner }
 import ./boats
+import ./fates { Entry }
 import ./kitchen { Menu }
 import ./names { KeyHash, Name }
+import ./orders { Order }
 import ./refusal { Refusal }
 
 pub const max_seats = 6
+pub const max_orders = 8
 pub const allowance = 40  // What each purse gains every morning.
 
 pub type Mornings = Int where 1 <= it <= 10
 
 // What only a restaurant's owner may see. The way to it from outside is `Market.papers`.
-pub data Papers { speciality: Menu }
+pub data Papers { speciality: Menu, orders: List<Order> = [] }
 
 pub type Seat {
   pub readonly name: Name,
@@ -85,4 +88,28 @@ pub fn Market.check_writing(self) {
     :gathering => fail Refusal.not_started
     :writing => {}
   }
+}
+
+pub fn Market.write(edit self, key: KeyHash, take order: Order) {
+  @check_writing()
+  at = @seat_of(key)
+  if @seats[at].papers.orders.size >= max_orders { fail Refusal.too_many_orders }
+  @seats[at].papers.orders.push(order)
+}
+
+// Orders are numbered from 1, and the later ones move up.
+pub fn Market.cancel(edit self, key: KeyHash, number: Int) {
+  @check_writing()
+  at = @seat_of(key)
+  if not (1 <= number <= @seats[at].papers.orders.size) { fail Refusal.no_such_order }
+  _ = @seats[at].papers.orders.remove(number - 1)
+}
+
+fn Seat.runner(self) -> Runner { Runner { purse: @purse, orders: @papers.orders } }
+
+// Returns what this owner's orders would do if no other runner came.
+pub fn Market.rehearse(self, key: KeyHash) -> List<Entry> {
+  @check_writing()
+  alone = Auction { lots: @lots, runners: [@seats[@seat_of(key)].runner()], line: [0] }
+  fates.trace_orders(alone, alone.run().sales, 0)
 }

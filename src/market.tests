@@ -1,5 +1,5 @@
 import random
-import ./helpers { key, started }
+import ./helpers { key, order, started }
 
 test "a game needs two restaurants, starts once, and then takes nobody else" {
   var rng = random.new(1), game = Market("ann", key(0))
@@ -18,4 +18,26 @@ test "everyone starts with the same purse, a place in line and a speciality of t
   expect game.line.sorted() == [0, 1, 2, 3, 4, 5]
   dealt = List.filled_by(6, at => game.papers(key(at)).speciality)
   expect kitchen.specialities.all(menu => dealt.has(menu))
+}
+
+test "an owner writes and cancels only their own orders, up to eight" {
+  var game = started(2, 1)
+  for limit in 1..=8 { game.write(key(0), order("cod at {limit}")) }
+  expect game.write(key(0), order("cod at 9")) fails :too_many_orders
+  expect game.write(key(2), order("cod at 9")) fails :wrong_key
+  expect game.cancel(key(1), 1) fails :no_such_order
+  expect game.cancel(key(0), each(Int.min_value(), 0, 9)) fails :no_such_order
+  game.cancel(key(0), 2)
+  expect game.papers(key(0)).orders.map(written => written.limit) == [1, 3, 4, 5, 6, 7, 8]
+  expect game.papers(key(1)).orders == []
+}
+
+test "a rehearsal gives away nothing about other owners' orders" {
+  var game = started(2, 1)
+  fish = game.lots[0].fish.name
+  game.write(key(0), order("{fish} at 10"))
+  alone = game.rehearse(key(0))
+  expect alone[0].fate is :bought(_, 10, _)
+  for _ in 0..3 { game.write(key(1), order("{fish} at 11")) }
+  expect game.rehearse(key(0)) == alone
 }

@@ -1,6 +1,7 @@
 // Turns a line from a player into a command.
 import ./market { Mornings }
 import ./names { Name }
+import ./orders { Order }
 import ./refusal { Refusal }
 
 const usual_mornings = 5
@@ -15,10 +16,15 @@ pub type Command =
   | start(Mornings)
   | board
   | menus
+  | buy(Order)
+  | cancel(number: Int)
+  | orders
+  | rehearse
 
 pub fn parse(line: [u8]) -> Command {
-  text = line.utf8_lossy().lower_ascii()
-  match text.words().list() {
+  text = line.utf8_lossy().lower_ascii().replace(",", " ")
+  words = text.words().list()
+  match words {
     ["help"] => :help
     ["quit"] => :quit
     ["markets"] => :markets
@@ -29,6 +35,10 @@ pub fn parse(line: [u8]) -> Command {
     ["start", mornings] => :start(parse_mornings(mornings))
     ["board"] => :board
     ["menus"] => :menus
+    ["buy", ..] => :buy(orders.parse(words[1..]))
+    ["cancel", number] => :cancel(number.to_int() else fail Refusal.no_such_order)
+    ["orders"] => :orders
+    ["rehearse"] => :rehearse
     else => fail Refusal.unknown_command
   }
 }

@@ -21,4 +21,6 @@ pub table Refusal     | message: Str {
   too_few_seats       | "a game needs two restaurants"
   already_started     | "that game has already started"
   not_started         | "the game hasn't started; `start` it when everyone is here"
+  too_many_orders     | "a runner can carry eight orders; `cancel` one first"
+  no_such_order       | "you have no order with that number"
 }

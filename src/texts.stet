@@ -11,6 +11,11 @@ pub const help = """
     start [MORNINGS]         begin, for 5 mornings unless you say
   Before each dawn:
     board                    see the lots and how their prices will fall
+    buy FISH at PRICE ...    write an order, such as:
+                               buy cod at twelve unless we already have hake
+                               buy crab at 9 if sole and cod unless 2 crab
+    orders, cancel NUMBER    list your orders, or strike one out
+    rehearse                 see what they would do if no other runner came
   At any time:
     menus, help, quit
   """

@@ -1,5 +1,6 @@
 // What players are shown.
 import unicode { Align }
+import ./fates { Entry }
 import ./kitchen { Menu }
 import ./market { Market }
 import ./names { KeyHash, Name }
@@ -56,6 +57,57 @@ pub fn board(game: Market, key: KeyHash) -> Text {
     Morning 1 of {game.mornings}. The boats have landed:
     {lot_table(game)}The line for ties, with purses: {line}.
     You have {game.seats[game.seat_of(key)].purse} coins. Your speciality is {speciality.title} ({ingredients(speciality)}).
+
+    """
+}
+
+// ## An owner's own orders
+
+pub fn sheet(game: Market, key: KeyHash) -> Text {
+  game.check_writing()
+  written = game.papers(key).orders
+  if written.is_empty() { return "You have written no orders.\n" }
+  var text = ""
+  for at, order in written { text.add("  {at + 1}. {order.describe()}\n") }
+  text
+}
+
+fn fate_text(entry: Entry) -> Text {
+  fish = entry.order.fish.name
+  match entry.fate {
+    :bought(lot, price, tick) => "BOUGHT lot {lot + 1} for {price} at tick {tick}"
+    :none_landed => "no {fish} was landed"
+    :never_that_low => "every {fish} lot had a floor above {entry.order.limit}"
+    :sold_higher => "the {fish} was gone before it fell to {entry.order.limit}"
+    :held_back(condition) => "held back by \"{condition.describe()}\""
+    :short_of_money(left) => "couldn't pay, with {left.with_noun("coin", "coins")} left"
+    :lost_tie => "lost a tie"
+    :bought_by_other_order(order) => "your order {order + 1} took the lot"
+  }
+}
+
+fn trace_text(entries: [Entry]) -> Text {
+  if entries.is_empty() { return "  no orders\n" }
+  var text = ""
+  for at, entry in entries {
+    text.add("  {at + 1}. {entry.order.describe()}: {fate_text(entry)}\n")
+  }
+
+  text
+}
+
+fn menu_titles(cooked: [Menu]) -> Text {
+  if cooked.is_empty() { "nothing" } else { cooked.map(menu => menu.title).join(", ") }
+}
+
+pub fn rehearsal(game: Market, key: KeyHash) -> Text {
+  entries = game.rehearse(key)
+  basket = entries.filter(entry => entry.fate is :bought(_, _, _)).map(entry => entry.order.fish)
+  speciality = game.papers(key).speciality
+  cooked = kitchen.cook(basket, speciality)
+  """
+    If no other runner came:
+    {trace_text(entries)}You would cook {menu_titles(cooked)}, for {kitchen.points(cooked, speciality)} points.
 
     """
 }

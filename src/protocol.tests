@@ -1,0 +1,10 @@
+test "any line is read or refused, without a panic" (line: List<u8>) {
+  _ = parse(concat([
+    each("", "buy ", "buy cod at ", "buy cod at 9 if ", "open a ", "start "),
+    line,
+  ])) catch _ {
+    return
+  }
+}
+
+expect parse("start {each("0", "11", "-1", "many")}") fails :bad_length
