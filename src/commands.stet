@@ -49,6 +49,10 @@ pub fn Session.run(edit self, command: Command) -> Text {
     }
     :orders => "{@show(views.sheet)}ok"
     :rehearse => "{@show(views.rehearsal)}ok"
+    :seal => {
+      @change((game, key, rng) => game.seal(key, edit rng))
+      "ok, sealed"
+    }
   }
 }
 

@@ -115,3 +115,12 @@ test "orders are read back as the runner understands them" {
     expect send("bo", "orders").ends_with("You have written no orders.\nok")
   })
 }
+
+test "when everyone seals at once, one auction is held" {
+  with_server(() => {
+    _ = start_game("start")
+    replies = simulate(only: [], () => tasks.map(["ann", "bo"], name => ask(name, "seal")))
+    expect replies == ["ok, sealed", "ok, sealed"]
+    expect send("ann", "board").contains("Morning 2 of 5")
+  })
+}

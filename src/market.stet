@@ -1,9 +1,10 @@
 // One game. Nothing here waits or uses a port.
 import random { Rng }
 import server/store
-import ./auction { Auction, Lot, Runner }
+import ./auction { Auction, Lot, Runner, Sale }
 import ./boats
 import ./fates { Entry }
+import ./fish { Price }
 import ./kitchen { Menu }
 import ./names { KeyHash, Name }
 import ./orders { Order }
@@ -16,18 +17,28 @@ pub const allowance = 40  // What each purse gains every morning.
 pub type Mornings = Int where 1 <= it <= 10
 
 // What only a restaurant's owner may see. The way to it from outside is `Market.papers`.
-pub data Papers { speciality: Menu, orders: List<Order> = [] }
+pub data Papers {
+  speciality: Menu,
+  orders: List<Order> = [],
+  traces: List<List<Entry>> = [],  // what became of the orders, on each past morning
+}
+
+// What everyone learns of a morning. It doesn't say which order made a sale, or at what limit.
+pub data PublicSale { tick: Size, lot: Size, price: Price, buyer: Size, was_tie: Bool }
+pub data Dinner { menus: List<Menu>, points: Int }
+pub data Morning { lots: List<Lot>, sales: List<PublicSale>, dinners: List<Dinner> }
 
 pub type Seat {
   pub readonly name: Name,
   pub readonly purse: Size = 0,
+  pub readonly is_sealed: Bool = false,
   key: KeyHash,
   papers: Papers = Papers { speciality: :fish_pie },  // The real one is dealt at the start.
 }
 
 pub Seat is store.Row
 
-pub type Phase = gathering | writing
+pub type Phase = gathering | writing | over
 
 pub type Market {
   pub readonly seats: List<Seat>,
@@ -35,6 +46,7 @@ pub type Market {
   pub readonly mornings: Mornings = 1,
   pub readonly lots: List<Lot> = [],   // for the coming dawn
   pub readonly line: List<Size> = [],  // the seats, in order of priority
+  pub readonly past: List<Morning> = [],
 } where seats.size <= max_seats
 
 pub Market is store.Row
@@ -87,20 +99,27 @@ pub fn Market.check_writing(self) {
   match @phase {
     :gathering => fail Refusal.not_started
     :writing => {}
+    :over => fail Refusal.game_over
   }
 }
 
-pub fn Market.write(edit self, key: KeyHash, take order: Order) {
+// Returns the position of this key's seat, if its orders may still be changed.
+fn Market.unsealed_seat(self, key: KeyHash) -> Size {
   @check_writing()
   at = @seat_of(key)
+  if @seats[at].is_sealed { fail Refusal.sealed }
+  at
+}
+
+pub fn Market.write(edit self, key: KeyHash, take order: Order) {
+  at = @unsealed_seat(key)
   if @seats[at].papers.orders.size >= max_orders { fail Refusal.too_many_orders }
   @seats[at].papers.orders.push(order)
 }
 
 // Orders are numbered from 1, and the later ones move up.
 pub fn Market.cancel(edit self, key: KeyHash, number: Int) {
-  @check_writing()
-  at = @seat_of(key)
+  at = @unsealed_seat(key)
   if not (1 <= number <= @seats[at].papers.orders.size) { fail Refusal.no_such_order }
   _ = @seats[at].papers.orders.remove(number - 1)
 }
@@ -112,4 +131,68 @@ pub fn Market.rehearse(self, key: KeyHash) -> List<Entry> {
   @check_writing()
   alone = Auction { lots: @lots, runners: [@seats[@seat_of(key)].runner()], line: [0] }
   fates.trace_orders(alone, alone.run().sales, 0)
+}
+
+// The last seal brings the dawn.
+pub fn Market.seal(edit self, key: KeyHash, edit rng: Rng) {
+  at = @unsealed_seat(key)
+  @seats[at].is_sealed = true
+  if @seats.all(seat => seat.is_sealed) { @hold_auction(edit rng) }
+}
+
+// ## Dawn
+
+fn Market.hold_auction(edit self, edit rng: Rng) {
+  held = Auction { lots: @lots, runners: @seats.map(seat => seat.runner()), line: @line }
+  outcome = held.run()
+
+  var dinners = List<Dinner>()
+  for at in 0..@seats.size { dinners.push(@seats[at].settle(held, outcome.sales, at)) }
+  sales = outcome.sales.map(sale => PublicSale {
+    tick: sale.tick,
+    lot: sale.lot,
+    price: sale.price,
+    buyer: sale.runner,
+    was_tie: sale.was_tie,
+  })
+
+  @past.push(Morning { lots: held.lots, sales, dinners })
+  @line = outcome.line
+
+  if @past.size < @mornings { @begin_morning(edit rng) } else { @phase = :over }
+}
+
+// Pays for the runner's basket, cooks it, and leaves a clean sheet for the next morning.
+fn Seat.settle(edit self, held: Auction, sales: [Sale], runner: Size) -> Dinner {
+  @purse -= auction.spent(sales, runner)
+  @papers.traces.push(fates.trace_orders(held, sales, runner))
+  @papers.orders.clear()
+  @is_sealed = false
+
+  menus = kitchen.cook(auction.basket(sales, runner), @papers.speciality)
+  Dinner { menus, points: kitchen.points(menus, @papers.speciality) }
+}
+
+// ## Scores
+
+pub fn Market.score(self, seat: Size) -> Int { @past.sum(morning => morning.dinners[seat].points) }
+
+// Points decide, and then the coins that are left.
+pub fn Market.standing(self, seat: Size) -> (Int, Int) { (@score(seat), @seats[seat].purse) }
+
+pub fn Market.leaders(self) -> List<Size> {
+  seats: List<Size> = List.filled_by(@seats.size, at => at)
+  seats.filter(seat => seats.all(other => @standing(other) <= @standing(seat)))
+}
+
+// Whether each purse is what it was given, less the public prices of what it bought.
+pub fn Market.books_balance(self) -> Bool {
+  mornings_begun = @past.size + if @phase is :writing { 1 } else { 0 }
+  sales = @past.flat_map(morning => morning.sales)
+  for at, seat in @seats {
+    paid = sales.filter(sale => sale.buyer == at).sum(sale => sale.price)
+    if seat.purse != mornings_begun * allowance - paid { return false }
+  }
+
+  true
 }

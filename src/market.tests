@@ -1,5 +1,5 @@
 import random
-import ./helpers { key, order, started }
+import ./helpers { key, lot, order, started }
 
 test "a game needs two restaurants, starts once, and then takes nobody else" {
   var rng = random.new(1), game = Market("ann", key(0))
@@ -40,4 +40,54 @@ test "a rehearsal gives away nothing about other owners' orders" {
   expect alone[0].fate is :bought(_, 10, _)
   for _ in 0..3 { game.write(key(1), order("{fish} at 11")) }
   expect game.rehearse(key(0)) == alone
+}
+
+// ## Dawn
+
+fn Market.seal_all(edit self) {
+  var rng = random.new(@past.size)
+  for at in 0..@seats.size { @seal(key(at), edit rng) }
+}
+
+test "sealed orders can't be changed, and dawn waits for the last seal" {
+  var rng = random.new(1), game = started(2, 1)
+  game.write(key(0), order("cod at 9"))
+  game.seal(key(0), edit rng)
+  expect game.write(key(0), order("cod at 9")) fails :sealed
+  expect game.cancel(key(0), 1) fails :sealed
+  expect game.seal(key(0), edit rng) fails :sealed
+  expect game.past.size == 0
+
+  game.seal(key(1), edit rng)
+  expect game.past.size == 1 and game.papers(key(0)).orders == []
+  expect not game.seats.any(seat => seat.is_sealed)
+}
+
+test "a morning charges the buyers, scores their menus and carries the line over" {
+  var game = started(2, 1)
+  game.lots = [lot(:cod), lot(:hake), lot(:squid)]
+  game.line = [1, 0]
+  game.seats[1].papers.speciality = :fish_pie
+  for text in ["cod at 12", "squid at 7"] { game.write(key(0), order(text)) }
+  for text in ["cod at 12", "hake at 9 if cod"] { game.write(key(1), order(text)) }
+  game.seal_all()
+
+  expect game.past[0].dinners
+    == [Dinner { menus: [:calamari], points: 3 }, Dinner { menus: [:fish_pie], points: 14 }]
+  expect game.seats.map(seat => seat.purse) == [80 - 7, 80 - 21]
+  expect game.papers(key(0)).traces[0].map(entry => entry.fate) == [:lost_tie, :bought(2, 7, 13)]
+  expect game.line == [0, 1] and game.leaders() == [1] and game.books_balance()
+
+  game.seats[0].purse += 1
+  expect not game.books_balance()
+}
+
+test "the game ends after its last morning, and coins settle a level score" {
+  var game = started(3, 1)
+  game.lots = [lot(:crab)]
+  game.write(key(1), order("crab at 5"))
+  for _ in 0..3 { game.seal_all() }
+  expect game.phase is :over and game.books_balance()
+  expect game.leaders() == [0, 2]
+  expect game.write(key(0), order("cod at 9")) fails :game_over
 }

@@ -20,6 +20,7 @@ pub type Command =
   | cancel(number: Int)
   | orders
   | rehearse
+  | seal
 
 pub fn parse(line: [u8]) -> Command {
   text = line.utf8_lossy().lower_ascii().replace(",", " ")
@@ -39,6 +40,7 @@ pub fn parse(line: [u8]) -> Command {
     ["cancel", number] => :cancel(number.to_int() else fail Refusal.no_such_order)
     ["orders"] => :orders
     ["rehearse"] => :rehearse
+    ["seal"] => :seal
     else => fail Refusal.unknown_command
   }
 }

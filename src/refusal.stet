@@ -23,4 +23,6 @@ pub table Refusal     | message: Str {
   not_started         | "the game hasn't started; `start` it when everyone is here"
   too_many_orders     | "a runner can carry eight orders; `cancel` one first"
   no_such_order       | "you have no order with that number"
+  sealed              | "your orders are sealed, and the runner has left"
+  game_over           | "the game is over; see `scores`"
 }

@@ -25,7 +25,21 @@ pub State is store.Tables
 pub const database = saved_state.Database<State>.new()
 
 pub State is saved_state.Stored {
-  fn rules(_before: State, _after: State, edit _tx: saved_state.Tx) {}
+  // This runs after every change, and nothing is saved if a rule is broken.
+  fn rules(before: State, after: State, edit tx: saved_state.Tx) {
+    books_balance = after.markets.all_changes(before.markets, (_, _, changed) => {
+      changed?.books_balance() else true
+    })
+
+    tx.guard_rule("each purse is its allowances less its purchases", books_balance)
+
+    past_is_fixed = after.markets.all_changes(before.markets, (_, earlier, later) => {
+      (some(was), some(now)) = (earlier, later) else return true
+      now.past.first_items(was.past.size) == was.past
+    })
+
+    tx.guard_rule("a morning's result never changes", past_is_fixed)
+  }
 }
 
 pub fn State.open(edit self, name: Name, take market: Market) {

@@ -16,6 +16,7 @@ pub const help = """
                                buy crab at 9 if sole and cod unless 2 crab
     orders, cancel NUMBER    list your orders, or strike one out
     rehearse                 see what they would do if no other runner came
+    seal                     send your runner off; dawn comes when everyone has
   At any time:
     menus, help, quit
   """

@@ -54,7 +54,7 @@ pub fn board(game: Market, key: KeyHash) -> Text {
   speciality = game.papers(key).speciality
   line = game.line.map(at => "{game.seats[at].name} ({game.seats[at].purse})").join(", ")
   """
-    Morning 1 of {game.mornings}. The boats have landed:
+    Morning {game.past.size + 1} of {game.mornings}. The boats have landed:
     {lot_table(game)}The line for ties, with purses: {line}.
     You have {game.seats[game.seat_of(key)].purse} coins. Your speciality is {speciality.title} ({ingredients(speciality)}).
 
