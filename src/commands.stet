@@ -53,6 +53,9 @@ pub fn Session.run(edit self, command: Command) -> Text {
       @change((game, key, rng) => game.seal(key, edit rng))
       "ok, sealed"
     }
+    :sales(morning) => "{@show((game, _) => views.sales(game, morning))}ok"
+    :basket(morning) => "{@show((game, key) => views.basket(game, key, morning))}ok"
+    :scores => "{@show((game, _) => views.scores(game))}ok"
   }
 }
 

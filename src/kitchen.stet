@@ -52,3 +52,10 @@ pub fn cook(basket: [Fish], speciality: Menu) -> List<Menu> {
 
   plans.max_by(plan => points(plan, speciality)) else panic("cooking nothing is always a plan")
 }
+
+pub data Dinner { menus: List<Menu>, points: Int }
+
+pub fn Dinner.new(basket: [Fish], speciality: Menu) -> Dinner {
+  menus = cook(basket, speciality)
+  Dinner { menus, points: points(menus, speciality) }
+}

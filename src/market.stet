@@ -5,7 +5,7 @@ import ./auction { Auction, Lot, Runner, Sale }
 import ./boats
 import ./fates { Entry }
 import ./fish { Price }
-import ./kitchen { Menu }
+import ./kitchen { Dinner, Menu }
 import ./names { KeyHash, Name }
 import ./orders { Order }
 import ./refusal { Refusal }
@@ -25,7 +25,6 @@ pub data Papers {
 
 // What everyone learns of a morning. It doesn't say which order made a sale, or at what limit.
 pub data PublicSale { tick: Size, lot: Size, price: Price, buyer: Size, was_tie: Bool }
-pub data Dinner { menus: List<Menu>, points: Int }
 pub data Morning { lots: List<Lot>, sales: List<PublicSale>, dinners: List<Dinner> }
 
 pub type Seat {
@@ -168,9 +167,7 @@ fn Seat.settle(edit self, held: Auction, sales: [Sale], runner: Size) -> Dinner 
   @papers.traces.push(fates.trace_orders(held, sales, runner))
   @papers.orders.clear()
   @is_sealed = false
-
-  menus = kitchen.cook(auction.basket(sales, runner), @papers.speciality)
-  Dinner { menus, points: kitchen.points(menus, @papers.speciality) }
+  Dinner(auction.basket(sales, runner), @papers.speciality)
 }
 
 // ## Scores

@@ -1,5 +1,6 @@
 import random
 import ./helpers { key, lot, order, started }
+import ./views
 
 test "a game needs two restaurants, starts once, and then takes nobody else" {
   var rng = random.new(1), game = Market("ann", key(0))
@@ -63,15 +64,20 @@ test "sealed orders can't be changed, and dawn waits for the last seal" {
   expect not game.seats.any(seat => seat.is_sealed)
 }
 
-test "a morning charges the buyers, scores their menus and carries the line over" {
+// Returns a game after one morning, in which the second seat won a tie for the cod.
+fn after_a_tie() -> Market {
   var game = started(2, 1)
-  game.lots = [lot(:cod), lot(:hake), lot(:squid)]
+  game.lots = [lot(:cod), lot(:hake), lot(:squid), lot(:crab)]
   game.line = [1, 0]
   game.seats[1].papers.speciality = :fish_pie
   for text in ["cod at 12", "squid at 7"] { game.write(key(0), order(text)) }
   for text in ["cod at 12", "hake at 9 if cod"] { game.write(key(1), order(text)) }
   game.seal_all()
+  game
+}
 
+test "a morning charges the buyers, scores their menus and carries the line over" {
+  var game = after_a_tie()
   expect game.past[0].dinners
     == [Dinner { menus: [:calamari], points: 3 }, Dinner { menus: [:fish_pie], points: 14 }]
   expect game.seats.map(seat => seat.purse) == [80 - 7, 80 - 21]
@@ -90,4 +96,30 @@ test "the game ends after its last morning, and coins settle a level score" {
   expect game.phase is :over and game.books_balance()
   expect game.leaders() == [0, 2]
   expect game.write(key(0), order("cod at 9")) fails :game_over
+}
+
+test "the public sales name no order, and an owner's account names each of theirs" {
+  game = after_a_tie()
+  expect views.sales(game, none) == """
+    The sales of morning 1:
+      tick  lot  fish   price  buyer
+         8    1  cod       12  guest-1 (won a tie)
+        11    2  hake       9  guest-1
+        13    3  squid      7  ann
+         -    4  crab       -  (unsold at 5)
+    That evening:
+      ann served calamari, for 3 points
+      guest-1 served fish pie, for 14 points
+
+    """
+  expect views.basket(game, key(0), 1) == """
+    Your runner's account of morning 1:
+      1. buy cod at 12: lost a tie
+      2. buy squid at 7: BOUGHT lot 3 for 7 at tick 13
+    You served calamari, for 3 points.
+
+    """
+  expect views.scores(game).lines()[1..]
+    == ["  guest-1         14     59  writing", "  ann              3     73  writing"]
+  expect views.sales(game, each(Int.min_value(), 0, 2)) fails :no_such_morning
 }

@@ -21,6 +21,9 @@ pub type Command =
   | orders
   | rehearse
   | seal
+  | sales(morning: Int?)
+  | basket(morning: Int?)
+  | scores
 
 pub fn parse(line: [u8]) -> Command {
   text = line.utf8_lossy().lower_ascii().replace(",", " ")
@@ -41,6 +44,11 @@ pub fn parse(line: [u8]) -> Command {
     ["orders"] => :orders
     ["rehearse"] => :rehearse
     ["seal"] => :seal
+    ["sales"] => :sales(none)
+    ["sales", morning] => :sales(parse_morning(morning))
+    ["basket"] => :basket(none)
+    ["basket", morning] => :basket(parse_morning(morning))
+    ["scores"] => :scores
     else => fail Refusal.unknown_command
   }
 }
@@ -50,3 +58,5 @@ fn parse_name(word: Str) -> Name { Name.of(word) else fail Refusal.bad_name }
 fn parse_mornings(word: Str) -> Mornings {
   Mornings.of(word.to_int() else fail Refusal.bad_length) else fail Refusal.bad_length
 }
+
+fn parse_morning(word: Str) -> Int { word.to_int() else fail Refusal.no_such_morning }

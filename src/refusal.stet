@@ -25,4 +25,5 @@ pub table Refusal     | message: Str {
   no_such_order       | "you have no order with that number"
   sealed              | "your orders are sealed, and the runner has left"
   game_over           | "the game is over; see `scores`"
+  no_such_morning     | "that morning's auction hasn't been held"
 }

@@ -17,6 +17,9 @@ pub const help = """
     orders, cancel NUMBER    list your orders, or strike one out
     rehearse                 see what they would do if no other runner came
     seal                     send your runner off; dawn comes when everyone has
+  After it:
+    sales [MORNING]          see who bought what, and what they served
+    basket [MORNING]         see what became of each of your orders
   At any time:
-    menus, help, quit
+    scores, menus, help, quit
   """

@@ -1,9 +1,10 @@
 // What players are shown.
 import unicode { Align }
 import ./fates { Entry }
-import ./kitchen { Menu }
+import ./kitchen { Dinner, Menu }
 import ./market { Market }
 import ./names { KeyHash, Name }
+import ./refusal { Refusal }
 
 // Rows are indented, so a name can never pass for the "ok" that ends a reply.
 fn columns(rows: [List<Text>], alignments: [Align]) -> Text {
@@ -96,18 +97,79 @@ fn trace_text(entries: [Entry]) -> Text {
   text
 }
 
-fn menu_titles(cooked: [Menu]) -> Text {
-  if cooked.is_empty() { "nothing" } else { cooked.map(menu => menu.title).join(", ") }
+fn dinner_text(dinner: Dinner) -> Text {
+  titles = dinner.menus.map(menu => menu.title)
+  "{if titles.is_empty() { "nothing" } else { titles.join(", ") }}, for {dinner.points} points"
 }
 
 pub fn rehearsal(game: Market, key: KeyHash) -> Text {
   entries = game.rehearse(key)
   basket = entries.filter(entry => entry.fate is :bought(_, _, _)).map(entry => entry.order.fish)
-  speciality = game.papers(key).speciality
-  cooked = kitchen.cook(basket, speciality)
+  dinner = Dinner(basket, game.papers(key).speciality)
   """
     If no other runner came:
-    {trace_text(entries)}You would cook {menu_titles(cooked)}, for {kitchen.points(cooked, speciality)} points.
+    {trace_text(entries)}You would cook {dinner_text(dinner)}.
 
     """
+}
+
+// ## Past mornings
+
+// Returns the position in `past` of the morning with this number, or else of the latest.
+fn find_morning(game: Market, number: Int?) -> Size {
+  wanted = number else game.past.size
+  if not (1 <= wanted <= game.past.size) { fail Refusal.no_such_morning }
+  wanted - 1
+}
+
+pub fn sales(game: Market, number: Int?) -> Text {
+  at = find_morning(game, number)
+  morning = game.past[at]
+  var rows: List<List<Text>> = [["tick", "lot", "fish", "price", "buyer"]]
+  for sale in morning.sales {
+    buyer = "{game.seats[sale.buyer].name}{if sale.was_tie { " (won a tie)" } else { "" }}"
+    fish = morning.lots[sale.lot].fish.name
+    rows.push(["{sale.tick}", "{sale.lot + 1}", fish, "{sale.price}", buyer])
+  }
+
+  for position, lot in morning.lots {
+    if morning.sales.any(sale => sale.lot == position) { continue }
+    rows.push(["-", "{position + 1}", lot.fish.name, "-", "(unsold at {lot.floor})"])
+  }
+
+  var text =
+    "The sales of morning {at + 1}:\n{columns(rows, [:right, :right, :left, :right, :left])}"
+  text.add("That evening:\n")
+  for seat, dinner in morning.dinners {
+    text.add("  {game.seats[seat].name} served {dinner_text(dinner)}\n")
+  }
+
+  text
+}
+
+pub fn basket(game: Market, key: KeyHash, number: Int?) -> Text {
+  at = find_morning(game, number)
+  dinner = game.past[at].dinners[game.seat_of(key)]
+  """
+    Your runner's account of morning {at + 1}:
+    {trace_text(game.papers(key).traces[at])}You served {dinner_text(dinner)}.
+
+    """
+}
+
+pub fn scores(game: Market) -> Text {
+  var rows: List<List<Text>> = [["restaurant", "points", "coins", ""]]
+  seats: List<Size> = List.filled_by(game.seats.size, at => at)
+  for at in seats.sorted_by(at => (-game.score(at), -game.seats[at].purse)) {
+    seat = game.seats[at]
+    note = match game.phase {
+      :gathering => ""
+      :writing => if seat.is_sealed { "sealed" } else { "writing" }
+      :over => if game.leaders().has(at) { "wins" } else { "" }
+    }
+
+    rows.push([seat.name, "{game.score(at)}", "{seat.purse}", note])
+  }
+
+  columns(rows, [:left, :right, :right, :left])
 }
