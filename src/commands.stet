@@ -5,9 +5,10 @@ import server/rules
 import ./kitchen { Menu }
 import ./market { Market }
 import ./names { KeyHash, Name }
+import ./news { Progress }
 import ./protocol { Command }
 import ./refusal { Refusal }
-import ./state { database }
+import ./state { database, State }
 import ./texts
 import ./views
 
@@ -15,7 +16,7 @@ import ./views
 const openings = rate.Rate { name: "openings", n: 20, per: 1h }
 
 // The key is checked again at every command, since a seat or a market can go away.
-data Seating { market: Name, key: KeyHash }
+data Seating { market: Name, key: KeyHash, heard: Progress? = none }
 
 // What one connection remembers. `source` stands for the client's address.
 pub type Session { source: u64, seating: Seating? = none }
@@ -117,4 +118,29 @@ fn Session.resume(edit self, name: Name, key: KeyHash) -> Text {
   seat = current.seat_of(key)
   @seating = Seating { market: name, key }
   "ok, welcome back, {current.seats[seat].name}"
+}
+
+// ## News
+
+// Returns what has happened since the last call, as whole lines.
+pub fn Session.take_news(edit self) -> Text {
+  edit seat = @seating else return ""
+  {
+    game = database.state().market(seat.market)
+    _ = game.seat_of(seat.key)
+    text = news.since(seat.heard, game, seat.key)
+    seat.heard = news.progress(game)
+    text
+  } catch reason {
+    if reason is not :no_such_market | :wrong_key { panic("news shows only what has happened") }
+    @seating = none
+    "* Your seat is gone.\n"
+  }
+}
+
+pub fn Session.has_news(self, state: State) -> Bool {
+  seat = @seating else return false
+  game = state.market(seat.market) catch _ { return true }
+  _ = game.seat_of(seat.key) catch _ { return true }
+  seat.heard != news.progress(game)
 }

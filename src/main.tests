@@ -13,6 +13,13 @@ fn send(connection: Str, line: Str) -> Text {
   write_bytes(connection, "{line}\n", 5s).bytes().utf8_lossy().trim_end()
 }
 
+fn listen(connection: Str) -> Text { write_bytes(connection, "", 1s).bytes().utf8_lossy() }
+
+// Returns the reply to a line, without the news around it.
+fn reply_to(connection: Str, line: Str) -> Text {
+  send(connection, line).lines().filter(each => not each.starts_with("*")).join("\n")
+}
+
 // Returns the line that ends the reply, without the news or the listing around it.
 fn ask(connection: Str, line: Str) -> Text {
   send(connection, line)
@@ -106,7 +113,7 @@ test "a game can't be started from outside, and shows its lots once it has" {
 test "orders are read back as the runner understands them" {
   with_server(() => {
     _ = start_game("start")
-    expect send("ann", "buy cod at twelve, unless we already have hake")
+    expect reply_to("ann", "buy cod at twelve, unless we already have hake")
       == "  1. buy cod at 12 unless we have hake\nok"
     expect ask("ann", "buy cod at 0") == "no: a price is a whole number from 1 to 99"
     _ = send("ann", "buy hake at 3")
@@ -122,5 +129,41 @@ test "when everyone seals at once, one auction is held" {
     replies = simulate(only: [], () => tasks.map(["ann", "bo"], name => ask(name, "seal")))
     expect replies == ["ok, sealed", "ok, sealed"]
     expect send("ann", "board").contains("Morning 2 of 5")
+  })
+}
+
+// ## News
+
+test "players hear of each arrival, seal and dawn without asking" {
+  with_server(() => {
+    _ = sit("ann", "open quay ann")
+    _ = sit("bo", "join quay bo")
+    expect listen("ann") == "* Seated so far: ann, bo. Anyone seated can `start`.\n"
+    _ = send("bo", "start 1")
+    expect listen("ann").starts_with("* Morning 1 of 1.")
+
+    _ = send("bo", "buy cod at 3")
+    expect listen("ann") == ""
+    _ = send("bo", "seal")
+    expect listen("ann") == "* Still writing: ann.\n"
+
+    _ = send("ann", "buy hake at 2")
+    expect not send("ann", "seal").contains("cod at 3")
+    dawn = listen("bo")
+    expect dawn.contains("* The sales of morning 1:") and dawn.contains("* The game is over.")
+    expect dawn.contains("1. buy cod at 3: ") and not dawn.contains("hake at 2")
+  })
+}
+
+test "a player who comes back hears of the latest morning" {
+  with_server(() => {
+    (ann, _) = start_game("start")
+    for _ in 0..2 {
+      for name in ["ann", "bo"] { _ = send(name, "buy cod at 3\nseal") }
+    }
+
+    heard = send("phone", ann)
+    expect heard.contains("sales of morning 2") and not heard.contains("sales of morning 1")
+    expect heard.contains("* Morning 3 of 5.")
   })
 }

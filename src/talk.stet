@@ -1,10 +1,11 @@
-// Handles one connection: it reads each line, and sends the reply.
+// Handles one connection: it reads each line, and sends the replies and the news.
 import error
 import net
 import server/listener
 import ./commands { Session }
 import ./protocol
 import ./refusal { Refusal }
+import ./state { database }
 import ./texts
 
 const max_line_size = 512
@@ -22,10 +23,15 @@ pub fn handle_connection(edit connection: listener.Connection) {
   var session = Session(connection.source()), is_first_line = true
   connection.send("{texts.greeting}\n")
   loop {
+    connection.send(session.take_news())
+    watch = database.watch(state => session.has_news(state)) catch _ {
+      fail listener.EndReason.aborted
+    }
+
     // A seated player may only listen for a long time. TCP keepalive drops a dead one.
     connection.idle_timeout = if session.is_seated() { forever } else { options.idle_timeout }
     connection.mark_idle()  // A shutdown doesn't wait for a connection that is between requests.
-    line = connection.read_line(max_line_size)
+    line = connection.read_line_or(max_line_size, watch.key, () => watch.is_due()) else continue
     if line.trim().is_empty() { continue }
 
     reply = respond(edit session, line, is_first_line)

@@ -11,7 +11,7 @@ fn columns(rows: [List<Text>], alignments: [Align]) -> Text {
   unicode.format_table(rows, alignments).lines().map(line => "  {line.trim_end()}\n").join("")
 }
 
-fn seat_names(shown: Market) -> Text { shown.seats.map(seat => "{seat.name}").join(", ") }
+pub fn seat_names(shown: Market) -> Text { shown.seats.map(seat => "{seat.name}").join(", ") }
 
 pub fn markets(listed: [(Name, Market)]) -> Text {
   if listed.is_empty() {

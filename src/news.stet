@@ -1,0 +1,46 @@
+// What a seated player is told without asking. It's worked out from how far the game has moved
+// since they last heard, so nothing has to be queued for a slow or absent client.
+import ./market { Market, Phase }
+import ./names { KeyHash }
+import ./views
+
+pub data Progress { phase: Phase, mornings_held: Size, sealed: List<Bool> }
+
+pub fn progress(game: Market) -> Progress {
+  Progress {
+    phase: game.phase,
+    mornings_held: game.past.size,
+    sealed: game.seats.map(seat => seat.is_sealed),
+  }
+}
+
+// Returns whole lines, each marked with "*". A player who has just sat down has `heard` nothing,
+// and is told of the latest morning only.
+pub fn since(heard: Progress?, game: Market, key: KeyHash) -> Text {
+  if heard == progress(game) { return "" }
+
+  var text = ""
+  first_unheard = heard?.mornings_held else max(game.past.size - 1, 0)
+  for at in first_unheard..game.past.size {
+    text.add("{views.sales(game, at + 1)}\n{views.basket(game, key, at + 1)}\n")
+  }
+
+  is_new_morning = heard?.phase != game.phase or first_unheard < game.past.size
+  match game.phase {
+    :gathering => text.add("Seated so far: {views.seat_names(game)}. Anyone seated can `start`.\n")
+    :writing if is_new_morning => {
+      if not game.past.is_empty() { text.add("{views.scores(game)}\n") }
+      text.add(views.board(game, key))
+      if game.seats.any(seat => seat.is_sealed) { text.add(still_writing(game)) }
+    }
+    :writing => text.add(still_writing(game))
+    :over => text.add("The game is over.\n{views.scores(game)}")
+  }
+
+  text.lines().map(line => if line.is_empty() { "*\n" } else { "* {line}\n" }).join("")
+}
+
+fn still_writing(game: Market) -> Text {
+  writers = game.seats.filter(seat => not seat.is_sealed).map(seat => "{seat.name}")
+  "Still writing: {writers.join(", ")}.\n"
+}
