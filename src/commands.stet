@@ -34,25 +34,29 @@ pub fn Session.run(edit self, command: Command) -> Text {
     :open(name, restaurant) => @open(name, restaurant)
     :join(name, restaurant) => @join(name, restaurant)
     :resume(name, key) => @resume(name, names.hash_key(key))
-    :start(mornings) => {
-      @change((game, _, rng) => game.start(mornings, edit rng))
+    :start(length) => {
+      @change((game, _, now, rng) => game.start(length, now, edit rng))
       "ok, the game has started"
     }
-    :board => "{@show(views.board)}ok"
+    :board => "{@show((game, key) => views.board(game, key, Clock.now()))}ok"
     :menus => "{views.menus(@speciality())}ok"
     :buy(order) => {
-      @change((game, key, _) => game.write(key, order))
+      @change((game, key, _, _) => game.write(key, order))
       "{@show(views.sheet)}ok"
     }
     :cancel(number) => {
-      @change((game, key, _) => game.cancel(key, number))
+      @change((game, key, _, _) => game.cancel(key, number))
       "{@show(views.sheet)}ok"
     }
     :orders => "{@show(views.sheet)}ok"
     :rehearse => "{@show(views.rehearsal)}ok"
     :seal => {
-      @change((game, key, rng) => game.seal(key, edit rng))
+      @change((game, key, now, rng) => game.seal(key, now, edit rng))
       "ok, sealed"
+    }
+    :pass => {
+      @change((game, key, now, rng) => game.pass(key, now, edit rng))
+      "ok, your runner stays in bed"
     }
     :sales(morning) => "{@show((game, _) => views.sales(game, morning))}ok"
     :basket(morning) => "{@show((game, key) => views.basket(game, key, morning))}ok"
@@ -69,14 +73,14 @@ fn Session.show(self, view: fn(Market, KeyHash) -> Text fails Refusal) -> Text {
 
 fn Session.change(
   self,
-  make_edit: pure fn(edit Market, KeyHash, edit Rng) fails Refusal uses nothing,
+  make_edit: pure fn(edit Market, KeyHash, Moment, edit Rng) fails Refusal uses nothing,
 ) {
   seat = @seat()
-  database.change(rules.no_caller(), (state, _) => {
+  database.change(rules.no_caller(), (state, tx) => {
     var rng = random.new(Random.below(Int.max_value()))
     state.edit_market(seat.market, game => {
       _ = game.seat_of(seat.key)
-      make_edit(edit game, seat.key, edit rng)
+      make_edit(edit game, seat.key, tx.now, edit rng)
     })
   })
 }
@@ -93,7 +97,7 @@ fn Session.speciality(self) -> Menu? {
 fn Session.open(edit self, name: Name, restaurant: Name) -> Text {
   if not rate.spend(openings, "{@source}", 1) { fail Refusal.too_many_openings }
   key = names.new_key()
-  opened = Market(restaurant, names.hash_key(key))
+  opened = Market(restaurant, names.hash_key(key), Clock.now())
   database.change(rules.no_caller(), (state, _) => state.open(name, opened))
   @sit_down(name, key)
 }
@@ -128,13 +132,13 @@ pub fn Session.take_news(edit self) -> Text {
   {
     game = database.state().market(seat.market)
     _ = game.seat_of(seat.key)
-    text = news.since(seat.heard, game, seat.key)
+    text = news.since(seat.heard, game, seat.key, Clock.now())
     seat.heard = news.progress(game)
     text
   } catch reason {
     if reason is not :no_such_market | :wrong_key { panic("news shows only what has happened") }
     @seating = none
-    "* Your seat is gone.\n"
+    "* You no longer have a seat at that market.\n"
   }
 }
 

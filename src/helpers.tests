@@ -2,7 +2,7 @@
 import random { Rng }
 import ./auction { Auction, Lot, Pace, Runner }
 import ./fish { Fish }
-import ./market { Market }
+import ./market { Length, Market }
 import ./names { KeyHash }
 import ./orders { Condition, Order }
 
@@ -49,12 +49,14 @@ fn random_order(edit rng: Rng) -> Order {
   Order { fish: Fish.all[rng.below(3)], limit: 3 + 2 * rng.below(5), conditions }
 }
 
+pub const midnight = Moment.epoch()
+
 pub fn key(seat: Int) -> KeyHash { names.hash_key("key {seat}") }
 
 // A game of three mornings, in which `key(n)` opens seat n.
 pub fn started(seats: Int, seed: Int) -> Market {
-  var rng = random.new(seed), game = Market("ann", key(0))
+  var rng = random.new(seed), game = Market("ann", key(0), midnight)
   for at in 1..seats { game.join("guest-{at}", key(at)) }
-  game.start(3, edit rng)
+  game.start(Length { mornings: 3 }, midnight, edit rng)
   game
 }

@@ -1,6 +1,6 @@
 // These tests run the real main on a simulated network, disk and clock.
 import tasks
-import server/scenarios { power_loss, start, write_bytes }
+import server/scenarios { move_clock, power_loss, start, wait, write_bytes }
 
 with scenarios
 
@@ -126,6 +126,7 @@ test "orders are read back as the runner understands them" {
 test "when everyone seals at once, one auction is held" {
   with_server(() => {
     _ = start_game("start")
+    for name in ["ann", "bo"] { _ = send(name, "buy cod at 12") }
     replies = simulate(only: [], () => tasks.map(["ann", "bo"], name => ask(name, "seal")))
     expect replies == ["ok, sealed", "ok, sealed"]
     expect send("ann", "board").contains("Morning 2 of 5")
@@ -165,5 +166,46 @@ test "a player who comes back hears of the latest morning" {
     heard = send("phone", ann)
     expect heard.contains("sales of morning 2") and not heard.contains("sales of morning 1")
     expect heard.contains("* Morning 3 of 5.")
+  })
+}
+
+// ## Time
+
+test "at the deadline a runner leaves with unsealed orders, and a late seal wastes nothing" {
+  with_server(() => {
+    _ = start_game("start 3 1")
+    _ = send("ann", "buy cod at 3")
+    wait(50s)
+    expect listen("ann") == ""
+    wait(10s)
+    expect listen("ann").contains("1. buy cod at 3: ")
+    expect ask("ann", "seal").starts_with("no: you have written no orders")
+  })
+}
+
+test "a seal that races the deadline doesn't bring a second dawn" {
+  with_server(() => {
+    _ = start_game("start 3 1")
+    _ = send("ann", "pass")
+    _ = send("bo", "buy cod at 12")
+    simulate(only: [], () => {
+      move_clock(1m)
+      wait(each(0ms, 500ms, 2s))
+      _ = send("bo", "seal")
+      wait(3s)
+    })
+
+    expect reply_to("bo", "board").starts_with("Morning 2 of 3.")
+  })
+}
+
+test "a market that never starts is cleared away, and its keys don't open the next of that name" {
+  with_server(() => {
+    ann = sit("ann", "open quay ann")
+    move_clock(24h)
+    wait(3s)
+    expect listen("ann") == "* You no longer have a seat at that market.\n"
+    _ = sit("bo", "open quay ann")
+    expect ask("ann", ann) == "no: that key opens no seat at that market"
   })
 }

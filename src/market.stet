@@ -12,9 +12,14 @@ import ./refusal { Refusal }
 
 pub const max_seats = 6
 pub const max_orders = 8
-pub const allowance = 40  // What each purse gains every morning.
+pub const allowance = 40   // What each purse gains every morning.
+const keep_unplayed = 24h  // How long a market is kept before its game starts, and after it ends.
 
 pub type Mornings = Int where 1 <= it <= 10
+pub type Minutes = Int where 1 <= it <= 60
+
+// How many mornings a game has, and how long the owners may take over each one's orders.
+pub data Length { mornings: Mornings = 5, minutes: Minutes = 10 }
 
 // What only a restaurant's owner may see. The way to it from outside is `Market.papers`.
 pub data Papers {
@@ -42,7 +47,8 @@ pub type Phase = gathering | writing | over
 pub type Market {
   pub readonly seats: List<Seat>,
   pub readonly phase: Phase = :gathering,
-  pub readonly mornings: Mornings = 1,
+  pub readonly due: Moment,  // when this phase, or this morning, ends by itself
+  pub readonly length: Length = Length {},
   pub readonly lots: List<Lot> = [],   // for the coming dawn
   pub readonly line: List<Size> = [],  // the seats, in order of priority
   pub readonly past: List<Morning> = [],
@@ -50,8 +56,8 @@ pub type Market {
 
 pub Market is store.Row
 
-pub fn Market.new(founder: Name, key: KeyHash) -> Market {
-  Market { seats: [Seat { name: founder, key }] }
+pub fn Market.new(founder: Name, key: KeyHash, now: Moment) -> Market {
+  Market { seats: [Seat { name: founder, key }], due: now + keep_unplayed }
 }
 
 // Returns the position of the seat that this key opens.
@@ -72,24 +78,25 @@ pub fn Market.join(edit self, name: Name, key: KeyHash) {
   @seats.push(Seat { name, key })
 }
 
-pub fn Market.start(edit self, mornings: Mornings, edit rng: Rng) {
+pub fn Market.start(edit self, length: Length, now: Moment, edit rng: Rng) {
   if @phase is not :gathering { fail Refusal.already_started }
   if @seats.size < 2 { fail Refusal.too_few_seats }
 
-  @mornings = mornings
+  @length = length
   for at, speciality in rng.sample(kitchen.specialities, @seats.size) {
     @seats[at].papers.speciality = speciality
   }
 
   @line = List.filled_by(@seats.size, at => at)
   rng.shuffle(edit @line)
-  @begin_morning(edit rng)
+  @begin_morning(now, edit rng)
 }
 
 // ## Before dawn
 
-fn Market.begin_morning(edit self, edit rng: Rng) {
+fn Market.begin_morning(edit self, now: Moment, edit rng: Rng) {
   @phase = :writing
+  @due = now + 1m * @length.minutes
   @lots = boats.land_catch(@seats.size, edit rng)
   for edit seat in @seats { seat.purse += allowance }
 }
@@ -132,16 +139,35 @@ pub fn Market.rehearse(self, key: KeyHash) -> List<Entry> {
   fates.trace_orders(alone, alone.run().sales, 0)
 }
 
-// The last seal brings the dawn.
-pub fn Market.seal(edit self, key: KeyHash, edit rng: Rng) {
+// An empty sheet needs a `pass`, or a seal that just missed the dawn would waste the next morning.
+pub fn Market.seal(edit self, key: KeyHash, now: Moment, edit rng: Rng) {
   at = @unsealed_seat(key)
+  if @seats[at].papers.orders.is_empty() { fail Refusal.nothing_to_seal }
+  @finish_writing(at, now, edit rng)
+}
+
+pub fn Market.pass(edit self, key: KeyHash, now: Moment, edit rng: Rng) {
+  at = @unsealed_seat(key)
+  if not @seats[at].papers.orders.is_empty() { fail Refusal.has_orders }
+  @finish_writing(at, now, edit rng)
+}
+
+// The last owner to finish brings the dawn.
+fn Market.finish_writing(edit self, at: Size, now: Moment, edit rng: Rng) {
   @seats[at].is_sealed = true
-  if @seats.all(seat => seat.is_sealed) { @hold_auction(edit rng) }
+  if @seats.all(seat => seat.is_sealed) { @hold_auction(now, edit rng) }
 }
 
 // ## Dawn
 
-fn Market.hold_auction(edit self, edit rng: Rng) {
+// At the deadline, each runner leaves with whatever has been written, sealed or not.
+pub fn Market.keep_time(edit self, now: Moment, edit rng: Rng) {
+  if @phase is :writing and now >= @due { @hold_auction(now, edit rng) }
+}
+
+pub fn Market.has_expired(self, now: Moment) -> Bool { @phase is not :writing and now >= @due }
+
+fn Market.hold_auction(edit self, now: Moment, edit rng: Rng) {
   held = Auction { lots: @lots, runners: @seats.map(seat => seat.runner()), line: @line }
   outcome = held.run()
 
@@ -158,7 +184,9 @@ fn Market.hold_auction(edit self, edit rng: Rng) {
   @past.push(Morning { lots: held.lots, sales, dinners })
   @line = outcome.line
 
-  if @past.size < @mornings { @begin_morning(edit rng) } else { @phase = :over }
+  if @past.size < @length.mornings { return @begin_morning(now, edit rng) }
+  @phase = :over
+  @due = now + keep_unplayed
 }
 
 // Pays for the runner's basket, cooks it, and leaves a clean sheet for the next morning.

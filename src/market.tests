@@ -1,13 +1,13 @@
 import random
-import ./helpers { key, lot, order, started }
+import ./helpers { key, lot, midnight, order, started }
 import ./views
 
 test "a game needs two restaurants, starts once, and then takes nobody else" {
-  var rng = random.new(1), game = Market("ann", key(0))
-  expect game.start(3, edit rng) fails :too_few_seats
+  var rng = random.new(1), game = Market("ann", key(0), midnight)
+  expect game.start(Length { mornings: 3 }, midnight, edit rng) fails :too_few_seats
   game.join("bo", key(1))
-  game.start(3, edit rng)
-  expect game.start(3, edit rng) fails :already_started
+  game.start(Length { mornings: 3 }, midnight, edit rng)
+  expect game.start(Length { mornings: 3 }, midnight, edit rng) fails :already_started
   expect game.join("cy", key(2)) fails :already_started
 }
 
@@ -47,19 +47,21 @@ test "a rehearsal gives away nothing about other owners' orders" {
 
 fn Market.seal_all(edit self) {
   var rng = random.new(@past.size)
-  for at in 0..@seats.size { @seal(key(at), edit rng) }
+  for at in 0..@seats.size { @finish_writing(at, midnight, edit rng) }
 }
 
 test "sealed orders can't be changed, and dawn waits for the last seal" {
   var rng = random.new(1), game = started(2, 1)
   game.write(key(0), order("cod at 9"))
-  game.seal(key(0), edit rng)
+  expect game.pass(key(0), midnight, edit rng) fails :has_orders
+  game.seal(key(0), midnight, edit rng)
   expect game.write(key(0), order("cod at 9")) fails :sealed
   expect game.cancel(key(0), 1) fails :sealed
-  expect game.seal(key(0), edit rng) fails :sealed
+  expect game.seal(key(0), midnight, edit rng) fails :sealed
   expect game.past.size == 0
 
-  game.seal(key(1), edit rng)
+  expect game.seal(key(1), midnight, edit rng) fails :nothing_to_seal
+  game.pass(key(1), midnight, edit rng)
   expect game.past.size == 1 and game.papers(key(0)).orders == []
   expect not game.seats.any(seat => seat.is_sealed)
 }
@@ -122,4 +124,14 @@ test "the public sales name no order, and an owner's account names each of their
   expect views.scores(game).lines()[1..]
     == ["  guest-1         14     59  writing", "  ann              3     73  writing"]
   expect views.sales(game, each(Int.min_value(), 0, 2)) fails :no_such_morning
+}
+
+test "however late the deadline is noticed, it brings one dawn and a full morning after it" {
+  var rng = random.new(1), game = started(2, 1)
+  game.keep_time(midnight + 10m - 1ms, edit rng)
+  expect game.past.size == 0
+
+  late = midnight + each(10m, 24h * 3_650)
+  for _ in 0..2 { game.keep_time(late, edit rng) }
+  expect game.past.size == 1 and game.due == late + 10m and not game.has_expired(late + 48h)
 }

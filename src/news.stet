@@ -16,7 +16,7 @@ pub fn progress(game: Market) -> Progress {
 
 // Returns whole lines, each marked with "*". A player who has just sat down has `heard` nothing,
 // and is told of the latest morning only.
-pub fn since(heard: Progress?, game: Market, key: KeyHash) -> Text {
+pub fn since(heard: Progress?, game: Market, key: KeyHash, now: Moment) -> Text {
   if heard == progress(game) { return "" }
 
   var text = ""
@@ -30,7 +30,7 @@ pub fn since(heard: Progress?, game: Market, key: KeyHash) -> Text {
     :gathering => text.add("Seated so far: {views.seat_names(game)}. Anyone seated can `start`.\n")
     :writing if is_new_morning => {
       if not game.past.is_empty() { text.add("{views.scores(game)}\n") }
-      text.add(views.board(game, key))
+      text.add(views.board(game, key, now))
       if game.seats.any(seat => seat.is_sealed) { text.add(still_writing(game)) }
     }
     :writing => text.add(still_writing(game))

@@ -1,12 +1,12 @@
 import random
-import ./helpers { key, order, started }
+import ./helpers { key, midnight, order, started }
 import ./orders { Order }
 
 // All that the second seat can be shown.
 fn seen_by_guest(game: Market) -> List<Text> {
   [
-    since(none, game, key(1)),
-    views.board(game, key(1)),
+    since(none, game, key(1), midnight),
+    views.board(game, key(1), midnight),
     views.sheet(game, key(1)),
     views.rehearsal(game, key(1)),
     views.scores(game),
@@ -19,7 +19,7 @@ fn with_orders(seed: Int, sheet: [Order]) -> Market {
   game.write(key(1), order("cod at 12"))
   game.write(key(0), order("crab at 1"))
   for written in sheet.first_items(market.max_orders - 1) { game.write(key(0), written) }
-  game.seal(key(0), edit rng)
+  game.seal(key(0), midnight, edit rng)
   game
 }
 
@@ -35,7 +35,7 @@ test "after dawn, orders that bought nothing stay secret" (seed: u32, sheet: Lis
   var games = [with_orders(seed, hopeless), with_orders(seed, [])]
   for edit game in games {
     var rng = random.new(seed)
-    game.seal(key(1), edit rng)
+    game.seal(key(1), midnight, edit rng)
   }
 
   expect seen_by_guest(games[0]) == seen_by_guest(games[1])

@@ -1,10 +1,8 @@
 // Turns a line from a player into a command.
-import ./market { Mornings }
+import ./market { Length, Minutes, Mornings }
 import ./names { Name }
 import ./orders { Order }
 import ./refusal { Refusal }
-
-const usual_mornings = 5
 
 pub type Command =
   | help
@@ -13,7 +11,7 @@ pub type Command =
   | open(market: Name, restaurant: Name)
   | join(market: Name, restaurant: Name)
   | resume(market: Name, key: Text)
-  | start(Mornings)
+  | start(Length)
   | board
   | menus
   | buy(Order)
@@ -21,6 +19,7 @@ pub type Command =
   | orders
   | rehearse
   | seal
+  | pass
   | sales(morning: Int?)
   | basket(morning: Int?)
   | scores
@@ -35,8 +34,11 @@ pub fn parse(line: [u8]) -> Command {
     ["open", market, restaurant] => :open(parse_name(market), parse_name(restaurant))
     ["join", market, restaurant] => :join(parse_name(market), parse_name(restaurant))
     ["resume", market, key] => :resume(parse_name(market), key)
-    ["start"] => :start(usual_mornings)
-    ["start", mornings] => :start(parse_mornings(mornings))
+    ["start"] => :start(Length {})
+    ["start", mornings] => :start(Length { mornings: parse_mornings(mornings) })
+    ["start", mornings, minutes] => {
+      :start(Length { mornings: parse_mornings(mornings), minutes: parse_minutes(minutes) })
+    }
     ["board"] => :board
     ["menus"] => :menus
     ["buy", ..] => :buy(orders.parse(words[1..]))
@@ -44,6 +46,7 @@ pub fn parse(line: [u8]) -> Command {
     ["orders"] => :orders
     ["rehearse"] => :rehearse
     ["seal"] => :seal
+    ["pass"] => :pass
     ["sales"] => :sales(none)
     ["sales", morning] => :sales(parse_morning(morning))
     ["basket"] => :basket(none)
@@ -57,6 +60,10 @@ fn parse_name(word: Str) -> Name { Name.of(word) else fail Refusal.bad_name }
 
 fn parse_mornings(word: Str) -> Mornings {
   Mornings.of(word.to_int() else fail Refusal.bad_length) else fail Refusal.bad_length
+}
+
+fn parse_minutes(word: Str) -> Minutes {
+  Minutes.of(word.to_int() else fail Refusal.bad_length) else fail Refusal.bad_length
 }
 
 fn parse_morning(word: Str) -> Int { word.to_int() else fail Refusal.no_such_morning }

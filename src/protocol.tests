@@ -7,4 +7,4 @@ test "any line is read or refused, without a panic" (line: List<u8>) {
   }
 }
 
-expect parse("start {each("0", "11", "-1", "many")}") fails :bad_length
+expect parse("start {each("0", "11", "-1", "many", "3 0", "3 61")}") fails :bad_length

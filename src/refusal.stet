@@ -17,7 +17,7 @@ pub table Refusal     | message: Str {
   name_taken          | "a restaurant at that market already has that name"
   wrong_key           | "that key opens no seat at that market"
   not_seated          | "`open`, `join` or `resume` a market first"
-  bad_length          | "a game has 1 to 10 mornings"
+  bad_length          | "a game has 1 to 10 mornings, with 1 to 60 minutes to write for each"
   too_few_seats       | "a game needs two restaurants"
   already_started     | "that game has already started"
   not_started         | "the game hasn't started; `start` it when everyone is here"
@@ -26,4 +26,6 @@ pub table Refusal     | message: Str {
   sealed              | "your orders are sealed, and the runner has left"
   game_over           | "the game is over; see `scores`"
   no_such_morning     | "that morning's auction hasn't been held"
+  nothing_to_seal     | "you have written no orders; to sit this morning out, send `pass`"
+  has_orders          | "you have written orders; `seal` them, or `cancel` them first"
 }

@@ -1,17 +1,19 @@
 // The saved markets.
+import random { Rng }
 import server/saved_state
 import server/store
 import ./market { Market }
 import ./names { Name }
 import ./refusal { Refusal }
 
-const max_markets = 1_000
+const max_markets = 2_000
 
-data MarketIndexes { with_room: store.Index<Name> }
+data MarketIndexes { with_room: store.Index<Name>, due: store.Index<Moment> }
 
 MarketIndexes is store.Indexes<Name, Market> {
   fn add_keys(edit self, name: Name, row: Market) {
     if row.has_room() { @with_room.add(name) }
+    @due.add(row.due)
   }
 }
 
@@ -58,4 +60,15 @@ pub fn State.edit_market(edit self, name: Name, make_edit: fn(edit Market) fails
 
 pub fn State.markets_with_room(self) -> List<(Name, Market)> {
   @markets.all_by(it => it.with_room).to_list()
+}
+
+pub fn State.overdue(self, now: Moment) -> List<Name> {
+  @markets.all_by(it => it.due).through(now).keys()
+}
+
+// The market may have moved on, or gone, since it was found to be overdue.
+pub fn State.keep_time(edit self, name: Name, now: Moment, edit rng: Rng) {
+  game = @markets.get(name) else return
+  if game.has_expired(now) { return @markets.remove(name) }
+  _ = @markets.update(name, found => found.keep_time(now, edit rng))
 }

@@ -8,7 +8,7 @@ pub const help = """
     open MARKET NAME         open a market, with your restaurant in the first seat
     join MARKET NAME         take a seat
     resume MARKET KEY        come back to your seat
-    start [MORNINGS]         begin, for 5 mornings unless you say
+    start [MORNINGS [MINS]]  begin: 5 mornings, with 10 minutes to write, unless you say
   Before each dawn:
     board                    see the lots and how their prices will fall
     buy FISH at PRICE ...    write an order, such as:
@@ -17,6 +17,7 @@ pub const help = """
     orders, cancel NUMBER    list your orders, or strike one out
     rehearse                 see what they would do if no other runner came
     seal                     send your runner off; dawn comes when everyone has
+    pass                     write no orders this morning
   After it:
     sales [MORNING]          see who bought what, and what they served
     basket [MORNING]         see what became of each of your orders

@@ -50,14 +50,20 @@ fn lot_table(game: Market) -> Text {
   columns(rows, List.filled_by(rows[0].size, at => if at == 1 { :left } else { :right }))
 }
 
-pub fn board(game: Market, key: KeyHash) -> Text {
+fn time_left(left: Duration) -> Text {
+  seconds = left.ms().ceil_div(1_000)
+  if seconds <= 0 { "at any moment" } else { "in {seconds / 60}m {(seconds % 60).zero_pad(2)}s" }
+}
+
+pub fn board(game: Market, key: KeyHash, now: Moment) -> Text {
   game.check_writing()
   speciality = game.papers(key).speciality
   line = game.line.map(at => "{game.seats[at].name} ({game.seats[at].purse})").join(", ")
   """
-    Morning {game.past.size + 1} of {game.mornings}. The boats have landed:
+    Morning {game.past.size + 1} of {game.length.mornings}. The boats have landed:
     {lot_table(game)}The line for ties, with purses: {line}.
     You have {game.seats[game.seat_of(key)].purse} coins. Your speciality is {speciality.title} ({ingredients(speciality)}).
+    Dawn comes when everyone has sealed, or {time_left(game.due - now)}.
 
     """
 }
