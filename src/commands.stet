@@ -34,6 +34,15 @@ pub fn Session.run(edit self, command: Command) -> Text {
     :open(name, restaurant) => @open(name, restaurant)
     :join(name, restaurant) => @join(name, restaurant)
     :resume(name, key) => @resume(name, names.hash_key(key))
+    :rival => {
+      @change((game, _, _, _) => game.add_rival())
+      "ok, the house takes a seat"
+    }
+    :leave => {
+      @change((game, key, now, rng) => game.leave(key, now, edit rng))
+      @seating = none
+      "ok, you have given up your seat"
+    }
     :start(length) => {
       @change((game, _, now, rng) => game.start(length, now, edit rng))
       "ok, the game has started"

@@ -209,3 +209,31 @@ test "a market that never starts is cleared away, and its keys don't open the ne
     expect ask("ann", ann) == "no: that key opens no seat at that market"
   })
 }
+
+// ## The house
+
+test "one player can play against the house, and the market goes when they leave" {
+  with_server(() => {
+    _ = sit("ann", "open quay ann")
+    expect ask("ann", "start").starts_with("no: a game needs two")
+    for _ in 0..5 { expect ask("ann", "rival") == "ok, the house takes a seat" }
+    expect ask("ann", "rival") == "no: every seat at that market is taken"
+    _ = send("ann", "start 1")
+    expect send("ann", "pass").contains("* The game is over.")
+
+    expect send("ann", "leave") == "ok, you have given up your seat"
+    expect ask("bo", "join quay bo") == "no: there's no market with that name"
+  })
+}
+
+test "leaving before the start frees the seat for every connection that held it" {
+  with_server(() => {
+    ann = sit("ann", "open quay ann")
+    _ = sit("bo", "join quay bo")
+    _ = send("phone", ann)
+    _ = send("ann", "leave")
+    expect listen("phone") == "* You no longer have a seat at that market.\n"
+    expect ask("phone", "rival") == "no: `open`, `join` or `resume` a market first"
+    expect listen("bo") == "* Seated so far: bo. Anyone seated can `start`.\n"
+  })
+}

@@ -5,13 +5,13 @@ import ./auction { Auction, Lot, Runner, Sale }
 import ./boats
 import ./fates { Entry }
 import ./fish { Price }
+import ./house
 import ./kitchen { Dinner, Menu }
 import ./names { KeyHash, Name }
-import ./orders { Order }
+import ./orders { max_orders, Order }
 import ./refusal { Refusal }
 
 pub const max_seats = 6
-pub const max_orders = 8
 pub const allowance = 40   // What each purse gains every morning.
 const keep_unplayed = 24h  // How long a market is kept before its game starts, and after it ends.
 
@@ -36,11 +36,13 @@ pub type Seat {
   pub readonly name: Name,
   pub readonly purse: Size = 0,
   pub readonly is_sealed: Bool = false,
-  key: KeyHash,
+  key: KeyHash?,                                      // none if the house runs this restaurant
   papers: Papers = Papers { speciality: :fish_pie },  // The real one is dealt at the start.
 }
 
 pub Seat is store.Row
+
+pub fn Seat.is_house(self) -> Bool { @key is none }
 
 pub type Phase = gathering | writing | over
 
@@ -71,7 +73,15 @@ pub fn Market.papers(self, key: KeyHash) -> Papers { @seats[@seat_of(key)].paper
 
 pub fn Market.has_room(self) -> Bool { @phase is :gathering and @seats.size < max_seats }
 
-pub fn Market.join(edit self, name: Name, key: KeyHash) {
+pub fn Market.join(edit self, name: Name, key: KeyHash) { @add_seat(name, key) }
+
+pub fn Market.add_rival(edit self) {
+  name = house.chefs.first_where(chef => @seats.all(seat => seat.name != chef))
+    else fail Refusal.market_full
+  @add_seat(name, none)
+}
+
+fn Market.add_seat(edit self, name: Name, key: KeyHash?) {
   if @phase is not :gathering { fail Refusal.already_started }
   if not @has_room() { fail Refusal.market_full }
   if @seats.any(seat => seat.name == name) { fail Refusal.name_taken }
@@ -98,7 +108,15 @@ fn Market.begin_morning(edit self, now: Moment, edit rng: Rng) {
   @phase = :writing
   @due = now + 1m * @length.minutes
   @lots = boats.land_catch(@seats.size, edit rng)
-  for edit seat in @seats { seat.purse += allowance }
+  for edit seat in @seats {
+    seat.purse += allowance
+    if seat.is_house() { seat.let_house_write(@lots, edit rng) }
+  }
+}
+
+fn Seat.let_house_write(edit self, lots: [Lot], edit rng: Rng) {
+  @papers.orders = house.write_orders(lots, @papers.speciality, @purse, edit rng)
+  @is_sealed = true
 }
 
 pub fn Market.check_writing(self) {
@@ -157,6 +175,25 @@ fn Market.finish_writing(edit self, at: Size, now: Moment, edit rng: Rng) {
   @seats[at].is_sealed = true
   if @seats.all(seat => seat.is_sealed) { @hold_auction(now, edit rng) }
 }
+
+// ## Leaving
+
+// Once a game has started, the house takes the restaurant over, so that the others needn't wait.
+pub fn Market.leave(edit self, key: KeyHash, now: Moment, edit rng: Rng) {
+  at = @seat_of(key)
+  if @phase is :gathering {
+    _ = @seats.remove(at)
+    return
+  }
+
+  @seats[at].key = none
+  if @phase is :writing and not @seats[at].is_sealed {
+    @seats[at].let_house_write(@lots, edit rng)
+    @finish_writing(at, now, edit rng)
+  }
+}
+
+pub fn Market.is_deserted(self) -> Bool { @seats.all(seat => seat.is_house()) }
 
 // ## Dawn
 

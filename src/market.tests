@@ -135,3 +135,33 @@ test "however late the deadline is noticed, it brings one dawn and a full mornin
   for _ in 0..2 { game.keep_time(late, edit rng) }
   expect game.past.size == 1 and game.due == late + 10m and not game.has_expired(late + 48h)
 }
+
+// ## The house
+
+test "the house takes over from an owner who leaves, but keeps orders that were sealed" {
+  var rng = random.new(1), game = started(3, 1)
+  game.write(key(1), order("cod at 3"))
+  game.seal(key(1), midnight, edit rng)
+  game.leave(key(1), midnight, edit rng)
+  expect game.seats[1].papers.orders == [order("cod at 3")]
+  expect game.papers(key(1)) fails :wrong_key
+
+  game.pass(key(0), midnight, edit rng)
+  game.leave(key(2), midnight, edit rng)
+  expect game.past.size == 1 and game.seats.map(seat => seat.is_sealed) == [false, true, true]
+}
+
+test "the house is a rival worth beating, at a market of any size" {
+  rivals = each(1, 3, 5)
+  var points = 0
+  for seed in 0..20 {
+    var rng = random.new(seed), game = Market("marcel", key(0), midnight)
+    for _ in 0..rivals { game.add_rival() }
+    game.start(Length { mornings: 10 }, midnight, edit rng)
+    for _ in 0..10 { game.pass(key(0), midnight, edit rng) }
+    expect game.phase is :over and game.books_balance()
+    for at in 1..=rivals { points += game.score(at) }
+  }
+
+  expect points / (20 * 10 * rivals) >= 10  // more than a plain two-fish menu every morning
+}

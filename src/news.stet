@@ -1,15 +1,16 @@
 // What a seated player is told without asking. It's worked out from how far the game has moved
 // since they last heard, so nothing has to be queued for a slow or absent client.
 import ./market { Market, Phase }
-import ./names { KeyHash }
+import ./names { KeyHash, Name }
 import ./views
 
-pub data Progress { phase: Phase, mornings_held: Size, sealed: List<Bool> }
+pub data Progress { phase: Phase, mornings_held: Size, names: List<Name>, sealed: List<Bool> }
 
 pub fn progress(game: Market) -> Progress {
   Progress {
     phase: game.phase,
     mornings_held: game.past.size,
+    names: game.seats.map(seat => seat.name),
     sealed: game.seats.map(seat => seat.is_sealed),
   }
 }
@@ -31,7 +32,9 @@ pub fn since(heard: Progress?, game: Market, key: KeyHash, now: Moment) -> Text 
     :writing if is_new_morning => {
       if not game.past.is_empty() { text.add("{views.scores(game)}\n") }
       text.add(views.board(game, key, now))
-      if game.seats.any(seat => seat.is_sealed) { text.add(still_writing(game)) }
+      if game.seats.any(seat => seat.is_sealed and not seat.is_house()) {
+        text.add(still_writing(game))
+      }
     }
     :writing => text.add(still_writing(game))
     :over => text.add("The game is over.\n{views.scores(game)}")

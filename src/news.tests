@@ -18,7 +18,7 @@ fn with_orders(seed: Int, sheet: [Order]) -> Market {
   var rng = random.new(seed), game = started(2, seed)
   game.write(key(1), order("cod at 12"))
   game.write(key(0), order("crab at 1"))
-  for written in sheet.first_items(market.max_orders - 1) { game.write(key(0), written) }
+  for written in sheet.first_items(orders.max_orders - 1) { game.write(key(0), written) }
   game.seal(key(0), midnight, edit rng)
   game
 }

@@ -2,6 +2,7 @@
 import ./fish { Fish, Price }
 import ./refusal { Refusal }
 
+pub const max_orders = 8  // for one runner on one morning
 const max_conditions = 4
 
 pub type Count = Int where 1 <= it <= 9

@@ -11,6 +11,8 @@ pub type Command =
   | open(market: Name, restaurant: Name)
   | join(market: Name, restaurant: Name)
   | resume(market: Name, key: Text)
+  | rival
+  | leave
   | start(Length)
   | board
   | menus
@@ -34,6 +36,8 @@ pub fn parse(line: [u8]) -> Command {
     ["open", market, restaurant] => :open(parse_name(market), parse_name(restaurant))
     ["join", market, restaurant] => :join(parse_name(market), parse_name(restaurant))
     ["resume", market, key] => :resume(parse_name(market), key)
+    ["rival"] => :rival
+    ["leave"] => :leave
     ["start"] => :start(Length {})
     ["start", mornings] => :start(Length { mornings: parse_mornings(mornings) })
     ["start", mornings, minutes] => {

@@ -55,7 +55,9 @@ pub fn State.market(self, name: Name) -> Market {
 }
 
 pub fn State.edit_market(edit self, name: Name, make_edit: fn(edit Market) fails Refusal) {
-  if not @markets.update(name, found => make_edit(edit found)) { fail Refusal.no_such_market }
+  var game = @market(name)
+  make_edit(edit game)
+  if game.is_deserted() { @markets.remove(name) } else { @markets.put(name, game) }
 }
 
 pub fn State.markets_with_room(self) -> List<(Name, Market)> {

@@ -8,6 +8,7 @@ pub const help = """
     open MARKET NAME         open a market, with your restaurant in the first seat
     join MARKET NAME         take a seat
     resume MARKET KEY        come back to your seat
+    rival                    add a restaurant that the house plays
     start [MORNINGS [MINS]]  begin: 5 mornings, with 10 minutes to write, unless you say
   Before each dawn:
     board                    see the lots and how their prices will fall
@@ -22,5 +23,7 @@ pub const help = """
     sales [MORNING]          see who bought what, and what they served
     basket [MORNING]         see what became of each of your orders
   At any time:
-    scores, menus, help, quit
+    scores, menus, help
+    quit                     hang up, and keep your seat
+    leave                    give up your seat for good
   """

@@ -2,7 +2,7 @@
 import unicode { Align }
 import ./fates { Entry }
 import ./kitchen { Dinner, Menu }
-import ./market { Market }
+import ./market { Market, Seat }
 import ./names { KeyHash, Name }
 import ./refusal { Refusal }
 
@@ -11,7 +11,11 @@ fn columns(rows: [List<Text>], alignments: [Align]) -> Text {
   unicode.format_table(rows, alignments).lines().map(line => "  {line.trim_end()}\n").join("")
 }
 
-pub fn seat_names(shown: Market) -> Text { shown.seats.map(seat => "{seat.name}").join(", ") }
+fn label(seat: Seat) -> Text {
+  if seat.is_house() { "{seat.name} (house)" } else { seat.name }
+}
+
+pub fn seat_names(shown: Market) -> Text { shown.seats.map(seat => label(seat)).join(", ") }
 
 pub fn markets(listed: [(Name, Market)]) -> Text {
   if listed.is_empty() {
@@ -174,7 +178,7 @@ pub fn scores(game: Market) -> Text {
       :over => if game.leaders().has(at) { "wins" } else { "" }
     }
 
-    rows.push([seat.name, "{game.score(at)}", "{seat.purse}", note])
+    rows.push([label(seat), "{game.score(at)}", "{seat.purse}", note])
   }
 
   columns(rows, [:left, :right, :right, :left])
