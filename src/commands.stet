@@ -29,6 +29,7 @@ pub fn Session.is_seated(self) -> Bool { @seating is not none }
 pub fn Session.run(edit self, command: Command) -> Text {
   match command {
     :help => "{texts.help}\nok"
+    :rules => "{texts.rules}\nok"
     :quit => "ok, goodbye"
     :markets => "{views.markets(database.state().markets_with_room())}ok"
     :open(name, restaurant) => @open(name, restaurant)

@@ -237,3 +237,14 @@ test "leaving before the start frees the seat for every connection that held it"
     expect listen("bo") == "* Seated so far: bo. Anyone seated can `start`.\n"
   })
 }
+
+test "a newcomer can follow the rules' first steps" {
+  with_server(() => {
+    steps = send("ann", "rules").cut_text("send these in turn:").1 else panic("no first steps")
+    for at, step in steps.split('`').list() {
+      if at % 2 == 1 { expect ask("ann", step).starts_with("ok") }
+    }
+
+    expect ask("ann", "board") == "ok"
+  })
+}

@@ -6,6 +6,7 @@ import ./refusal { Refusal }
 
 pub type Command =
   | help
+  | rules
   | quit
   | markets
   | open(market: Name, restaurant: Name)
@@ -31,6 +32,7 @@ pub fn parse(line: [u8]) -> Command {
   words = text.words().list()
   match words {
     ["help"] => :help
+    ["rules"] => :rules
     ["quit"] => :quit
     ["markets"] => :markets
     ["open", market, restaurant] => :open(parse_name(market), parse_name(restaurant))

@@ -1,6 +1,11 @@
 // The words that never change.
 
-pub const greeting = "* Welcome to the Fish Market. Send `help` to see the commands."
+import ./kitchen
+import ./market
+import ./orders
+
+pub const greeting =
+  "* Welcome to the Fish Market. Send `rules` to learn the game, or `help` for the commands."
 
 pub const help = """
   Before a game:
@@ -23,7 +28,31 @@ pub const help = """
     sales [MORNING]          see who bought what, and what they served
     basket [MORNING]         see what became of each of your orders
   At any time:
-    scores, menus, help
+    scores, menus, rules, help
     quit                     hang up, and keep your seat
     leave                    give up your seat for good
+  """
+
+pub const rules = """
+  You own a restaurant, and you're asleep when the fish market opens. So each night you
+  write up to {orders.max_orders} orders for a runner, who follows them to the letter.
+
+  Every morning your purse gains {market.allowance} coins, and what you don't spend is kept.
+  At dawn all the prices fall at once, each lot at its own pace, until the lot is sold or
+  drops through its floor. An order buys one lot, at the first tick when:
+    - the price is at or below what you wrote, and your purse can pay it, and
+    - every `if` and `unless` holds of what your runner has bought so far that morning.
+  So timing matters: `buy cod at 12 unless hake` is only stopped by hake that was bought
+  first. `board` shows when each price gets where, and `rehearse` tries your orders out.
+
+  The runners stand in a line. In each tick, the one nearest the front who can buy goes
+  first, by its lowest-numbered order, and takes the cheapest lot that fits. If another
+  runner could have taken that lot too, it was a tie, and the winner goes to the back.
+
+  In the evening your kitchen serves the best `menus` that the basket can make, each at
+  most once. Fish doesn't keep. Your secret speciality scores {kitchen.speciality_bonus} more. Orders stay
+  secret, but sales are public, so study them to see what your rivals want and will pay.
+  After the last morning the most points wins, and then the most coins.
+
+  To try it alone, send these in turn: `open quay ann`, `rival`, `start`.
   """

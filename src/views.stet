@@ -89,7 +89,7 @@ fn fate_text(entry: Entry) -> Text {
     :bought(lot, price, tick) => "BOUGHT lot {lot + 1} for {price} at tick {tick}"
     :none_landed => "no {fish} was landed"
     :never_that_low => "every {fish} lot had a floor above {entry.order.limit}"
-    :sold_higher => "the {fish} was gone before it fell to {entry.order.limit}"
+    :sold_higher => "every {fish} lot was gone before it fell to {entry.order.limit}"
     :held_back(condition) => "held back by \"{condition.describe()}\""
     :short_of_money(left) => "couldn't pay, with {left.with_noun("coin", "coins")} left"
     :lost_tie => "lost a tie"
