@@ -67,7 +67,15 @@ pub fn Market.seat_of(self, key: KeyHash) -> Size {
   @seats.find_where(seat => seat.key == key) else fail Refusal.wrong_key
 }
 
-pub fn Market.papers(self, key: KeyHash) -> Papers { @seats[@seat_of(key)].papers }
+pub fn Market.papers(self, key: KeyHash) -> Papers {
+  // A key shows only the papers of a seat that it opens.
+  claim succeeds == @seats.any(seat => seat.key == key)
+  claim if succeeds {
+    @seats.any(seat => seat.key == key and seat.papers == result)
+  }
+
+  @seats[@seat_of(key)].papers
+}
 
 // ## Gathering
 
@@ -136,6 +144,12 @@ fn Market.unsealed_seat(self, key: KeyHash) -> Size {
 }
 
 pub fn Market.write(edit self, key: KeyHash, take order: Order) {
+  // Only the seat that this key opens can change, and only until it's sealed.
+  claim @seats.size == old @seats.size
+  claim every at, seat in old @seats {
+    if seat.key != key or seat.is_sealed { identical(@seats[at], seat) }
+  }
+
   at = @unsealed_seat(key)
   if @seats[at].papers.orders.size >= max_orders { fail Refusal.too_many_orders }
   @seats[at].papers.orders.push(order)
@@ -143,6 +157,12 @@ pub fn Market.write(edit self, key: KeyHash, take order: Order) {
 
 // Orders are numbered from 1, and the later ones move up.
 pub fn Market.cancel(edit self, key: KeyHash, number: Int) {
+  // Only the seat that this key opens can change, and only until it's sealed.
+  claim @seats.size == old @seats.size
+  claim every at, seat in old @seats {
+    if seat.key != key or seat.is_sealed { identical(@seats[at], seat) }
+  }
+
   at = @unsealed_seat(key)
   if not (1 <= number <= @seats[at].papers.orders.size) { fail Refusal.no_such_order }
   _ = @seats[at].papers.orders.remove(number - 1)
