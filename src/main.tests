@@ -1,6 +1,8 @@
 // These tests run the real main on a simulated network, disk and clock.
 import tasks
-import server/scenarios { move_clock, power_loss, start, wait, write_bytes }
+import server/scenarios {
+  move_clock, power_loss, send_sigterm, set_disk_fault, start, wait, write_bytes,
+}
 
 with scenarios
 
@@ -246,5 +248,59 @@ test "a newcomer can follow the rules' first steps" {
     }
 
     expect ask("ann", "board") == "ok"
+  })
+}
+
+// ## Failures
+
+// This runs many times, with a crash, a power loss, a full disk or a failed sync at each step.
+test "whatever fails, confirmed orders are kept, and a dawn happens once or not at all" {
+  with_server(() => {
+    (ann, bo) = start_game("start")
+    _ = send("ann", "buy cod at 12\nbuy hake at 12\nbuy sole at 12\nseal")
+    expect ask("bo", "buy crab at 12") == "ok"
+    heard = simulate(() => send("bo", "seal"))
+
+    _ = send("bo again", bo)
+    _ = send("ann again", ann)
+    if ask("bo again", "sales") == "ok" {
+      expect reply_to("ann again", "board").starts_with("Morning 2 of 5.")
+      expect reply_to("ann again", "basket").contains("3. buy sole at 12: ")
+
+      // A result that was announced is never drawn again.
+      if heard.contains("* Morning 2") {
+        expect reply_to("bo again", "board").lines()[..10].all(line => heard.contains(line))
+      }
+    } else {
+      expect not heard.contains("ok, sealed")
+      expect reply_to("bo again", "orders") == "  1. buy crab at 12\nok"
+      expect ask("ann again", "cancel 1") == "no: your orders are sealed, and the runner has left"
+    }
+  })
+}
+
+test "a dawn that can't be saved isn't announced, and comes once the disk works" {
+  with_server(() => {
+    _ = start_game("start 3 1")
+    _ = listen("bo")
+    set_disk_fault(:full)
+    expect ask("ann", "buy cod at 12") == "no: the server couldn't save that; try again"
+    wait(90s)
+    expect listen("bo") == ""
+
+    set_disk_fault(:ok)
+    wait(15s)
+    expect listen("bo").count("* The sales of morning") == 1
+  })
+}
+
+test "a shutdown doesn't wait for seated players, and their deadline outlives it" {
+  with_server(() => {
+    (ann, _) = start_game("start 3 1")
+    send_sigterm()
+    expect listen("ann") == "* The server is stopping. Your game is saved.\n"
+    start([])
+    wait(1m)
+    expect send("phone", ann).contains("* Morning 2 of 3.")
   })
 }
