@@ -1,0 +1,124 @@
+#!/usr/bin/env python3
+"""Plays many of the largest games at once on the built server, which is killed halfway through.
+
+Each sale is audited from what the players are sent, against the orders that they wrote.
+"""
+import os
+import random
+import re
+import socket
+import subprocess
+from concurrent.futures import ThreadPoolExecutor
+
+MARKETS, SEATS, MORNINGS, ORDERS, CONDITIONS = 10, 6, 10, 8, 4
+FISH = ["cod", "hake", "sole", "squid", "crab", "mussels"]
+PORT = int(os.environ["PORT"])
+
+
+def start_server():
+    command = [os.environ["PROGRAM"], "--listen", f"127.0.0.1:{PORT}", "--data", "data"]
+    server = subprocess.Popen(command, stdout=subprocess.PIPE)
+    assert server.stdout.readline().startswith(b"listening")
+    return server
+
+
+class Player:
+    def __init__(self, verb, market, name):
+        self.name, self.purse = name, 0
+        self.connect()
+        self.resume = self.ask(f"{verb} {market} {name}").split("send: ")[1].strip()
+
+    def connect(self):
+        self.stream = socket.create_connection(("127.0.0.1", PORT), timeout=60).makefile("rw")
+
+    def ask(self, line):
+        print(line, file=self.stream, flush=True)
+        reply = ""
+        for each in self.stream:
+            assert not each.startswith("no:"), (line, each)
+            if not each.startswith("*"):
+                reply += each
+            if each.startswith("ok"):
+                return reply
+        raise AssertionError(f"no reply to {line}")
+
+    def write_orders(self, rng):
+        self.purse += 40
+        self.orders = []
+        for _ in range(ORDERS):
+            fish, limit = rng.choice(FISH), rng.randint(9, 14)
+            conditions = [
+                ("if", 1, other) if rng.random() < 0.1 else ("unless", rng.randint(1, 3), other)
+                for other in rng.sample(FISH, CONDITIONS)
+            ]
+            self.orders.append((fish, limit, conditions))
+            self.ask(f"buy {fish} at {limit} " + " ".join("%s %d %s" % each for each in conditions))
+
+    def audit(self):
+        """Returns the lots that this player bought."""
+        traced = re.findall(r"(\d+)\. .*: BOUGHT lot (\d+) for (\d+) at tick (\d+)", self.ask("basket"))
+        by_lot = {lot: (int(number), price, tick) for number, lot, price, tick in traced}
+        sales = re.findall(rf"(\d+) +(\d+) +(\w+) +(\d+) +{self.name}\b", self.ask("sales"))
+        assert len(sales) == len(traced)
+
+        basket = []
+        for tick, lot, fish, price in sales:
+            number, *details = by_lot[lot]
+            wanted, limit, conditions = self.orders[number - 1]
+            assert details == [price, tick] and fish == wanted and int(price) <= limit
+            for word, count, other in conditions:
+                assert (basket.count(other) >= count) == (word == "if")
+            basket.append(fish)
+            self.purse -= int(price)
+            assert self.purse >= 0
+        return [lot for _, lot, _, _ in sales]
+
+
+def gather(number):
+    market = f"quay-{number}"
+    players = [Player("join" if at else "open", market, f"chef-{at}") for at in range(SEATS)]
+    players[0].ask(f"start {MORNINGS} 60")
+    return players
+
+
+def play(players, mornings, seed):
+    rng = random.Random(seed)
+    for _ in range(mornings):
+        for player in players:
+            player.write_orders(rng)
+            player.ask("seal")
+        sold = [lot for player in players for lot in player.audit()]
+        assert sold and len(set(sold)) == len(sold)
+
+
+server = start_server()
+try:
+    with ThreadPoolExecutor(MARKETS) as pool:
+        games = list(pool.map(gather, range(MARKETS)))
+        list(pool.map(lambda at: play(games[at], MORNINGS // 2, at), range(MARKETS)))
+
+        server.kill()
+        server.wait()
+        server = start_server()
+        for players in games:
+            for player in players:
+                player.connect()
+                player.ask(player.resume)
+        list(pool.map(lambda at: play(games[at], MORNINGS // 2, MARKETS + at), range(MARKETS)))
+
+    for players in games:
+        scores = players[0].ask("scores")
+        assert "wins" in scores
+        for player in players:
+            assert re.search(rf"{player.name} +\d+ +{player.purse}\b", scores), scores
+
+    # The longest line is read, and one byte more is refused.
+    player = games[0][0]
+    player.ask("help".ljust(512))
+    print("help".ljust(513), file=player.stream, flush=True)
+    assert player.stream.read() == "no: that line is too long\n"
+
+    server.terminate()
+    assert server.wait(10) == 0
+finally:
+    server.kill()
