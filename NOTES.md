@@ -16,3 +16,22 @@ SPEC.md is a short brief. These are the readings that the program takes, and the
 5. Nobody else can read or change my orders.
 6. I score for the best menus that my basket can make, and no fish is cooked twice.
 7. What the server has confirmed survives a crash, and each morning's auction happens once.
+
+## Other rules that a player would notice
+The server's `rules` and `help` (src/texts.stet) give the game itself. These aren't there.
+
+- A morning has three lots for each restaurant and two more. Each opens at 18 to 26 coins, has a floor of 4 to 8, and drops a coin every 1 to 4 ticks.
+- The first line for ties is drawn at random. No two restaurants have the same speciality.
+- An order has a limit of 1 to 99 and up to four conditions, which all have to hold. `if a or b` and `unless a and b` are refused.
+- Of equally cheap lots, a runner takes the lowest-numbered.
+- Canceling an order renumbers the later ones. Sealing is final, and an empty sheet needs `pass`.
+- An order that arrives just after a dawn goes on the new morning's sheet.
+- A game has 1 to 10 mornings, with 1 to 60 minutes for each. A deadline that passes while the server is down brings one dawn when it's back.
+- Players who are level on points and coins share the win.
+- Anyone can join a market that hasn't started, and anyone seated can add a rival or start it.
+- The house plays for an owner who leaves a running game, from the first sheet that they hadn't sealed. It never sees another's orders.
+- A market is removed when its last player leaves, 24 hours after opening if it hasn't started, and 24 hours after its game ends.
+- A key is shown once and can't be recovered. Opening or joining another market moves the connection there, and the old seat stays.
+- Names have 1 to 16 letters, digits or hyphens, and start with a letter. Case and commas are ignored everywhere.
+- The server holds 2,000 markets, and one address may try to open 20 an hour.
+- A connection is closed after a wrong key, a line of over 512 bytes, a first line that isn't a command, a save whose outcome is unknown, or five silent minutes without a seat.
