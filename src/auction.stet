@@ -81,7 +81,9 @@ fn Auction.bid(self, sales: [Sale], tick: Size, runner: Size, order: Size, lot: 
 // Returns the cheapest lot that an order can take, and its price. Of equals, it's the first.
 fn Auction.best_lot(self, sales: [Sale], tick: Size, runner: Size, order: Size) -> (Size, Price)? {
   claim if result is some((lot, price)) {
-    is_eligible(self, sales, tick, runner, order, lot) and price == asking_price(@lots[lot], tick)
+    is_eligible(self, sales, tick, runner, order, lot)
+      and price == asking_price(@lots[lot], tick)
+      and is_cheapest(self, sales, tick, runner, order, lot)
   }
 
   claim if result is none {
@@ -113,6 +115,7 @@ fn Auction.is_contested(self, sales: [Sale], tick: Size, buyer: Size, lot: Size)
 // Returns the purchase that a runner would make now, by the first of its orders that can buy.
 fn Auction.purchase(self, sales: [Sale], tick: Size, runner: Size) -> Sale? {
   claim if result is some(sale) { follows_an_order(self, sales, sale) }
+  claim if result is some(sale) { is_first_choice(self, sales, sale) }
   claim if result is some(sale) {
     sale.tick == tick
       and sale.runner == runner
@@ -133,6 +136,7 @@ fn Auction.purchase(self, sales: [Sale], tick: Size, runner: Size) -> Sale? {
 // The runner nearest the front of the line who can buy anything goes first.
 fn Auction.next_sale(self, sales: [Sale], line: [Size], tick: Size) -> Sale? {
   claim if result is some(sale) { follows_an_order(self, sales, sale) }
+  claim if result is some(sale) { is_first_choice(self, sales, sale) }
   claim if result is some(sale) { sale.tick == tick and respects_line(self, sales, line, sale) }
   claim if result is none {
     every runner in line { can_buy_nothing(self, sales, tick, runner) }
@@ -161,6 +165,9 @@ pub fn Auction.run(self) -> Outcome {
   }
 
   claim result.line == line_after(@line, result.sales)
+
+  // The buyer went by its lowest-numbered order that could buy, and took the cheapest lot that fit.
+  claim every at, sale in result.sales { is_first_choice(self, result.sales[..at], sale) }
 
   // No runner comes home in debt.
   claim every who, runner in @runners { total_paid(result.sales, who) <= runner.purse }

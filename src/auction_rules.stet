@@ -87,3 +87,31 @@ spec fn line_after(opening: [Size], sales: [Sale]) -> [Size] {
     before
   }
 }
+
+// ## What a runner takes first
+
+// Whether no lot that the order could take is cheaper, or as cheap and earlier on the board.
+spec fn is_cheapest(
+  auction: Auction,
+  earlier: [Sale],
+  tick: Int,
+  runner: Int,
+  order: Int,
+  lot: Int,
+) -> Bool {
+  taken = auction.lots.get(lot) else return false
+  every at, other in auction.lots {
+    if is_eligible(auction, earlier, tick, runner, order, at) {
+      (asking_price(taken, tick), lot) <= (asking_price(other, tick), at)
+    }
+  }
+}
+
+spec fn is_first_choice(auction: Auction, earlier: [Sale], sale: Sale) -> Bool {
+  is_cheapest(auction, earlier, sale.tick, sale.runner, sale.order, sale.lot)
+    and every order in 0..sale.order {
+      every lot: Int {
+        not is_eligible(auction, earlier, sale.tick, sale.runner, order, lot)
+      }
+    }
+}
