@@ -30,6 +30,7 @@ pub data Sale {
 // `line` is the runners' positions in order of priority, as the auction opens.
 pub data Auction { lots: List<Lot>, runners: List<Runner>, line: List<Size> }
   where every runner in 0..runners.size { line.has(runner) }
+    and every runner in line { runner < runners.size }
 
 // The sales in the order they were made, and the line as they left it.
 pub data Outcome { sales: List<Sale>, line: List<Size> }
@@ -150,6 +151,9 @@ fn Auction.next_sale(self, sales: [Sale], line: [Size], tick: Size) -> Sale? {
 }
 
 pub fn Auction.run(self) -> Outcome {
+  claim never panics
+  claim terminates
+
   // Every sale was allowed by the order that it names, at the moment when it was made.
   claim every at, sale in result.sales { follows_an_order(self, result.sales[..at], sale) }
 
@@ -180,7 +184,16 @@ pub fn Auction.run(self) -> Outcome {
   }
 
   var sales = List<Sale>(), line = @line
+  spec var is_unsold = @lots.map(_ => true)
   for tick in 0..closing_tick {
+    invariant every at, sale in sales { is_first_choice(self, sales[..at], sale) }
+    invariant every who, runner in @runners { total_paid(sales, who) <= runner.purse }
+    invariant every runner in line { runner < @runners.size }
+    invariant is_unsold.size == @lots.size
+    invariant every lot in 0..@lots.size {
+      is_unsold[lot] or any sale in sales { sale.lot == lot }
+    }
+
     invariant line == line_after(@line, sales)
     invariant every runner in 0..@runners.size { line.has(runner) }
     invariant latest_tick(sales) <= tick
@@ -192,12 +205,22 @@ pub fn Auction.run(self) -> Outcome {
       invariant every runner in 0..@runners.size { line.has(runner) }
       invariant latest_tick(sales) <= tick
       invariant every past in latest_tick(sales)..tick { is_quiet(self, sales, past) }
+      invariant every runner in line { runner < @runners.size }
+      invariant every at, sale in sales { is_first_choice(self, sales[..at], sale) }
+      invariant every who, runner in @runners { total_paid(sales, who) <= runner.purse }
+      invariant is_unsold.size == @lots.size
+      invariant every lot in 0..@lots.size {
+        is_unsold[lot] or any sale in sales { sale.lot == lot }
+      }
+
+      decreases is_unsold.count_of(true)
 
       sale = @next_sale(sales, line, tick) else break
       if sale.was_tie {
         line = line.filter(runner => runner != sale.runner) + [sale.runner]
       }
 
+      spec is_unsold = is_unsold.with_item_at(sale.lot, false)
       sales.push(sale)
     }
   }
