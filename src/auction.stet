@@ -153,6 +153,7 @@ fn Auction.next_sale(self, sales: [Sale], line: [Size], tick: Size) -> Sale? {
 pub fn Auction.run(self) -> Outcome {
   claim never panics
   claim terminates
+  claim is_full_record(self, result.sales)
 
   // Every sale was allowed by the order that it names, at the moment when it was made.
   claim every at, sale in result.sales { follows_an_order(self, result.sales[..at], sale) }

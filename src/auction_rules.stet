@@ -2,19 +2,19 @@
 // of the auction's code, so that one slip can't change both.
 part of auction
 
-spec fn asking_price(lot: Lot, tick: Int) -> Int { lot.opening - tick / lot.pace }
+pub spec fn asking_price(lot: Lot, tick: Int) -> Int { lot.opening - tick / lot.pace }
 
-spec fn total_paid(sales: [Sale], runner: Int) -> Int {
+pub spec fn total_paid(sales: [Sale], runner: Int) -> Int {
   sales.filter(sale => sale.runner == runner).sum(sale => sale.price)
 }
 
-spec fn obeys(condition: Condition, earlier: [Sale], runner: Int) -> Bool {
+pub spec fn obeys(condition: Condition, earlier: [Sale], runner: Int) -> Bool {
   held = earlier.count(sale => sale.runner == runner and sale.fish == condition.fish)
   if condition.sense is :needs { held >= condition.count } else { held < condition.count }
 }
 
 // Whether an order may take a lot in this tick, after the `earlier` sales.
-spec fn is_eligible(
+pub spec fn is_eligible(
   auction: Auction,
   earlier: [Sale],
   tick: Int,
@@ -48,7 +48,7 @@ spec fn can_buy_nothing(auction: Auction, earlier: [Sale], tick: Int, runner: In
 }
 
 // Whether no order at all is eligible in this tick.
-spec fn is_quiet(auction: Auction, earlier: [Sale], tick: Int) -> Bool {
+pub spec fn is_quiet(auction: Auction, earlier: [Sale], tick: Int) -> Bool {
   every runner in 0..auction.runners.size { can_buy_nothing(auction, earlier, tick, runner) }
 }
 
@@ -114,4 +114,41 @@ spec fn is_first_choice(auction: Auction, earlier: [Sale], sale: Sale) -> Bool {
         not is_eligible(auction, earlier, sale.tick, sale.runner, order, lot)
       }
     }
+}
+
+// ## A whole morning
+
+// Whether each sale followed an order and says if it was a tie, and no eligible order was passed
+// over. This is what other modules' proofs need to know of `Auction.run`.
+pub spec fn is_full_record(auction: Auction, sales: [Sale]) -> Bool {
+  every at, sale in sales { follows_an_order(auction, sales[..at], sale) }
+    and every at, sale in sales { is_next_in_time(auction, sales[..at], sale) }
+    and every at, sale in sales {
+      sale.was_tie == has_rival(auction, sales[..at], sale.tick, sale.runner, sale.lot)
+    }
+    and every tick: Int {
+      if tick >= latest_tick(sales) { is_quiet(auction, sales, tick) }
+    }
+}
+
+// Once the sales of a tick have been made, no order is eligible in it.
+pub proof fn each_tick_ends_quiet(auction: Auction, sales: [Sale], tick: Size) {
+  require is_full_record(auction, sales)
+  claim is_quiet(auction, sales[..sales.count(sale => sale.tick <= tick)], tick)
+
+  prove every at in 1..sales.size { sales[at - 1].tick <= sales[at].tick }
+
+  earlier_sales_come_first(sales, tick)
+  made = sales.count(sale => sale.tick <= tick)
+  prove latest_tick(sales[..made]) <= tick
+  prove if made < sales.size { is_next_in_time(auction, sales[..made], sales[made]) }
+}
+
+proof fn earlier_sales_come_first(sales: [Sale], tick: Int) {
+  require every at in 1..sales.size { sales[at - 1].tick <= sales[at].tick }
+  claim every at, sale in sales {
+    (sale.tick <= tick) == (at < sales.count(each => each.tick <= tick))
+  }
+
+  if sales.size > 0 { earlier_sales_come_first(sales[..sales.size - 1], tick) }
 }

@@ -248,6 +248,8 @@ fn Market.hold_auction(edit self, now: Moment, edit rng: Rng) {
 
 // Pays for the runner's basket, cooks it, and leaves a clean sheet for the next morning.
 fn Seat.settle(edit self, held: Auction, sales: [Sale], runner: Size) -> Dinner {
+  proved require runner < held.runners.size and auction.is_full_record(held, sales)
+
   @purse -= auction.spent(sales, runner)
   @papers.traces.push(fates.trace_orders(held, sales, runner))
   @papers.orders.clear()
