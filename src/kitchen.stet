@@ -1,4 +1,6 @@
 // The menus, and what a basket of fish is worth.
+part kitchen_rules
+
 import ./fish { Fish }
 
 pub const speciality_bonus = 5
@@ -27,10 +29,15 @@ pub fn Menu.points_for(self, speciality: Menu) -> Int {
 }
 
 pub fn points(menus: [Menu], speciality: Menu) -> Int {
+  claim result == worth(menus, speciality)
+
   menus.sum(menu => menu.points_for(speciality))
 }
 
 fn has_enough(basket: [Fish], menus: [Menu]) -> Bool {
+  claim result == is_stocked_for(basket, menus)
+
+  prove every fish: Fish { Fish.all[Int(fish)] == fish }
   Fish.all.all(
     fish => menus.count(menu => menu.needs.has(fish)) <= basket.count(held => held == fish)
   )
@@ -43,12 +50,23 @@ pub fn cook(basket: [Fish], speciality: Menu) -> List<Menu> {
     result.count(menu => menu.needs.has(fish)) <= basket.count(held => held == fish)
   }
 
-  var plans: List<List<Menu>> = [[]]
-  for menu in Menu.all {
-    invariant every plan in plans { has_enough(basket, plan) }
+  // No menu is served twice, and no other choice of menus would score more.
+  claim is_best_dinner(basket, speciality, result)
+  claim never panics
 
+  var plans: List<List<Menu>> = [[]]
+  for at, menu in Menu.all {
+    invariant every plan in plans { has_enough(basket, plan) }
+    invariant every plan in plans { is_choice_among(plan, at) and plan.size <= at }
+    invariant 1 <= plans.size <= 1 << at
+    invariant has_every_choice(plans, basket, at)
+
+    spec before = plans
     plans.append(plans.map(plan => plan + [menu]).filter(plan => has_enough(basket, plan)))
+    proof one_more_menu(before, plans, basket, at)
   }
+
+  proof plans_cover_every_dinner(plans, basket, speciality)
 
   plans.max_by(plan => points(plan, speciality)) else panic("cooking nothing is always a plan")
 }
@@ -56,6 +74,9 @@ pub fn cook(basket: [Fish], speciality: Menu) -> List<Menu> {
 pub data Dinner { menus: List<Menu>, points: Int }
 
 pub fn Dinner.new(basket: [Fish], speciality: Menu) -> Dinner {
+  claim is_best_dinner(basket, speciality, result.menus)
+  claim result.points == worth(result.menus, speciality)
+
   menus = cook(basket, speciality)
   Dinner { menus, points: points(menus, speciality) }
 }

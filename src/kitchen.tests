@@ -14,6 +14,12 @@ test "no fish is favored by the specialities" {
   expect specialities.count(menu => menu.needs.has(fish)) == 2
 }
 
+// The kitchen and its claims would both take such a menu to need just one lot.
+test "no menu needs two lots of one fish" {
+  menu = each(Menu.all)
+  expect Set.of(menu.needs).size == menu.needs.size
+}
+
 // Tries each menu both ways, taking its fish out of the basket.
 fn best_score(basket: [Fish], menus: [Menu], speciality: Menu) -> Int {
   menu = menus.first() else return 0
