@@ -1,4 +1,6 @@
 // One game. Nothing here waits or uses a port.
+part market_rules
+
 import random { Rng }
 import server/store
 import ./auction { Auction, Lot, Runner, Sale }
@@ -113,6 +115,11 @@ pub fn Market.start(edit self, length: Length, now: Moment, edit rng: Rng) {
 // ## Before dawn
 
 fn Market.begin_morning(edit self, now: Moment, edit rng: Rng) {
+  claim @phase is :writing and @due == now + 1m * @length.minutes
+  claim @length == old @length and @line == old @line and @past == old @past
+  claim @seats.size == old @seats.size
+  claim every at, seat in old @seats { has_woken(seat, @seats[at]) }
+
   @phase = :writing
   @due = now + 1m * @length.minutes
   @lots = boats.land_catch(@seats.size, edit rng)
@@ -225,11 +232,26 @@ pub fn Market.keep_time(edit self, now: Moment, edit rng: Rng) {
 pub fn Market.has_expired(self, now: Moment) -> Bool { @phase is not :writing and now >= @due }
 
 fn Market.hold_auction(edit self, now: Moment, edit rng: Rng) {
+  claim is_dawn(old self, self, now)
+
+  spec before = self
   held = Auction { lots: @lots, runners: @seats.map(seat => seat.runner()), line: @line }
   outcome = held.run()
 
   var dinners = List<Dinner>()
-  for at in 0..@seats.size { dinners.push(@seats[at].settle(held, outcome.sales, at)) }
+  for at in 0..@seats.size {
+    invariant dinners.size == at and @seats.size == before.seats.size
+    invariant every waiting in at..@seats.size { @seats[waiting] == before.seats[waiting] }
+    invariant every done in 0..at {
+      is_settled(before.seats[done], @seats[done], dinners[done], held, outcome.sales, done)
+        and @seats[done].purse == before.seats[done].purse - auction.total_paid(outcome.sales, done)
+        and @seats[done].papers.orders.is_empty()
+        and not @seats[done].is_sealed
+    }
+
+    dinners.push(@seats[at].settle(held, outcome.sales, at))
+  }
+
   sales = outcome.sales.map(sale => PublicSale {
     tick: sale.tick,
     lot: sale.lot,
@@ -249,6 +271,7 @@ fn Market.hold_auction(edit self, now: Moment, edit rng: Rng) {
 // Pays for the runner's basket, cooks it, and leaves a clean sheet for the next morning.
 fn Seat.settle(edit self, held: Auction, sales: [Sale], runner: Size) -> Dinner {
   proved require runner < held.runners.size and auction.is_full_record(held, sales)
+  claim is_settled(old self, self, result, held, sales, runner)
 
   @purse -= auction.spent(sales, runner)
   @papers.traces.push(fates.trace_orders(held, sales, runner))

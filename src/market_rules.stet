@@ -1,0 +1,102 @@
+// What each change to a game has to do, for `Market`'s methods to be proved against.
+part of market
+
+// ## Dawn
+
+// Whether one auction was held, on each seat's own orders, and the game took on just its results.
+pub spec fn is_dawn(before: Market, after: Market, now: Moment) -> Bool {
+  is_next_morning(before, after, now) and any held: Auction {
+    is_auction_of(before, held) and has_results(before, after, held, held.run())
+  }
+}
+
+spec fn is_next_morning(before: Market, after: Market, now: Moment) -> Bool {
+  after.length == before.length
+    and after.past.size == before.past.size + 1
+    and before.past.is_prefix_of(after.past)
+    and if after.past.size < before.length.mornings {
+      after.phase is :writing and after.due == now + 1m * before.length.minutes
+    } else {
+      after.phase is :over and after.due == now + 24h
+    }
+}
+
+spec fn is_auction_of(game: Market, held: Auction) -> Bool {
+  held.lots == game.lots
+    and held.line == game.line
+    and held.runners.size == game.seats.size
+    and every at, seat in game.seats {
+      held.runners[at].purse == seat.purse and held.runners[at].orders == seat.papers.orders
+    }
+}
+
+spec fn has_results(
+  before: Market,
+  after: Market,
+  held: Auction,
+  outcome: auction.Outcome,
+) -> Bool {
+  morning = after.past.last() else return false
+  next_allowance = if after.phase is :writing { 40 } else { 0 }
+  after.line == outcome.line
+    and morning.lots == held.lots
+    and are_published(outcome.sales, morning.sales)
+    and after.seats.size == before.seats.size
+    and morning.dinners.size == before.seats.size
+    and every at, seat in after.seats {
+      is_settled(before.seats[at], seat, morning.dinners[at], held, outcome.sales, at)
+        and seat.purse
+          == before.seats[at].purse - auction.total_paid(outcome.sales, at) + next_allowance
+        and (seat.key is none or (seat.papers.orders.is_empty() and not seat.is_sealed))
+    }
+}
+
+spec fn are_published(sales: [Sale], published: [PublicSale]) -> Bool {
+  published.size == sales.size and every at, sale in sales {
+    published[at].tick == sale.tick
+      and published[at].lot == sale.lot
+      and published[at].price == sale.price
+      and published[at].buyer == sale.runner
+      and published[at].was_tie == sale.was_tie
+  }
+}
+
+// Whether it's the same restaurant, with one more true account, and the best dinner from its
+// basket.
+spec fn is_settled(
+  before: Seat,
+  after: Seat,
+  dinner: Dinner,
+  held: Auction,
+  sales: [Sale],
+  runner: Int,
+) -> Bool {
+  account = after.papers.traces.last() else return false
+  basket = sales.filter(sale => sale.runner == runner).map(sale => sale.fish)
+  speciality = before.papers.speciality
+  after.name == before.name
+    and after.key == before.key
+    and after.papers.speciality == speciality
+    and after.papers.traces == before.papers.traces + [account]
+    and fates.is_true_account(held, sales, runner, account)
+    and kitchen.is_best_dinner(basket, speciality, dinner.menus)
+    and dinner.points == kitchen.worth(dinner.menus, speciality)
+}
+
+// Whether the seat has its allowance, and no other change but the house's new orders.
+spec fn has_woken(before: Seat, after: Seat) -> Bool {
+  is_same_restaurant(before, after)
+    and after.key == before.key
+    and after.purse == before.purse + 40
+    and if before.key is none {
+      after.is_sealed
+    } else {
+      after.is_sealed == before.is_sealed and after.papers.orders == before.papers.orders
+    }
+}
+
+spec fn is_same_restaurant(before: Seat, after: Seat) -> Bool {
+  after.name == before.name
+    and after.papers.speciality == before.papers.speciality
+    and after.papers.traces == before.papers.traces
+}
