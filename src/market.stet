@@ -157,6 +157,13 @@ pub fn Market.write(edit self, key: KeyHash, take order: Order) {
     if seat.key != key or seat.is_sealed { identical(@seats[at], seat) }
   }
 
+  // The order goes at the end of the sheet if there's room, and nothing else changes.
+  claim if open_sheet(old self, key) is some(sheet) and sheet.size < 8 {
+    succeeds and is_rewritten(old self, self, key, sheet + [old order])
+  } else {
+    fails and self == old self
+  }
+
   at = @unsealed_seat(key)
   if @seats[at].papers.orders.size >= max_orders { fail Refusal.too_many_orders }
   @seats[at].papers.orders.push(order)
@@ -168,6 +175,13 @@ pub fn Market.cancel(edit self, key: KeyHash, number: Int) {
   claim @seats.size == old @seats.size
   claim every at, seat in old @seats {
     if seat.key != key or seat.is_sealed { identical(@seats[at], seat) }
+  }
+
+  // Just that order is struck out, and nothing else changes.
+  claim if open_sheet(old self, key) is some(sheet) and 1 <= number <= sheet.size {
+    succeeds and is_rewritten(old self, self, key, sheet.without(number - 1))
+  } else {
+    fails and self == old self
   }
 
   at = @unsealed_seat(key)
@@ -186,12 +200,24 @@ pub fn Market.rehearse(self, key: KeyHash) -> List<Entry> {
 
 // An empty sheet needs a `pass`, or a seal that just missed the dawn would waste the next morning.
 pub fn Market.seal(edit self, key: KeyHash, now: Moment, edit rng: Rng) {
+  claim if open_sheet(old self, key) is some(sheet) and sheet.size > 0 {
+    succeeds and is_handed_in(old self, self, key, now)
+  } else {
+    fails and self == old self
+  }
+
   at = @unsealed_seat(key)
   if @seats[at].papers.orders.is_empty() { fail Refusal.nothing_to_seal }
   @finish_writing(at, now, edit rng)
 }
 
 pub fn Market.pass(edit self, key: KeyHash, now: Moment, edit rng: Rng) {
+  claim if open_sheet(old self, key) is some(sheet) and sheet.size == 0 {
+    succeeds and is_handed_in(old self, self, key, now)
+  } else {
+    fails and self == old self
+  }
+
   at = @unsealed_seat(key)
   if not @seats[at].papers.orders.is_empty() { fail Refusal.has_orders }
   @finish_writing(at, now, edit rng)
@@ -199,6 +225,10 @@ pub fn Market.pass(edit self, key: KeyHash, now: Moment, edit rng: Rng) {
 
 // The last owner to finish brings the dawn.
 fn Market.finish_writing(edit self, at: Size, now: Moment, edit rng: Rng) {
+  claim any sealed: Market {
+    is_sealed_at(old self, sealed, at) and waits_for_last_seal(sealed, self, now)
+  }
+
   @seats[at].is_sealed = true
   if @seats.all(seat => seat.is_sealed) { @hold_auction(now, edit rng) }
 }
@@ -207,6 +237,12 @@ fn Market.finish_writing(edit self, at: Size, now: Moment, edit rng: Rng) {
 
 // Once a game has started, the house takes the restaurant over, so that the others needn't wait.
 pub fn Market.leave(edit self, key: KeyHash, now: Moment, edit rng: Rng) {
+  claim if seat_opened_by(old self, key) is some(seat) {
+    succeeds and has_left(old self, self, seat, now)
+  } else {
+    fails and self == old self
+  }
+
   at = @seat_of(key)
   if @phase is :gathering {
     _ = @seats.remove(at)
@@ -226,6 +262,12 @@ pub fn Market.is_deserted(self) -> Bool { @seats.all(seat => seat.is_house()) }
 
 // At the deadline, each runner leaves with whatever has been written, sealed or not.
 pub fn Market.keep_time(edit self, now: Moment, edit rng: Rng) {
+  claim if old @phase is :writing and now >= old @due {
+    is_dawn(old self, self, now)
+  } else {
+    self == old self
+  }
+
   if @phase is :writing and now >= @due { @hold_auction(now, edit rng) }
 }
 

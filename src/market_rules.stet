@@ -1,6 +1,84 @@
 // What each change to a game has to do, for `Market`'s methods to be proved against.
 part of market
 
+// ## What an owner can do
+
+pub spec fn seat_opened_by(game: Market, key: KeyHash) -> Int? {
+  game.seats.find_where(seat => seat.key == key)
+}
+
+// The orders that this key's owner has written, while they may still be changed.
+pub spec fn open_sheet(game: Market, key: KeyHash) -> [Order]? {
+  seat = game.seats[try seat_opened_by(game, key)]
+  if game.phase is :writing and not seat.is_sealed { seat.papers.orders } else { none }
+}
+
+spec fn differs_only_at(before: Market, after: Market, at: Int, seat: Seat) -> Bool {
+  0 <= at < before.seats.size
+    and after.seats == before.seats.with_item_at(at, seat)
+    and differs_only_in_seats(before, after)
+}
+
+spec fn differs_only_in_seats(before: Market, after: Market) -> Bool {
+  after == Market { ..before, seats: after.seats }
+}
+
+// Whether this key's seat now has this sheet, and that's the only change.
+pub spec fn is_rewritten(before: Market, after: Market, key: KeyHash, sheet: [Order]) -> Bool {
+  at = seat_opened_by(before, key) else return false
+  seat = before.seats[at]
+  written = after.seats.get(at)?.papers.orders else return false
+  written == sheet and differs_only_at(before, after, at, Seat {
+    ..seat,
+    papers: Papers { ..seat.papers, orders: written },
+  })
+}
+
+spec fn is_sealed_at(before: Market, after: Market, at: Int) -> Bool {
+  seat = before.seats.get(at) else return false
+  differs_only_at(before, after, at, Seat { ..seat, is_sealed: true })
+}
+
+// Whether dawn came if everyone had sealed, and otherwise nothing happened.
+spec fn waits_for_last_seal(before: Market, after: Market, now: Moment) -> Bool {
+  if every seat in before.seats { seat.is_sealed } {
+    is_dawn(before, after, now)
+  } else {
+    after == before
+  }
+}
+
+// Whether this key's seat was sealed as it stood.
+pub spec fn is_handed_in(before: Market, after: Market, key: KeyHash, now: Moment) -> Bool {
+  at = seat_opened_by(before, key) else return false
+  any sealed: Market {
+    is_sealed_at(before, sealed, at) and waits_for_last_seal(sealed, after, now)
+  }
+}
+
+// Whether this seat was given up. The house writes its sheet only if that was still open.
+pub spec fn has_left(before: Market, after: Market, at: Int, now: Moment) -> Bool {
+  seat = before.seats.get(at) else return false
+  if before.phase is :gathering {
+    return after.seats == before.seats.without(at) and differs_only_in_seats(before, after)
+  }
+
+  if before.phase is :over or seat.is_sealed {
+    return differs_only_at(before, after, at, Seat { ..seat, key: none })
+  }
+
+  any sealed: Market {
+    is_taken_over(before, sealed, at) and waits_for_last_seal(sealed, after, now)
+  }
+}
+
+spec fn is_taken_over(before: Market, after: Market, at: Int) -> Bool {
+  seat = before.seats.get(at) else return false
+  sheet = after.seats.get(at)?.papers.orders else return false
+  papers = Papers { ..seat.papers, orders: sheet }
+  differs_only_at(before, after, at, Seat { ..seat, key: none, is_sealed: true, papers })
+}
+
 // ## Dawn
 
 // Whether one auction was held, on each seat's own orders, and the game took on just its results.
