@@ -57,6 +57,8 @@ pub type Market {
   pub readonly line: List<Size> = [],  // the seats, in order of priority
   pub readonly past: List<Morning> = [],
 } where seats.size <= max_seats
+  // Whatever anyone does, sealed orders reach the dawn unchanged.
+  claim every pub method { keeps_sealed_orders(old self, self) }
 
 pub Market is store.Row
 

@@ -1,6 +1,30 @@
 // What each change to a game has to do, for `Market`'s methods to be proved against.
 part of market
 
+// ## What nothing may do
+
+// Whether each sealed runner still waits for the same lots with the same orders and purse, or has
+// come back from one dawn with an account of just those orders.
+pub spec fn keeps_sealed_orders(before: Market, after: Market) -> Bool {
+  if before.phase is not :writing { return true }
+  after.seats.size == before.seats.size and every at, seat in before.seats {
+    if not seat.is_sealed {
+      true
+    } else if after.past.size == before.past.size {
+      after.phase is :writing
+        and after.lots == before.lots
+        and after.line == before.line
+        and after.seats[at].is_sealed
+        and after.seats[at].purse == seat.purse
+        and after.seats[at].papers == seat.papers
+    } else {
+      after.past.size == before.past.size + 1
+        and after.seats[at].papers.traces.last() is some(account)
+        and account.map(entry => entry.order) == seat.papers.orders
+    }
+  }
+}
+
 // ## What an owner can do
 
 pub spec fn seat_opened_by(game: Market, key: KeyHash) -> Int? {
