@@ -170,6 +170,8 @@ pub fn Auction.run(self) -> Outcome {
   }
 
   claim result.line == line_after(@line, result.sales)
+  claim every runner in 0..@runners.size { result.line.has(runner) }
+  claim every runner in result.line { runner < @runners.size }
 
   // The buyer went by its lowest-numbered order that could buy, and took the cheapest lot that fit.
   claim every at, sale in result.sales { is_first_choice(self, result.sales[..at], sale) }

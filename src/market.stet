@@ -57,6 +57,19 @@ pub type Market {
   pub readonly line: List<Size> = [],  // the seats, in order of priority
   pub readonly past: List<Morning> = [],
 } where seats.size <= max_seats
+  // A dawn relies on these, so that it can't panic and leave its market stuck.
+  claim match @phase {
+    :gathering => @past.size == 0
+    :writing => @past.size < @length.mornings
+    :over => @past.size == @length.mornings
+  }
+  claim if @phase is not :gathering {
+    every at in 0..@seats.size { @line.has(at) } and every at in @line { at < @seats.size }
+  }
+  claim every seat in @seats {
+    seat.papers.traces.size == @past.size
+      and seat.purse <= allowance * (@past.size + if @phase is :writing { 1 } else { 0 })
+  }
   // Whatever anyone does, sealed orders reach the dawn unchanged.
   claim every pub method { keeps_sealed_orders(old self, self) }
 
@@ -117,6 +130,10 @@ pub fn Market.start(edit self, length: Length, now: Moment, edit rng: Rng) {
 // ## Before dawn
 
 fn Market.begin_morning(edit self, now: Moment, edit rng: Rng) {
+  proved require @past.size < @length.mornings
+  proved require every seat in @seats { seat.purse <= allowance * @past.size }
+  proved require every at in 0..@seats.size { @line.has(at) }
+    and every at in @line { at < @seats.size }
   claim @phase is :writing and @due == now + 1m * @length.minutes
   claim @length == old @length and @line == old @line and @past == old @past
   claim @seats.size == old @seats.size
@@ -195,6 +212,8 @@ fn Seat.runner(self) -> Runner { Runner { purse: @purse, orders: @papers.orders 
 
 // Returns what this owner's orders would do if no other runner came.
 pub fn Market.rehearse(self, key: KeyHash) -> List<Entry> {
+  claim never panics
+
   @check_writing()
   alone = Auction { lots: @lots, runners: [@seats[@seat_of(key)].runner()], line: [0] }
   fates.trace_orders(alone, alone.run().sales, 0)
@@ -202,6 +221,7 @@ pub fn Market.rehearse(self, key: KeyHash) -> List<Entry> {
 
 // An empty sheet needs a `pass`, or a seal that just missed the dawn would waste the next morning.
 pub fn Market.seal(edit self, key: KeyHash, now: Moment, edit rng: Rng) {
+  claim never panics
   claim if open_sheet(old self, key) is some(sheet) and sheet.size > 0 {
     succeeds and is_handed_in(old self, self, key, now)
   } else {
@@ -214,6 +234,7 @@ pub fn Market.seal(edit self, key: KeyHash, now: Moment, edit rng: Rng) {
 }
 
 pub fn Market.pass(edit self, key: KeyHash, now: Moment, edit rng: Rng) {
+  claim never panics
   claim if open_sheet(old self, key) is some(sheet) and sheet.size == 0 {
     succeeds and is_handed_in(old self, self, key, now)
   } else {
@@ -227,6 +248,7 @@ pub fn Market.pass(edit self, key: KeyHash, now: Moment, edit rng: Rng) {
 
 // The last owner to finish brings the dawn.
 fn Market.finish_writing(edit self, at: Size, now: Moment, edit rng: Rng) {
+  proved require @phase is :writing
   claim any sealed: Market {
     is_sealed_at(old self, sealed, at) and waits_for_last_seal(sealed, self, now)
   }
@@ -239,6 +261,7 @@ fn Market.finish_writing(edit self, at: Size, now: Moment, edit rng: Rng) {
 
 // Once a game has started, the house takes the restaurant over, so that the others needn't wait.
 pub fn Market.leave(edit self, key: KeyHash, now: Moment, edit rng: Rng) {
+  claim never panics
   claim if seat_opened_by(old self, key) is some(seat) {
     succeeds and has_left(old self, self, seat, now)
   } else {
@@ -264,6 +287,7 @@ pub fn Market.is_deserted(self) -> Bool { @seats.all(seat => seat.is_house()) }
 
 // At the deadline, each runner leaves with whatever has been written, sealed or not.
 pub fn Market.keep_time(edit self, now: Moment, edit rng: Rng) {
+  claim never panics
   claim if old @phase is :writing and now >= old @due {
     is_dawn(old self, self, now)
   } else {
@@ -276,7 +300,10 @@ pub fn Market.keep_time(edit self, now: Moment, edit rng: Rng) {
 pub fn Market.has_expired(self, now: Moment) -> Bool { @phase is not :writing and now >= @due }
 
 fn Market.hold_auction(edit self, now: Moment, edit rng: Rng) {
+  proved require @phase is :writing
   claim is_dawn(old self, self, now)
+  claim never panics
+  claim terminates
 
   spec before = self
   held = Auction { lots: @lots, runners: @seats.map(seat => seat.runner()), line: @line }
