@@ -107,8 +107,11 @@ fn Session.speciality(self) -> Menu? {
 fn Session.open(edit self, name: Name, restaurant: Name) -> Text {
   if not rate.spend(openings, "{@source}", 1) { fail Refusal.too_many_openings }
   key = names.new_key()
-  opened = Market(restaurant, names.hash_key(key), Clock.now())
-  database.change(rules.no_caller(), (state, _) => state.open(name, opened))
+  hash = names.hash_key(key)
+  database.change(rules.no_caller(), (state, tx) => {
+    state.open(name, Market(restaurant, hash, tx.now))
+  })
+
   @sit_down(name, key)
 }
 

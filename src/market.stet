@@ -72,6 +72,11 @@ pub type Market {
   }
   // Whatever anyone does, sealed orders reach the dawn unchanged.
   claim every pub method { keeps_sealed_orders(old self, self) }
+  // Nor can anyone rewrite a past morning, or make or lose a coin.
+  claim every pub method { (old @past).is_prefix_of(@past) }
+  claim every pub method {
+    if has_true_books(old self) { has_true_books(self) }
+  }
 
 pub Market is store.Row
 
@@ -302,6 +307,7 @@ pub fn Market.has_expired(self, now: Moment) -> Bool { @phase is not :writing an
 fn Market.hold_auction(edit self, now: Moment, edit rng: Rng) {
   proved require @phase is :writing
   claim is_dawn(old self, self, now)
+  claim if has_true_books(old self) { has_true_books(self) }
   claim never panics
   claim terminates
 
@@ -334,9 +340,14 @@ fn Market.hold_auction(edit self, now: Moment, edit rng: Rng) {
   @past.push(Morning { lots: held.lots, sales, dinners })
   @line = outcome.line
 
-  if @past.size < @length.mornings { return @begin_morning(now, edit rng) }
-  @phase = :over
-  @due = now + keep_unplayed
+  if @past.size < @length.mornings {
+    @begin_morning(now, edit rng)
+  } else {
+    @phase = :over
+    @due = now + keep_unplayed
+  }
+
+  proof dawn_keeps_the_books(before, self, now)
 }
 
 // Pays for the runner's basket, cooks it, and leaves a clean sheet for the next morning.
@@ -363,12 +374,22 @@ pub fn Market.leaders(self) -> List<Size> {
   seats.filter(seat => seats.all(other => @standing(other) <= @standing(seat)))
 }
 
+fn Morning.spent_by(self, seat: Size) -> Int {
+  claim never panics
+  claim result == paid_in_public(@sales, seat) and 0 <= result <= 99 * @sales.size
+
+  @sales.filter(sale => sale.buyer == seat).sum(sale => sale.price)
+}
+
 // Whether each purse is what it was given, less the public prices of what it bought.
 pub fn Market.books_balance(self) -> Bool {
+  claim never panics
+  claim terminates
+  claim result == has_true_books(self)
+
   mornings_begun = @past.size + if @phase is :writing { 1 } else { 0 }
-  sales = @past.flat_map(morning => morning.sales)
   for at, seat in @seats {
-    paid = sales.filter(sale => sale.buyer == at).sum(sale => sale.price)
+    paid = @past.sum(morning => morning.spent_by(at))
     if seat.purse != mornings_begun * allowance - paid { return false }
   }
 

@@ -25,6 +25,62 @@ pub spec fn keeps_sealed_orders(before: Market, after: Market) -> Bool {
   }
 }
 
+// Whether each purse is its allowances, less the public prices of its purchases.
+pub spec fn has_true_books(game: Market) -> Bool {
+  allowances = game.past.size + if game.phase is :writing { 1 } else { 0 }
+  every at, seat in game.seats {
+    seat.purse + game.past.sum(morning => paid_in_public(morning.sales, at)) == 40 * allowances
+  }
+}
+
+spec fn paid_in_public(sales: [PublicSale], buyer: Int) -> Int {
+  sales.filter(sale => sale.buyer == buyer).sum(sale => sale.price)
+}
+
+proof fn public_prices_add_up(sales: [Sale], published: [PublicSale], buyer: Int) {
+  require are_published(sales, published)
+  claim paid_in_public(published, buyer) == auction.total_paid(sales, buyer)
+
+  if sales.size > 0 {
+    public_prices_add_up(sales[..sales.size - 1], published[..sales.size - 1], buyer)
+  }
+}
+
+proof fn dawn_keeps_the_books(before: Market, after: Market, now: Moment) {
+  require before.phase is :writing and is_dawn(before, after, now)
+  claim if has_true_books(before) { has_true_books(after) }
+
+  prove every held: Auction {
+    if has_results(before, after, held, held.run()) and has_true_books(before) {
+      has_true_books(after)
+    }
+  } by {
+    results_keep_the_books(before, after, now, held, held.run())
+  }
+}
+
+proof fn results_keep_the_books(
+  before: Market,
+  after: Market,
+  now: Moment,
+  held: Auction,
+  outcome: auction.Outcome,
+) {
+  require before.phase is :writing and is_next_morning(before, after, now)
+  require has_results(before, after, held, outcome)
+  claim if has_true_books(before) { has_true_books(after) }
+
+  morning = after.past[before.past.size]
+  prove after.past == before.past + [morning]
+  prove every at in 0..after.seats.size {
+    after.past.sum(each => paid_in_public(each.sales, at))
+      == before.past.sum(each => paid_in_public(each.sales, at))
+        + auction.total_paid(outcome.sales, at)
+  } by {
+    public_prices_add_up(outcome.sales, morning.sales, at)
+  }
+}
+
 // ## What an owner can do
 
 pub spec fn seat_opened_by(game: Market, key: KeyHash) -> Int? {

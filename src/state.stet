@@ -35,19 +35,33 @@ pub State is saved_state.Stored {
 
     tx.guard_rule("each purse is its allowances less its purchases", books_balance)
 
+    // That guard would keep a market from its dawn for good, so no change may be able to trip it.
+    if not tx.skips_proof {
+      proved require if before.has_true_books() { after.has_true_books() }
+    }
+
     past_is_fixed = after.markets.all_changes(before.markets, (_, earlier, later) => {
       (some(was), some(now)) = (earlier, later) else return true
       now.past.first_items(was.past.size) == was.past
     })
 
-    tx.guard_rule("a morning's result never changes", past_is_fixed)
+    kept_past_is_fixed = tx.keeps_rule("a morning's result never changes", past_is_fixed)
+    proved require kept_past_is_fixed
   }
 }
 
-pub fn State.open(edit self, name: Name, take market: Market) {
+spec fn State.has_true_books(self) -> Bool {
+  every name: Name {
+    if @markets.row(name) is some(game) { market.has_true_books(game) }
+  }
+}
+
+pub proof fn new_state_has_true_books() { claim State {}.has_true_books() }
+
+pub fn State.open(edit self, name: Name, take game: Market) {
   if @markets.has(name) { fail Refusal.market_exists }
   if @markets.size() >= max_markets { fail Refusal.server_full }
-  @markets.insert(name, market)
+  @markets.insert(name, game)
 }
 
 pub fn State.market(self, name: Name) -> Market {
