@@ -7,6 +7,7 @@ import system
 import tasks
 import server/listener
 import server/saved_state
+import ./secrecy
 import ./state { database }
 import ./talk
 import ./timekeeper

@@ -370,8 +370,12 @@ pub fn Market.score(self, seat: Size) -> Int { @past.sum(morning => morning.dinn
 pub fn Market.standing(self, seat: Size) -> (Int, Int) { (@score(seat), @seats[seat].purse) }
 
 pub fn Market.leaders(self) -> List<Size> {
-  seats: List<Size> = List.filled_by(@seats.size, at => at)
-  seats.filter(seat => seats.all(other => @standing(other) <= @standing(seat)))
+  best_placed(List.filled_by(@seats.size, at => @standing(at)))
+}
+
+fn best_placed(standings: [(Int, Int)]) -> List<Size> {
+  seats: List<Size> = List.filled_by(standings.size, at => at)
+  seats.filter(seat => standings.all(other => other <= standings[seat]))
 }
 
 fn Morning.spent_by(self, seat: Size) -> Int {

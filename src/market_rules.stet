@@ -159,6 +159,20 @@ spec fn is_taken_over(before: Market, after: Market, at: Int) -> Bool {
   differs_only_at(before, after, at, Seat { ..seat, key: none, is_sealed: true, papers })
 }
 
+// ## What an owner may know
+
+// Whether two games differ only in the orders, specialities and accounts of seats that this key
+// doesn't open.
+pub spec fn differ_only_in_secrets(a: Market, b: Market, key: KeyHash) -> Bool {
+  (a.phase, a.due, a.length, a.lots, a.line, a.past)
+      == (b.phase, b.due, b.length, b.lots, b.line, b.past)
+    and a.seats.size == b.seats.size
+    and every at, seat in a.seats {
+      b.seats[at]
+        == if seat.key == key { seat } else { Seat { ..seat, papers: b.seats[at].papers } }
+    }
+}
+
 // ## Dawn
 
 // Whether one auction was held, on each seat's own orders, and the game took on just its results.

@@ -18,13 +18,11 @@ pub fn progress(game: Market) -> Progress {
 // Returns whole lines, each marked with "*". A player who has just sat down has `heard` nothing,
 // and is told of the latest morning only.
 pub fn since(heard: Progress?, game: Market, key: KeyHash, now: Moment) -> Text {
-  if heard == progress(game) { return "" }
+  current = progress(game)
+  if heard == current { return "" }
 
-  var text = ""
   first_unheard = heard?.mornings_held else max(game.past.size - 1, 0)
-  for at in first_unheard..game.past.size {
-    text.add("{views.sales(game, at + 1)}\n{views.basket(game, key, at + 1)}\n")
-  }
+  var text = views.mornings_from(game, key, first_unheard)
 
   is_new_morning = heard?.phase != game.phase or first_unheard < game.past.size
   match game.phase {
@@ -33,17 +31,25 @@ pub fn since(heard: Progress?, game: Market, key: KeyHash, now: Moment) -> Text 
       if not game.past.is_empty() { text.add("{views.scores(game)}\n") }
       text.add(views.board(game, key, now))
       if game.seats.any(seat => seat.is_sealed and not seat.is_house()) {
-        text.add(still_writing(game))
+        text.add(still_writing(current))
       }
     }
-    :writing => text.add(still_writing(game))
+    :writing => text.add(still_writing(current))
     :over => text.add("The game is over.\n{views.scores(game)}")
   }
 
+  marked(text)
+}
+
+fn marked(text: Str) -> Text {
   text.lines().map(line => if line.is_empty() { "*\n" } else { "* {line}\n" }).join("")
 }
 
-fn still_writing(game: Market) -> Text {
-  writers = game.seats.filter(seat => not seat.is_sealed).map(seat => "{seat.name}")
+fn still_writing(current: Progress) -> Text {
+  var writers = List<Text>()
+  for at, name in current.names {
+    if not current.sealed[at] { writers.push(name) }
+  }
+
   "Still writing: {writers.join(", ")}.\n"
 }

@@ -1,9 +1,11 @@
-// What players are shown.
+// What players are shown. A helper with a loop is given just the facts that it shows, and not the
+// game, so that secrecy.stet can prove that the text doesn't depend on anyone else's secrets.
 import unicode { Align }
 import ./fates { Entry }
 import ./kitchen { Dinner, Menu }
-import ./market { Market, Seat }
+import ./market { Market, Morning, Phase, Seat }
 import ./names { KeyHash, Name }
+import ./orders { Order }
 import ./refusal { Refusal }
 
 // Rows are indented, so a name can never pass for the "ok" that ends a reply.
@@ -76,7 +78,10 @@ pub fn board(game: Market, key: KeyHash, now: Moment) -> Text {
 
 pub fn sheet(game: Market, key: KeyHash) -> Text {
   game.check_writing()
-  written = game.papers(key).orders
+  sheet_text(game.papers(key).orders)
+}
+
+fn sheet_text(written: [Order]) -> Text {
   if written.is_empty() { return "You have written no orders.\n" }
   var text = ""
   for at, order in written { text.add("  {at + 1}. {order.describe()}\n") }
@@ -134,10 +139,13 @@ fn find_morning(game: Market, number: Int?) -> Size {
 
 pub fn sales(game: Market, number: Int?) -> Text {
   at = find_morning(game, number)
-  morning = game.past[at]
+  sales_text(at, game.past[at], game.seats.map(seat => seat.name))
+}
+
+fn sales_text(at: Size, morning: Morning, restaurants: [Name]) -> Text {
   var rows: List<List<Text>> = [["tick", "lot", "fish", "price", "buyer"]]
   for sale in morning.sales {
-    buyer = "{game.seats[sale.buyer].name}{if sale.was_tie { " (won a tie)" } else { "" }}"
+    buyer = "{restaurants[sale.buyer]}{if sale.was_tie { " (won a tie)" } else { "" }}"
     fish = morning.lots[sale.lot].fish.name
     rows.push(["{sale.tick}", "{sale.lot + 1}", fish, "{sale.price}", buyer])
   }
@@ -151,7 +159,7 @@ pub fn sales(game: Market, number: Int?) -> Text {
     "The sales of morning {at + 1}:\n{columns(rows, [:right, :right, :left, :right, :left])}"
   text.add("That evening:\n")
   for seat, dinner in morning.dinners {
-    text.add("  {game.seats[seat].name} served {dinner_text(dinner)}\n")
+    text.add("  {restaurants[seat]} served {dinner_text(dinner)}\n")
   }
 
   text
@@ -159,26 +167,64 @@ pub fn sales(game: Market, number: Int?) -> Text {
 
 pub fn basket(game: Market, key: KeyHash, number: Int?) -> Text {
   at = find_morning(game, number)
-  dinner = game.past[at].dinners[game.seat_of(key)]
+  basket_text(at, game.papers(key).traces[at], game.past[at].dinners[game.seat_of(key)])
+}
+
+fn basket_text(at: Size, entries: [Entry], dinner: Dinner) -> Text {
   """
     Your runner's account of morning {at + 1}:
-    {trace_text(game.papers(key).traces[at])}You served {dinner_text(dinner)}.
+    {trace_text(entries)}You served {dinner_text(dinner)}.
 
     """
 }
 
+// The sales and this owner's basket, for each morning from position `first` on.
+pub fn mornings_from(game: Market, key: KeyHash, first: Size) -> Text {
+  restaurants = game.seats.map(seat => seat.name)
+  mornings_text(first, game.past, restaurants, game.seat_of(key), game.papers(key).traces)
+}
+
+fn mornings_text(
+  first: Size,
+  past: [Morning],
+  restaurants: [Name],
+  seat: Size,
+  traces: [List<Entry>],
+) -> Text {
+  var text = ""
+  for at in first..past.size {
+    text.add("{sales_text(at, past[at], restaurants)}\n")
+    text.add("{basket_text(at, traces[at], past[at].dinners[seat])}\n")
+  }
+
+  text
+}
+
+data Tally { label: Text, points: Int, coins: Size, is_sealed: Bool }
+
 pub fn scores(game: Market) -> Text {
+  tallies = List.filled_by(game.seats.size, at => Tally {
+    label: label(game.seats[at]),
+    points: game.score(at),
+    coins: game.seats[at].purse,
+    is_sealed: game.seats[at].is_sealed,
+  })
+
+  scores_text(tallies, game.phase, game.leaders())
+}
+
+fn scores_text(tallies: [Tally], phase: Phase, leaders: [Size]) -> Text {
   var rows: List<List<Text>> = [["restaurant", "points", "coins", ""]]
-  seats: List<Size> = List.filled_by(game.seats.size, at => at)
-  for at in seats.sorted_by(at => (-game.score(at), -game.seats[at].purse)) {
-    seat = game.seats[at]
-    note = match game.phase {
+  seats: List<Size> = List.filled_by(tallies.size, at => at)
+  for at in seats.sorted_by(at => (-tallies[at].points, -tallies[at].coins)) {
+    tally = tallies[at]
+    note = match phase {
       :gathering => ""
-      :writing => if seat.is_sealed { "sealed" } else { "writing" }
-      :over => if game.leaders().has(at) { "wins" } else { "" }
+      :writing => if tally.is_sealed { "sealed" } else { "writing" }
+      :over => if leaders.has(at) { "wins" } else { "" }
     }
 
-    rows.push([label(seat), "{game.score(at)}", "{seat.purse}", note])
+    rows.push([tally.label, "{tally.points}", "{tally.coins}", note])
   }
 
   columns(rows, [:left, :right, :right, :left])

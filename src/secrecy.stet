@@ -1,0 +1,71 @@
+// Proves that what an owner is shown doesn't depend on the other seats' orders, specialities or
+// accounts. Nothing calls this code.
+import ./market { differ_only_in_secrets, Market }
+import ./names { KeyHash }
+import ./news { Progress }
+import ./refusal { Refusal }
+import ./views
+
+// Each view that commands.stet takes of a game. Add a case for a new one.
+pub type View =
+  | seat_names
+  | menus
+  | board(now: Moment)
+  | sheet
+  | rehearsal
+  | sales(morning: Int?)
+  | basket(morning: Int?)
+  | scores
+
+type Answer = shown(Text) | refused(Refusal)
+
+fn answer(show: fn() -> Text fails Refusal) -> Answer {
+  :shown(show() catch reason { return :refused(reason) })
+}
+
+fn text_of(view: View, game: Market, key: KeyHash) -> Text {
+  match view {
+    :seat_names => views.seat_names(game)
+    :menus => views.menus(game.papers(key).speciality)
+    :board(now) => views.board(game, key, now)
+    :sheet => views.sheet(game, key)
+    :rehearsal => views.rehearsal(game, key)
+    :sales(morning) => views.sales(game, morning)
+    :basket(morning) => views.basket(game, key, morning)
+    :scores => views.scores(game)
+  }
+}
+
+pub fn no_view_tells_a_secret(a: Market, b: Market, key: KeyHash, view: View) -> Bool
+    fails nothing {
+  proved require differ_only_in_secrets(a, b, key)
+  claim result
+
+  answer(() => text_of(view, a, key)) == answer(() => text_of(view, b, key))
+}
+
+// `progress` decides when news is sent, and `since` what it says.
+pub fn no_news_tells_a_secret(
+  a: Market,
+  b: Market,
+  key: KeyHash,
+  heard: Progress?,
+  now: Moment,
+) -> Bool fails nothing {
+  proved require differ_only_in_secrets(a, b, key)
+  claim result
+
+  // The news is put together from these views, so they're compared first.
+  first = heard?.mornings_held else max(a.past.size - 1, 0)
+  has_same_mornings = answer(() => views.mornings_from(a, key, first))
+    == answer(() => views.mornings_from(b, key, first))
+  has_same_scores = views.scores(a) == views.scores(b)
+  has_same_board = answer(() => views.board(a, key, now)) == answer(() => views.board(b, key, now))
+  has_same_names = views.seat_names(a) == views.seat_names(b)
+  prove has_same_mornings and has_same_scores and has_same_board and has_same_names
+  prove a.seats.any(seat => seat.is_sealed and not seat.is_house())
+    == b.seats.any(seat => seat.is_sealed and not seat.is_house())
+
+  news.progress(a) == news.progress(b)
+    and answer(() => news.since(heard, a, key, now)) == answer(() => news.since(heard, b, key, now))
+}
