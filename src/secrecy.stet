@@ -1,8 +1,10 @@
 // Proves that what an owner is shown doesn't depend on the other seats' orders, specialities or
 // accounts. Nothing calls this code.
-import ./market { differ_only_in_secrets, Market }
-import ./names { KeyHash }
+import random
+import ./market { differ_only_in_secrets, Length, Market }
+import ./names { KeyHash, Name }
 import ./news { Progress }
+import ./orders { Order }
 import ./refusal { Refusal }
 import ./views
 
@@ -68,4 +70,63 @@ pub fn no_news_tells_a_secret(
 
   news.progress(a) == news.progress(b)
     and answer(() => news.since(heard, a, key, now)) == answer(() => news.since(heard, b, key, now))
+}
+
+// ## Changes
+
+// Each change that commands.stet makes to a game. Add a case for a new one.
+pub type Move =
+  | join(Name)
+  | add_rival
+  | start(Length)
+  | write(Order)
+  | cancel(number: Int)
+  | seal
+  | pass
+  | leave
+
+fn refusal_of(move: Move, edit game: Market, key: KeyHash, now: Moment, seed: Int) -> Refusal? {
+  var rng = random.new(seed)
+  {
+    match move {
+      :join(name) => game.join(name, key)
+      :add_rival => game.add_rival()
+      :start(length) => game.start(length, now, edit rng)
+      :write(order) => game.write(key, order)
+      :cancel(number) => game.cancel(key, number)
+      :seal => game.seal(key, now, edit rng)
+      :pass => game.pass(key, now, edit rng)
+      :leave => game.leave(key, now, edit rng)
+    }
+  } catch reason {
+    return reason
+  }
+
+  none
+}
+
+pub fn no_refusal_tells_a_secret(
+  edit a: Market,
+  edit b: Market,
+  key: KeyHash,
+  move: Move,
+  now: Moment,
+  seed: Int,
+) -> Bool fails nothing {
+  proved require differ_only_in_secrets(a, b, key)
+  claim result
+
+  refusal_of(move, edit a, key, now, seed) == refusal_of(move, edit b, key, now, seed)
+}
+
+// So nobody else can tell that an order was written or canceled.
+pub proof fn a_sheet_is_a_secret(
+  before: Market,
+  after: Market,
+  writer: KeyHash,
+  sheet: [Order],
+  viewer: KeyHash,
+) {
+  require market.is_rewritten(before, after, writer, sheet) and viewer != writer
+  claim differ_only_in_secrets(before, after, viewer)
 }
