@@ -51,7 +51,7 @@ fn random_order(edit rng: Rng) -> Order {
 
 pub const midnight = Moment.epoch()
 
-pub fn key(seat: Int) -> KeyHash { names.hash_key("key {seat}") }
+pub fn key(seat: Int) -> KeyHash { names.hash_key("key-{seat}") }
 
 // A game of three mornings, in which `key(n)` opens seat n.
 pub fn started(seats: Int, seed: Int) -> Market {

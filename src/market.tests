@@ -2,6 +2,11 @@ import random
 import ./helpers { key, lot, midnight, order, started }
 import ./views
 
+// Lets another module's test choose a secret that a game would deal at random.
+pub fn set_speciality(edit game: Market, seat: Size, speciality: Menu) {
+  game.seats[seat].papers.speciality = speciality
+}
+
 test "a game needs two restaurants, starts once, and then takes nobody else" {
   var rng = random.new(1), game = Market("ann", key(0), midnight)
   expect game.start(Length { mornings: 3 }, midnight, edit rng) fails :too_few_seats
