@@ -50,14 +50,15 @@ pub fn Session.run(edit self, command: Command) -> Text {
     }
     :board => "{@show((game, key) => views.board(game, key, Clock.now()))}ok"
     :menus => "{views.menus(@speciality())}ok"
-    :buy(order) => {
-      @change((game, key, _, _) => game.write(key, order))
-      "{@show(views.sheet)}ok"
-    }
-    :cancel(number) => {
-      @change((game, key, _, _) => game.cancel(key, number))
-      "{@show(views.sheet)}ok"
-    }
+    // These two read the sheet inside the change, since a dawn may clear it before that's on disk.
+    :buy(order) => @change((game, key, _, _) => {
+      game.write(key, order)
+      "{views.sheet(game, key)}ok"
+    })
+    :cancel(number) => @change((game, key, _, _) => {
+      game.cancel(key, number)
+      "{views.sheet(game, key)}ok"
+    })
     :orders => "{@show(views.sheet)}ok"
     :rehearse => "{@show(views.rehearsal)}ok"
     :seal => {
@@ -81,10 +82,10 @@ fn Session.show(self, view: fn(Market, KeyHash) -> Text fails Refusal) -> Text {
   view(database.state().market(seat.market), seat.key)
 }
 
-fn Session.change(
+fn Session.change<T: Copy + Owned>(
   self,
-  make_edit: pure fn(edit Market, KeyHash, Moment, edit Rng) fails Refusal uses nothing,
-) {
+  make_edit: pure fn(edit Market, KeyHash, Moment, edit Rng) -> T fails Refusal uses nothing,
+) -> T {
   seat = @seat()
   database.change(rules.no_caller(), (state, tx) => {
     var rng = random.new(Random.below(Int.max_value()))

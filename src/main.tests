@@ -201,6 +201,27 @@ test "a seal that races the deadline doesn't bring a second dawn" {
   })
 }
 
+test "an order that just beats the dawn is confirmed, even on the last morning" {
+  with_server(() => {
+    _ = start_game("start {each(1, 2)} 1")
+    _ = send("ann", "buy hake at 3")
+    wait(57s)
+    set_disk_fault(:slow(4s))
+
+    // While the first line is being saved, the second and the dawn queue up and are saved together.
+    (line, sheet) = each(
+      ("buy cod at 3", "  1. buy hake at 3\n  2. buy cod at 3\n"),
+      ("cancel 1", "You have written no orders.\n"),
+    )
+    _ = write_bytes("bo", "buy sole at 3\n", 100ms)
+    _ = write_bytes("ann", "{line}\n", 100ms)
+    wait(20s)
+    heard = listen("ann")
+    expect heard.starts_with("{sheet}ok\n* The sales of morning 1:")
+    expect heard.contains("2. buy cod at 3: ") or heard.contains("*   no orders")
+  })
+}
+
 test "a market that never starts is cleared away, and its keys don't open the next of that name" {
   with_server(() => {
     ann = sit("ann", "open quay ann")

@@ -68,10 +68,15 @@ pub fn State.market(self, name: Name) -> Market {
   @markets.get(name) else fail Refusal.no_such_market
 }
 
-pub fn State.edit_market(edit self, name: Name, make_edit: fn(edit Market) fails Refusal) {
+pub fn State.edit_market<T: Owned>(
+  edit self,
+  name: Name,
+  make_edit: fn(edit Market) -> T fails Refusal,
+) -> T {
   var game = @market(name)
-  make_edit(edit game)
+  answer = make_edit(edit game)
   if game.is_deserted() { @markets.remove(name) } else { @markets.put(name, game) }
+  answer
 }
 
 pub fn State.markets_with_room(self) -> List<(Name, Market)> {
