@@ -38,10 +38,14 @@ pub spec fn is_true_fate(
         any sale in sales { sale.lot == at and sale.price > written.limit }
       }
     }
-    :held_back(condition) => written.conditions.has(condition)
-      and any made in 0..=sales.size { not auction.obeys(condition, sales[..made], runner) }
-    :short_of_money(coins_left) => coins_left < written.limit and any made in 0..=sales.size {
-      coins_left == owner.purse - auction.total_paid(sales[..made], runner)
+    :held_back(condition) => written.conditions.has(condition) and any exit: Exit {
+      was_a_chance(held, sales, written, exit)
+        and not auction.obeys(condition, sales[..exit.sales_before], runner)
+    }
+    :short_of_money(coins_left) => any exit: Exit {
+      was_a_chance(held, sales, written, exit)
+        and coins_left == owner.purse - auction.total_paid(sales[..exit.sales_before], runner)
+        and coins_left < exit.price
     }
     :lost_tie => any at, sale in sales {
       auction.is_eligible(held, sales[..at], sale.tick, runner, order, sale.lot)
@@ -54,6 +58,13 @@ pub spec fn is_true_fate(
         and sale.order == other
     }
   }
+}
+
+// Whether this is how a lot of the order's fish left the market, at a price within its limit.
+spec fn was_a_chance(held: Auction, sales: [Sale], written: Order, exit: Exit) -> Bool {
+  is_true_exit(held, sales, exit)
+    and held.lots[exit.lot].fish == written.fish
+    and exit.price <= written.limit
 }
 
 // Whether the lot was on offer at that moment and price, and then was sold, or else was withdrawn

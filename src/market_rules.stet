@@ -210,7 +210,8 @@ spec fn has_results(
 ) -> Bool {
   morning = after.past.last() else return false
   next_allowance = if after.phase is :writing { 40 } else { 0 }
-  after.line == outcome.line
+  auction.is_full_record(held, outcome.sales)
+    and after.line == outcome.line
     and morning.lots == held.lots
     and are_published(outcome.sales, morning.sales)
     and after.seats.size == before.seats.size
@@ -271,4 +272,83 @@ spec fn is_same_restaurant(before: Seat, after: Seat) -> Bool {
   after.name == before.name
     and after.papers.speciality == before.papers.speciality
     and after.papers.traces == before.papers.traces
+}
+
+// ## What a player can check after a dawn
+
+spec fn tells_of(entry: Entry, sale: PublicSale) -> Bool {
+  entry.fate == :bought(sale.lot, sale.price, sale.tick)
+}
+
+// Whether the seat's public purchases and its BOUGHT lines match one to one, and each line is under
+// an order that the owner wrote, for that fish and at least that price.
+spec fn can_trace(sheet: [Order], account: [Entry], morning: Morning, buyer: Int) -> Bool {
+  account.map(entry => entry.order) == sheet
+    and every entry in account {
+      if entry.fate is :bought(_, _, _) {
+        any sale in morning.sales {
+          sale.buyer == buyer
+            and tells_of(entry, sale)
+            and sale.price <= entry.order.limit
+            and morning.lots.get(sale.lot)?.fish == entry.order.fish
+        }
+      }
+    }
+    and every sale in morning.sales {
+      if sale.buyer == buyer {
+        any entry in account { tells_of(entry, sale) }
+      }
+    }
+    and every at, entry in account {
+      if entry.fate is :bought(_, _, _) {
+        every other in account[..at] { other.fate != entry.fate }
+      }
+    }
+}
+
+pub proof fn every_purchase_can_be_traced(before: Market, after: Market, now: Moment, seat: Size) {
+  require is_dawn(before, after, now) and seat < before.seats.size
+  claim can_trace(
+    before.seats[seat].papers.orders,
+    after.seats[seat].papers.traces[before.past.size],
+    after.past[before.past.size],
+    seat,
+  )
+
+  sheet = before.seats[seat].papers.orders
+  account = after.seats[seat].papers.traces[before.past.size]
+  morning = after.past[before.past.size]
+  prove every held: Auction {
+    if is_auction_of(before, held) and has_results(before, after, held, held.run()) {
+      can_trace(sheet, account, morning, seat)
+    }
+  } by {
+    true_account_can_be_traced(held, held.run().sales, account, morning, seat)
+  }
+}
+
+proof fn true_account_can_be_traced(
+  held: Auction,
+  sales: [Sale],
+  account: [Entry],
+  morning: Morning,
+  seat: Size,
+) {
+  require auction.is_full_record(held, sales) and fates.is_true_account(held, sales, seat, account)
+  require morning.lots == held.lots and are_published(sales, morning.sales)
+  claim can_trace(held.runners[seat].orders, account, morning, seat)
+
+  prove every at, sale in sales {
+    every other in sales[..at] {
+      other.lot != sale.lot and (other.runner != sale.runner or other.order != sale.order)
+    }
+  }
+
+  prove every at, sale in sales {
+    if sale.runner == seat {
+      tells_of(account[sale.order], morning.sales[at])
+        and sale.price <= account[sale.order].order.limit
+        and held.lots[sale.lot].fish == account[sale.order].order.fish
+    }
+  }
 }
