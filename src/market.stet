@@ -364,16 +364,28 @@ fn Seat.settle(edit self, held: Auction, sales: [Sale], runner: Size) -> Dinner 
 
 // ## Scores
 
-pub fn Market.score(self, seat: Size) -> Int { @past.sum(morning => morning.dinners[seat].points) }
+pub fn Market.score(self, seat: Size) -> Int {
+  claim result == points_earned(self, seat)
+
+  @past.sum(morning => morning.dinners[seat].points)
+}
 
 // Points decide, and then the coins that are left.
 pub fn Market.standing(self, seat: Size) -> (Int, Int) { (@score(seat), @seats[seat].purse) }
 
 pub fn Market.leaders(self) -> List<Size> {
+  claim every seat in 0..@seats.size {
+    result.has(seat) == every other in 0..@seats.size { not beats(self, other, seat) }
+  }
+
   best_placed(List.filled_by(@seats.size, at => @standing(at)))
 }
 
 fn best_placed(standings: [(Int, Int)]) -> List<Size> {
+  claim every seat, own in standings {
+    result.has(seat) == every other in standings { other <= own }
+  }
+
   seats: List<Size> = List.filled_by(standings.size, at => at)
   seats.filter(seat => standings.all(other => other <= standings[seat]))
 }

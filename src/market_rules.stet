@@ -352,3 +352,15 @@ proof fn true_account_can_be_traced(
     }
   }
 }
+
+// ## Who wins
+
+pub spec fn points_earned(game: Market, seat: Int) -> Int {
+  game.past.sum(morning => morning.dinners.get(seat)?.points else 0)
+}
+
+pub spec fn beats(game: Market, seat: Int, other: Int) -> Bool {
+  lead = points_earned(game, seat) - points_earned(game, other)
+  coins = game.seats.get(seat)?.purse else 0
+  lead > 0 or (lead == 0 and coins > (game.seats.get(other)?.purse else 0))
+}
