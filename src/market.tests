@@ -7,6 +7,9 @@ pub fn set_speciality(edit game: Market, seat: Size, speciality: Menu) {
   game.seats[seat].papers.speciality = speciality
 }
 
+// Lets another module's test spoil a game's books, which no method can do.
+pub fn lose_a_coin(edit game: Market, seat: Size) { game.seats[seat].purse -= 1 }
+
 test "a game needs two restaurants, starts once, and then takes nobody else" {
   var rng = random.new(1), game = Market("ann", key(0), midnight)
   expect game.start(Length { mornings: 3 }, midnight, edit rng) fails :too_few_seats

@@ -25,10 +25,9 @@ test "a dawn can be saved, but can't be taken back or replaced" {
   expect rule_broken_by(after_one_dawn(1), after_one_dawn(2)) == "a morning's result never changes"
 }
 
-test "a game can be saved only if its books balance" (game: Market) {
-  if game.books_balance() {
-    expect rule_broken_by(started(2, 1), game) is none
-  } else {
-    expect rule_broken_by(started(2, 1), game) == "each purse is its allowances less its purchases"
-  }
+test "a game can be saved only if its books balance" {
+  var game = each(started(2, 1), after_one_dawn(1))
+  expect rule_broken_by(started(2, 1), game) is none
+  market.lose_a_coin(edit game, each(0, 1))
+  expect rule_broken_by(started(2, 1), game) == "each purse is its allowances less its purchases"
 }
