@@ -20,3 +20,11 @@ test "the catch grows with the market" (seed: u32) {
   var rng = random.new(seed)
   expect [2, 6].map(restaurants => land_catch(restaurants, edit rng).size) == [8, 20]
 }
+
+test "lots open at 18 to 26, have floors of 4 to 8, and drop every 1 to 4 ticks" {
+  var rng = random.new(1)
+  lots = List.filled_by(20, _ => land_catch(6, edit rng)).join([])
+  expect Set.of(lots.map(lot => Int(lot.opening))) == Set.of([18, 19, 20, 21, 22, 23, 24, 25, 26])
+  expect Set.of(lots.map(lot => Int(lot.floor))) == Set.of([4, 5, 6, 7, 8])
+  expect Set.of(lots.map(lot => Int(lot.pace))) == Set.of([1, 2, 3, 4])
+}

@@ -112,6 +112,16 @@ test "a game can't be started from outside, and shows its lots once it has" {
   })
 }
 
+test "nothing can be played before the start, and no speciality is shown" {
+  with_server(() => {
+    _ = sit("ann", "open quay ann")
+    expect not send("ann", "menus").contains("your speciality")
+    for line in ["board", "buy cod at 9", "cancel 1", "orders", "rehearse", "seal", "pass"] {
+      expect ask("ann", line) == "no: the game hasn't started; `start` it when everyone is here"
+    }
+  })
+}
+
 test "orders are read back as the runner understands them" {
   with_server(() => {
     _ = start_game("start")
@@ -233,6 +243,18 @@ test "a market that never starts is cleared away, and its keys don't open the ne
   })
 }
 
+test "five silent minutes close a connection, unless it has a seat" {
+  with_server(() => {
+    _ = sit("ann", "open quay ann")
+    expect ask("bo", "help") == "ok"
+    wait(290s)
+    expect listen("bo") == ""
+    wait(20s)
+    expect listen("bo") == "* You've been quiet for a while. Goodbye.\n"
+    expect ask("ann", "scores") == "ok"
+  })
+}
+
 // ## The house
 
 test "one player can play against the house, and the market goes when they leave" {
@@ -297,6 +319,22 @@ test "whatever fails, confirmed orders are kept, and a dawn happens once or not 
       expect reply_to("bo again", "orders") == "  1. buy crab at 12\nok"
       expect ask("ann again", "cancel 1") == "no: your orders are sealed, and the runner has left"
     }
+  })
+}
+
+test "whatever fails at the deadline, it brings one dawn, on the confirmed orders" {
+  with_server(() => {
+    (ann, _) = start_game("start 3 60")
+    expect ask("ann", "buy cod at 12") == "ok"
+    simulate(() => {
+      move_clock(1h)
+      wait(2s)
+    })
+
+    wait(15s)
+    _ = send("ann again", ann)
+    expect reply_to("ann again", "board").starts_with("Morning 2 of 3.")
+    expect reply_to("ann again", "basket").contains("1. buy cod at 12: ")
   })
 }
 

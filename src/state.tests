@@ -1,5 +1,5 @@
 import random
-import ./helpers { midnight, started }
+import ./helpers { key, midnight, started }
 
 fn state_with(game: Market) -> State {
   var state = State {}
@@ -30,4 +30,25 @@ test "a game can be saved only if its books balance" {
   expect rule_broken_by(started(2, 1), game) is none
   market.lose_a_coin(edit game, each(0, 1))
   expect rule_broken_by(started(2, 1), game) == "each purse is its allowances less its purchases"
+}
+
+test "a finished game is kept for 24 hours" {
+  var rng = random.new(1), state = state_with(started(2, 1))
+  for morning in 1..=3 { state.keep_time("quay", midnight + 10m * morning, edit rng) }
+  expiry = midnight + 30m + 24h
+  state.keep_time("quay", expiry - 1ms, edit rng)
+  expect state.market("quay").phase is :over and state.overdue(expiry) == ["quay"]
+
+  for _ in 0..2 { state.keep_time("quay", expiry, edit rng) }
+  expect state.market("quay") fails :no_such_market
+}
+
+test "the server holds 2,000 markets, and a deserted one makes room" {
+  var rng = random.new(1), state = State {}
+  opened = Market("ann", key(0), midnight)
+  for number in 0..2_000 { state.open("quay-{number}", opened) }
+  expect state.open("pier", opened) fails :server_full
+
+  state.edit_market("quay-7", game => game.leave(key(0), midnight, edit rng))
+  expect state.open("pier", opened) succeeds
 }
