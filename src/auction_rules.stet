@@ -136,12 +136,9 @@ pub proof fn each_tick_ends_quiet(auction: Auction, sales: [Sale], tick: Size) {
   require is_full_record(auction, sales)
   claim is_quiet(auction, sales[..sales.count(sale => sale.tick <= tick)], tick)
 
-  prove every at in 1..sales.size { sales[at - 1].tick <= sales[at].tick }
-
   earlier_sales_come_first(sales, tick)
   made = sales.count(sale => sale.tick <= tick)
   prove latest_tick(sales[..made]) <= tick
-  prove if made < sales.size { is_next_in_time(auction, sales[..made], sales[made]) }
 }
 
 proof fn earlier_sales_come_first(sales: [Sale], tick: Int) {

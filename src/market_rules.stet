@@ -37,15 +37,6 @@ spec fn paid_in_public(sales: [PublicSale], buyer: Int) -> Int {
   sales.filter(sale => sale.buyer == buyer).sum(sale => sale.price)
 }
 
-proof fn public_prices_add_up(sales: [Sale], published: [PublicSale], buyer: Int) {
-  require are_published(sales, published)
-  claim paid_in_public(published, buyer) == auction.total_paid(sales, buyer)
-
-  if sales.size > 0 {
-    public_prices_add_up(sales[..sales.size - 1], published[..sales.size - 1], buyer)
-  }
-}
-
 proof fn dawn_keeps_the_books(before: Market, after: Market, now: Moment) {
   require before.phase is :writing and is_dawn(before, after, now)
   claim if has_true_books(before) { has_true_books(after) }
@@ -72,13 +63,6 @@ proof fn results_keep_the_books(
 
   morning = after.past[before.past.size]
   prove after.past == before.past + [morning]
-  prove every at in 0..after.seats.size {
-    after.past.sum(each => paid_in_public(each.sales, at))
-      == before.past.sum(each => paid_in_public(each.sales, at))
-        + auction.total_paid(outcome.sales, at)
-  } by {
-    public_prices_add_up(outcome.sales, morning.sales, at)
-  }
 }
 
 // ## What an owner can do
@@ -337,12 +321,6 @@ proof fn true_account_can_be_traced(
   require auction.is_full_record(held, sales) and fates.is_true_account(held, sales, seat, account)
   require morning.lots == held.lots and are_published(sales, morning.sales)
   claim can_trace(held.runners[seat].orders, account, morning, seat)
-
-  prove every at, sale in sales {
-    every other in sales[..at] {
-      other.lot != sale.lot and (other.runner != sale.runner or other.order != sale.order)
-    }
-  }
 
   prove every at, sale in sales {
     if sale.runner == seat {
