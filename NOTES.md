@@ -7,13 +7,14 @@ SPEC.md is a short brief. These are the readings that the program takes, and the
 - **What is a tie?** Orders of different runners that can take the same lot in the same tick, whatever their limits. That includes an order that a purchase in that very tick has just enabled.
 - **What does "we already have" count?** Only what this runner has bought this morning. Fish doesn't keep.
 - **What if an owner never seals?** Dawn comes at a deadline anyway, and the runner follows what is written so far.
+- **Should a speciality stay secret once it's served?** It doesn't. Each dinner's menus and points are public, so the bonus shows.
 
 ## Rules that must always hold
 1. My runner never spends more than my purse, and never pays more than I wrote.
 2. My runner never buys against a condition that I wrote.
-3. Every purchase comes from one order that I wrote. No order buys twice, and no lot is sold twice.
+3. Every purchase comes from one order that I wrote, and my runner's account says which. No order buys twice, and no lot is sold twice.
 4. A lot goes to the first eligible order that its falling price meets, and a tie goes by the rotating priority.
-5. Nobody else can read or change my orders.
+5. Nobody else can read or change my orders, or is shown my speciality before I serve it.
 6. I score for the best menus that my basket can make, and no fish is cooked twice.
 7. What the server has confirmed survives a crash, and each morning's auction happens once.
 
@@ -25,7 +26,7 @@ The server's `rules` and `help` (src/texts.stet) give the game itself. These are
 - An order has a limit of 1 to 99 and up to four conditions, which all have to hold. `if a or b` and `unless a and b` are refused.
 - Of equally cheap lots, a runner takes the lowest-numbered.
 - Canceling an order renumbers the later ones. Sealing is final, and an empty sheet needs `pass`.
-- An order that arrives just after a dawn goes on the new morning's sheet.
+- An order that arrives just before a dawn is confirmed with the sheet that it went on. One that arrives just after goes on the new morning's sheet.
 - A game has 1 to 10 mornings, with 1 to 60 minutes for each. A deadline that passes while the server is down brings one dawn when it's back.
 - Players who are level on points and coins share the win.
 - Anyone can join a market that hasn't started, and anyone seated can add a rival or start it.

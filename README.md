@@ -33,28 +33,41 @@ Once everyone has sealed, or after ten minutes, you're sent the sales and what b
 If you write a client: a reply ends with a line that starts with `ok` or `no:`. Lines that start with `*` are news, and come only between replies.
 
 ## What's proved
-These hold for any lots, purses and orders that the auction is given, whenever it finishes:
+**The auction** always finishes, and for any lots, purses and orders:
 - No runner spends more than its purse, pays more than an order's limit, or buys against an order's conditions.
 - Every sale names one order of its buyer's, for that fish, at that tick's price. No order buys twice, and no lot is sold twice.
 - The clock never passes an eligible order, so a lot goes to the first one that its price meets, and isn't withdrawn while one could take it.
 - Within a tick, nobody buys while a runner ahead in the line could. The winner of a tie goes to the back, and nothing else moves the line.
+- A runner goes by its lowest-numbered order that can buy, and takes the cheapest lot that fits, or the first of equals.
 
-And outside the auction:
-- Writing or canceling an order changes no seat but the one that the key opens, and not even that one once it's sealed. Asking for orders by a key gives only that key's own.
-- The kitchen never cooks more of a fish than the basket holds.
+**A dawn** can't panic or run forever, and comes at the last seal, or when a game's time is checked and is up:
+- The auction gets the morning's lots and line, and each seat's own purse and orders. The public sales, the charges to each purse and the next line are just what it returned.
+- Your account lists the orders that you wrote, and its BOUGHT lines match your public purchases one to one. Each reason that it gives for not buying is true. Which reason it gives, where several are true, is only tested.
+- Your dinner is the best that your basket can make, by the table of menus and your own speciality. No fish is cooked twice, and no menu is served twice.
+- Your score is the sum of your dinners. The leaders are those with the most points, and then the most coins.
 
-Two rules are checked at every save: each purse is its allowances less the public prices of its purchases, and a past morning's public result never changes.
+**Your orders:**
+- `buy` adds just that order to your own sheet, and `cancel` strikes out just that one. `seal` and `pass` seal only your seat, and `leave` gives up only yours. Apart from bringing the dawn, they change nothing else in the game. The game accepts each whenever its rules allow it, and a refusal changes nothing.
+- No change that a game offers can alter sealed orders before their dawn, or the purse, lots and line that they were sealed for.
 
-The rest is only tested. That includes reading orders from English, handing the right orders and purses to the auction, which of its own orders and lots a runner takes first, that the kitchen picks the best menus (for every basket of up to eight lots), the explanations and all other text, that no reply leaks another's orders, deadlines, the house's play, and surviving crashes.
+**Your secrets.** If two games differ only in other seats' orders, specialities and accounts, you get the same views, news and refusals in both. That covers the views and changes that src/secrecy.stet lists, and says nothing of timing or panics. That a dawn gives away no more than its public sales and dinners is only tested, by comparing whole sessions in games of two to six seats.
+
+**Saved games.** No command or deadline can rewrite a past morning, or make a purse differ from its allowances less the public prices of its purchases. Both rules are also checked at every save.
+
+The proofs take Stet's libraries at their word, including its store, and assume that memory doesn't run out.
+
+The rest is only tested. That includes reading commands and orders from English, that a command reaches the right change or view with its own connection's key, the wording of every reply, rehearsals, seating and dealing, noticing deadlines, the house's play, and surviving crashes.
 
 ## The source
 | In src/ | What it's for |
 |-|-|
 | fish, orders | The fish, and orders with their English |
-| auction, auction_rules | One dawn, and the rules that it's proved against |
+| auction | One dawn |
 | fates, kitchen | Why each order did or didn't buy, and what a basket scores |
 | market, boats, house | A whole game, its daily catch and its computer rivals |
 | state, timekeeper | The saved markets, and their deadlines |
 | main, talk, protocol, commands | From a connection to a change |
 | views, news, texts, refusal | What players read |
 | names | Names and keys |
+| auction_rules, fate_rules, kitchen_rules, market_rules | The rules that those modules are proved against |
+| secrecy | The proof that nobody is shown another's secrets |
