@@ -232,6 +232,22 @@ test "an order that just beats the dawn is confirmed, even on the last morning" 
   })
 }
 
+test "a pass that just misses the dawn doesn't waste the next morning" {
+  with_server(() => {
+    _ = start_game("start 3 1")
+    set_disk_fault(:slow(4s))
+    move_clock(1m)
+    wait(2s)
+
+    // The dawn is still being saved, so nobody has been told of it.
+    expect write_bytes("ann", "pass\n", 100ms).bytes().is_empty()
+    set_disk_fault(:ok)
+    wait(10s)
+    expect listen("ann").contains("* Morning 2 of 3.")
+    expect ask("ann", "buy cod at 12") == "ok"
+  })
+}
+
 test "a market that never starts is cleared away, and its keys don't open the next of that name" {
   with_server(() => {
     ann = sit("ann", "open quay ann")
