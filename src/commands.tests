@@ -1,0 +1,58 @@
+// These tests move a game on between a connection's last news and its next commands, which can be
+// any that the protocol has.
+import clock { FakeRandom }
+import system { FakeDisk, FakeEnv }
+import server/saved_state
+import ./helpers { key, midnight, order }
+import ./market { Length }
+
+with Env = FakeEnv {}, Random = FakeRandom(), Fs, Disk, FileInfo, FileControl = FakeDisk()
+
+// Changes the market as another connection or the deadline would.
+fn meanwhile(make_edit: pure fn(edit Market, edit Rng) fails Refusal uses nothing) {
+  database.change(rules.no_caller(), (state, tx) => {
+    tx.skip_proof()
+    var rng = random.new(1)
+    state.edit_market("quay", game => make_edit(edit game, edit rng))
+  })
+}
+
+// Returns the connection of the first of two owners at a market that hasn't started.
+fn seated_at_quay() -> Session {
+  database.change(rules.no_caller(), (state, tx) => {
+    tx.skip_proof()
+    state.open("quay", Market("ann", key(0), midnight))
+  })
+
+  meanwhile((game, _) => game.join("bo", key(1)))
+  var session = Session(0)
+  _ = session.run(:resume("quay", "key-0"))
+  _ = session.take_news()
+  session
+}
+
+test "nobody's sheet is sealed on a morning that they haven't been told of" (
+  commands: List<Command>,
+  has_heard_of_start: Bool,
+  has_written: Bool,
+) {
+  with saved_state.Store = database.open_in("data") {
+    var session = seated_at_quay()
+    meanwhile((game, rng) => game.start(Length {}, midnight, edit rng))
+    if has_heard_of_start {
+      _ = session.take_news()
+      meanwhile((game, rng) => game.keep_time(game.due, edit rng))
+    }
+
+    if has_written {
+      meanwhile((game, _) => game.write(key(0), order("cod at 9")))
+    }
+
+    for command in commands {
+      _ = session.run(command) catch _ { continue }
+    }
+
+    seat = database.state().market("quay").seats[0]
+    expect seat.is_house() or not seat.is_sealed
+  }
+}
