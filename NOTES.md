@@ -27,6 +27,7 @@ The server's `rules` and `help` (src/texts.stet) give the game itself. These are
 - Of equally cheap lots, a runner takes the lowest-numbered.
 - Canceling an order renumbers the later ones. Sealing is final, and an empty sheet needs `pass`.
 - An order that arrives just before a dawn is confirmed with the sheet that it went on. One that arrives just after goes on the new morning's sheet.
+- A `seal` or `pass` is refused if a morning has begun that this connection hasn't yet been sent the news of.
 - A game has 1 to 10 mornings, with 1 to 60 minutes for each. A deadline that passes while the server is down brings one dawn when it's back.
 - Players who are level on points and coins share the win.
 - Anyone can join a market that hasn't started, and anyone seated can add a rival or start it.

@@ -62,11 +62,11 @@ pub fn Session.run(edit self, command: Command) -> Text {
     :orders => "{@show(views.sheet)}ok"
     :rehearse => "{@show(views.rehearsal)}ok"
     :seal => {
-      @change((game, key, now, rng) => game.seal(key, now, edit rng))
+      @hand_in((game, key, now, rng) => game.seal(key, now, edit rng))
       "ok, sealed"
     }
     :pass => {
-      @change((game, key, now, rng) => game.pass(key, now, edit rng))
+      @hand_in((game, key, now, rng) => game.pass(key, now, edit rng))
       "ok, your runner stays in bed"
     }
     :sales(morning) => "{@show((game, _) => views.sales(game, morning))}ok"
@@ -93,6 +93,19 @@ fn Session.change<T: Copy + Owned>(
       _ = game.seat_of(seat.key)
       make_edit(edit game, seat.key, tx.now, edit rng)
     })
+  })
+}
+
+// Sealing is final, so a line that just missed a dawn mustn't seal the morning after it.
+fn Session.hand_in(
+  self,
+  seal: pure fn(edit Market, KeyHash, Moment, edit Rng) fails Refusal uses nothing,
+) {
+  heard = @seat().heard
+  @change((game, key, now, rng) => {
+    game.check_writing()
+    if news.is_another_morning(heard, game) { fail Refusal.new_morning }
+    seal(edit game, key, now, edit rng)
   })
 }
 

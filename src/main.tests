@@ -243,7 +243,9 @@ test "a pass that just misses the dawn doesn't waste the next morning" {
     expect write_bytes("ann", "pass\n", 100ms).bytes().is_empty()
     set_disk_fault(:ok)
     wait(10s)
-    expect listen("ann").contains("* Morning 2 of 3.")
+    heard = listen("ann")
+    expect heard.starts_with("no: a new morning has just begun")
+    expect heard.contains("* Morning 2 of 3.")
     expect ask("ann", "buy cod at 12") == "ok"
   })
 }

@@ -15,6 +15,11 @@ pub fn progress(game: Market) -> Progress {
   }
 }
 
+// Whether the game has started, or had a dawn, since then.
+pub fn is_another_morning(heard: Progress?, game: Market) -> Bool {
+  heard?.phase != game.phase or heard?.mornings_held != game.past.size
+}
+
 // Returns whole lines, each marked with "*". A player who has just sat down has `heard` nothing,
 // and is told of the latest morning only.
 pub fn since(heard: Progress?, game: Market, key: KeyHash, now: Moment) -> Text {
@@ -24,10 +29,9 @@ pub fn since(heard: Progress?, game: Market, key: KeyHash, now: Moment) -> Text 
   first_unheard = heard?.mornings_held else max(game.past.size - 1, 0)
   var text = views.mornings_from(game, key, first_unheard)
 
-  is_new_morning = heard?.phase != game.phase or first_unheard < game.past.size
   match game.phase {
     :gathering => text.add("Seated so far: {views.seat_names(game)}. Anyone seated can `start`.\n")
-    :writing if is_new_morning => {
+    :writing if is_another_morning(heard, game) => {
       if not game.past.is_empty() { text.add("{views.scores(game)}\n") }
       text.add(views.board(game, key, now))
       if game.seats.any(seat => seat.is_sealed and not seat.is_house()) {
