@@ -56,3 +56,13 @@ test "nobody's sheet is sealed on a morning that they haven't been told of" (
     expect seat.is_house() or not seat.is_sealed
   }
 }
+
+// ## A seat that has just gone
+
+test "an owner who has just left can't read the scores" {
+  with saved_state.Store = database.open_in("data") {
+    var session = seated_at_quay()
+    meanwhile((game, rng) => game.leave(key(0), midnight, edit rng))
+    expect session.run(:scores) fails Refusal.not_seated
+  }
+}
