@@ -17,13 +17,16 @@ fn meanwhile(make_edit: pure fn(edit Market, edit Rng) fails Refusal uses nothin
   })
 }
 
-// Returns the connection of the first of two owners at a market that hasn't started.
-fn seated_at_quay() -> Session {
+fn open_quay(game: Market) {
   database.change(rules.no_caller(), (state, tx) => {
     tx.skip_proof()
-    state.open("quay", Market("ann", key(0), midnight))
+    state.open("quay", game)
   })
+}
 
+// Returns the connection of the first of two owners at a market that hasn't started.
+fn seated_at_quay() -> Session {
+  open_quay(Market("ann", key(0), midnight))
   meanwhile((game, _) => game.join("bo", key(1)))
   var session = Session(0)
   _ = session.run(:resume("quay", "key-0"))
@@ -64,5 +67,43 @@ test "an owner who has just left can't read the scores" {
     var session = seated_at_quay()
     meanwhile((game, rng) => game.leave(key(0), midnight, edit rng))
     expect session.run(:scores) fails Refusal.not_seated
+  }
+}
+
+type Loss = left_before_start | left_during_game | market_removed | market_replaced
+
+fn lose_seat(loss: Loss) {
+  if loss is :left_during_game {
+    meanwhile((game, rng) => game.start(Length {}, midnight, edit rng))
+  }
+
+  meanwhile((game, rng) => game.leave(key(0), midnight, edit rng))
+  if loss is :left_during_game { meanwhile((game, rng) => game.keep_time(game.due, edit rng)) }
+  if loss is :market_removed | :market_replaced {
+    meanwhile((game, rng) => game.leave(key(1), midnight, edit rng))
+  }
+
+  if loss is :market_replaced { open_quay(Market("cy", key(2), midnight)) }
+}
+
+fn reply(edit session: Session, command: Command) -> Text {
+  session.run(command) catch e {
+    Refusal(reason) = e else panic("the disk works")
+    "no: {reason.message}"
+  }
+}
+
+test "a connection whose seat has gone is answered as if it had never had one" (
+  loss: Loss,
+  commands: List<Command>,
+) {
+  with saved_state.Store = database.open_in("data") {
+    var former = seated_at_quay(), stranger = Session(0)
+    lose_seat(loss)
+    for command in commands {
+      // These take a new seat.
+      if command is :open(_, _) | :join(_, _) | :resume(_, _) { continue }
+      expect reply(edit former, command) == reply(edit stranger, command)
+    }
   }
 }
