@@ -15,8 +15,14 @@ import ./views
 // Without this, one client could quickly use up the server's room for markets.
 const openings = rate.Rate { name: "openings", n: 20, per: 1h }
 
-// The key is checked again at every command, since a seat or a market can go away.
 data Seating { market: Name, key: KeyHash, heard: Progress? = none }
+
+// The key is checked again at every use, since a seat or a market can go away.
+fn Seating.game(self, state: State) -> Market? {
+  game = state.market(@market) catch _ { return none }
+  _ = game.seat_of(@key) catch _ { return none }
+  game
+}
 
 // What one connection remembers. `source` stands for the client's address.
 pub type Session { source: u64, seating: Seating? = none }
@@ -79,7 +85,7 @@ fn Session.seat(self) -> Seating { @seating else fail Refusal.not_seated }
 
 fn Session.show(self, view: fn(Market, KeyHash) -> Text fails Refusal) -> Text {
   seat = @seat()
-  view(database.state().market(seat.market), seat.key)
+  view(seat.game(database.state()) else fail Refusal.not_seated, seat.key)
 }
 
 fn Session.change<T: Copy + Owned>(
@@ -88,11 +94,9 @@ fn Session.change<T: Copy + Owned>(
 ) -> T {
   seat = @seat()
   database.change(rules.no_caller(), (state, tx) => {
+    if seat.game(state) is none { fail Refusal.not_seated }
     var rng = random.new(Random.below(Int.max_value()))
-    state.edit_market(seat.market, game => {
-      _ = game.seat_of(seat.key)
-      make_edit(edit game, seat.key, tx.now, edit rng)
-    })
+    state.edit_market(seat.market, game => make_edit(edit game, seat.key, tx.now, edit rng))
   })
 }
 
@@ -112,7 +116,7 @@ fn Session.hand_in(
 // Anyone may read the menus, but only a player in a game has a speciality.
 fn Session.speciality(self) -> Menu? {
   seat = try @seating
-  game = database.state().market(seat.market)
+  game = try seat.game(database.state())
   if game.phase is :gathering { none } else { game.papers(seat.key).speciality }
 }
 
@@ -156,22 +160,21 @@ fn Session.resume(edit self, name: Name, key: KeyHash) -> Text {
 // Returns what has happened since the last call, as whole lines.
 pub fn Session.take_news(edit self) -> Text {
   edit seat = @seating else return ""
-  {
-    game = database.state().market(seat.market)
-    _ = game.seat_of(seat.key)
-    text = news.since(seat.heard, game, seat.key, Clock.now())
-    seat.heard = news.progress(game)
-    text
-  } catch reason {
-    if reason is not :no_such_market | :wrong_key { panic("news shows only what has happened") }
+  game = seat.game(database.state()) else {
     @seating = none
-    "* You no longer have a seat at that market.\n"
+    return "* You no longer have a seat at that market.\n"
   }
+
+  text = news.since(seat.heard, game, seat.key, Clock.now()) catch _ {
+    panic("news shows only what has happened")
+  }
+
+  seat.heard = news.progress(game)
+  text
 }
 
 pub fn Session.has_news(self, state: State) -> Bool {
   seat = @seating else return false
-  game = state.market(seat.market) catch _ { return true }
-  _ = game.seat_of(seat.key) catch _ { return true }
+  game = seat.game(state) else return true
   seat.heard != news.progress(game)
 }
