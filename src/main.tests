@@ -30,10 +30,10 @@ fn ask(connection: Str, line: Str) -> Text {
     else ""
 }
 
+fn resume_line(reply: Str) -> Text { reply.cut_text("send: ").1 else panic("no key in the reply") }
+
 // Opens or joins a market, and returns the command that resumes the seat.
-fn sit(connection: Str, line: Str) -> Text {
-  ask(connection, line).cut_text("send: ").1 else panic("no seat")
-}
+fn sit(connection: Str, line: Str) -> Text { resume_line(ask(connection, line)) }
 
 // ## Taking a seat
 
@@ -353,6 +353,19 @@ test "whatever fails at the deadline, it brings one dawn, on the confirmed order
     _ = send("ann again", ann)
     expect reply_to("ann again", "board").starts_with("Morning 2 of 3.")
     expect reply_to("ann again", "basket").contains("1. buy cod at 12: ")
+  })
+}
+
+test "a player whose seat may not have been saved is given the key to check it" {
+  with_server(() => {
+    _ = sit("ann", "open quay ann")
+    set_disk_fault(:error)
+    reply = ask("bo", "join quay bo")
+    expect reply.starts_with("no: that may not have been saved")
+
+    // This disk lets the store take the write back. One that didn't would keep the seat.
+    set_disk_fault(:ok)
+    expect ask("bo again", resume_line(reply)) == "no: that key opens no seat at that market"
   })
 }
 
