@@ -356,6 +356,21 @@ test "whatever fails at the deadline, it brings one dawn, on the confirmed order
   })
 }
 
+test "whatever fails, a player who asks for a seat is told that there's none, or given its key" {
+  with_server(() => {
+    _ = sit("ann", "open quay ann")
+    line = each("open pier bo", "join quay bo")
+    reply = simulate(() => ask("bo", line))
+    has_seat = send("cy", "markets").contains("bo\n")
+    if reply == "no: the server couldn't save that; try again" {
+      expect not has_seat
+    } else if not reply.is_empty() {
+      expect (ask("bo again", resume_line(reply)) == "ok, welcome back, bo") == has_seat
+      expect has_seat or not reply.starts_with("ok")
+    }
+  })
+}
+
 test "a player whose seat may not have been saved is given the key to check it" {
   with_server(() => {
     _ = sit("ann", "open quay ann")
