@@ -1,4 +1,5 @@
 // Carries out a player's commands. A change gets its reply only once it's on disk.
+import error
 import random { Rng }
 import server/rate
 import server/rules
@@ -122,30 +123,36 @@ fn Session.speciality(self) -> Menu? {
 
 // ## Taking a seat
 
+// A seat's save failed, but may still have taken effect. Only its key can show whether it did.
+pub data UnsureSeat { cause: error.Error, resume_line: Text }
+
 fn Session.open(edit self, name: Name, restaurant: Name) -> Text {
   if not rate.spend(openings, "{@source}", 1) { fail Refusal.too_many_openings }
-  key = names.new_key()
-  hash = names.hash_key(key)
-  database.change(rules.no_caller(), (state, tx) => {
-    state.open(name, Market(restaurant, hash, tx.now))
-  })
-
-  @sit_down(name, key)
+  @sit_down(name, (state, key, now) => state.open(name, Market(restaurant, key, now)))
 }
 
 fn Session.join(edit self, name: Name, restaurant: Name) -> Text {
-  key = names.new_key()
-  hash = names.hash_key(key)
-  database.change(rules.no_caller(), (state, _) => {
-    state.edit_market(name, joined => joined.join(restaurant, hash))
-  })
-
-  @sit_down(name, key)
+  @sit_down(name, (state, key, _) => state.edit_market(name, game => game.join(restaurant, key)))
 }
 
-fn Session.sit_down(edit self, name: Name, key: Str) -> Text {
-  @seating = Seating { market: name, key: names.hash_key(key) }
-  "ok, you have a seat. To come back to it later, send: resume {name} {key}"
+fn Session.sit_down(
+  edit self,
+  name: Name,
+  add_seat: pure fn(edit State, KeyHash, Moment) fails Refusal uses nothing,
+) -> Text {
+  key = names.new_key()
+  hash = names.hash_key(key)
+  resume_line = "resume {name} {key}"
+  database.change(
+    rules.no_caller(),
+    (state, tx) => add_seat(edit state, hash, tx.now),
+  ) catch error.Error(cause) {
+    if cause.had_no_effect() { fail cause }
+    fail UnsureSeat { cause, resume_line }
+  }
+
+  @seating = Seating { market: name, key: hash }
+  "ok, you have a seat. To come back to it later, send: {resume_line}"
 }
 
 fn Session.resume(edit self, name: Name, key: KeyHash) -> Text {

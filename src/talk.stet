@@ -2,7 +2,7 @@
 import error
 import net
 import server/listener
-import ./commands { Session }
+import ./commands { Session, UnsureSeat }
 import ./protocol
 import ./refusal { Refusal }
 import ./state { database }
@@ -59,6 +59,12 @@ fn respond(edit session: Session, line: [u8], is_first_line: Bool) -> Reply {
         }
 
         Reply { text: "no: that may not have been saved; resume and check", is_last: true }
+      }
+      UnsureSeat(seat) => {
+        Log.line("can't save a seat: {seat.cause}")
+        text =
+          "no: that may not have been saved; to check, connect again and send: {seat.resume_line}"
+        Reply { text, is_last: true }
       }
     }
   }
