@@ -1,7 +1,7 @@
 // These tests run the real main on a simulated network, disk and clock.
 import tasks
 import server/scenarios {
-  move_clock, power_loss, send_sigterm, set_disk_fault, start, wait, write_bytes,
+  kill, move_clock, power_loss, send_sigterm, set_disk_fault, start, wait, write_bytes,
 }
 
 with scenarios
@@ -381,6 +381,22 @@ test "a player whose seat may not have been saved is given the key to check it" 
     // This disk lets the store take the write back. One that didn't would keep the seat.
     set_disk_fault(:ok)
     expect ask("bo again", resume_line(reply)) == "no: that key opens no seat at that market"
+  })
+}
+
+test "a key doesn't wait for the lines that were pasted after it" {
+  with_server(() => {
+    _ = sit("ann", "open quay ann")
+    set_disk_fault(:slow(2s))
+    _ = write_bytes("bo", "join quay bo\nrival\nrival\nstart\n", 100ms)
+    wait(3s)
+    heard = listen("bo")
+
+    set_disk_fault(:ok)
+    kill()
+    start([])
+    expect send("cy", "markets").contains("ann, bo")
+    expect ask("bo again", resume_line(heard).lines()[0]) == "ok, welcome back, bo"
   })
 }
 
