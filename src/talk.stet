@@ -36,6 +36,7 @@ pub fn handle_connection(edit connection: listener.Connection) {
 
     reply = respond(edit session, line, is_first_line)
     connection.send("{reply.text}\n")
+    connection.flush()  // Otherwise it would wait for any later lines to be saved.
     if reply.is_last { return }
     is_first_line = false
   }
