@@ -107,3 +107,21 @@ test "a connection whose seat has gone is answered as if it had never had one" (
     }
   }
 }
+
+// ## Size
+
+test "no reply grows with the number of markets" (commands: List<Command>) {
+  with saved_state.Store = database.open_in("data") {
+    var session = seated_at_quay()
+    database.change(rules.no_caller(), (state, tx) => {
+      tx.skip_proof()
+      for number in 0..200 {
+        var game = Market("a".repeat(16), key(0), midnight)
+        for at, letter in ["b", "c", "d", "e"] { game.join(letter.repeat(16), key(at + 1)) }
+        state.open("pier-{number.zero_pad(11)}", game)
+      }
+    })
+
+    for command in commands { expect reply(edit session, command).size <= 4_096 }
+  }
+}
