@@ -35,5 +35,6 @@ The server's `rules` and `help` (src/texts.stet) give the game itself. These are
 - A market is removed when its last player leaves, 24 hours after opening if it hasn't started, and 24 hours after its game ends.
 - A key is shown once, even if it's unknown whether its seat was saved, and can't be recovered. Opening or joining another market moves the connection there, and the old seat stays.
 - Names have 1 to 16 letters, digits or hyphens, and start with a letter. Case and commas are ignored everywhere.
+- `markets` lists 30 at a time, in order of name, and says what to send for the next page.
 - The server holds 2,000 markets, and one address may try to open 20 an hour.
 - A connection is closed after a wrong key, a line of over 512 bytes, a first line that isn't a command, a save whose outcome is unknown, or five silent minutes without a seat.

@@ -38,7 +38,10 @@ pub fn Session.run(edit self, command: Command) -> Text {
     :help => "{texts.help}\nok"
     :rules => "{texts.rules}\nok"
     :quit => "ok, goodbye"
-    :markets => "{views.markets(database.state().markets_with_room())}ok"
+    :markets(first) => {
+      listed = database.state().markets_with_room(first, views.markets_per_page + 1)
+      "{views.markets(listed, first)}ok"
+    }
     :open(name, restaurant) => @open(name, restaurant)
     :join(name, restaurant) => @join(name, restaurant)
     :resume(name, key) => @resume(name, names.hash_key(key))

@@ -75,6 +75,15 @@ test "of many who join at once, only five get a seat, and only one gets each nam
   })
 }
 
+test "markets are listed from the first, or from a name on" {
+  with_server(() => {
+    for name in ["a", "pier", "quay"] { _ = sit("ann", "open {name} ann") }
+    expect reply_to("bo", "markets").lines().size == 5
+    expect reply_to("bo", "markets p") == "  market  restaurants\n  pier    ann\n  quay    ann\nok"
+    expect reply_to("bo", "markets r").starts_with("No market from r on is waiting")
+  })
+}
+
 test "a stranger's first line closes the connection, but a player's typo doesn't" {
   with_server(() => {
     reply = write_bytes("stranger", "EHLO\nopen quay ann\n", 1s)

@@ -8,7 +8,7 @@ pub type Command =
   | help
   | rules
   | quit
-  | markets
+  | markets(first: Name?)
   | open(market: Name, restaurant: Name)
   | join(market: Name, restaurant: Name)
   | resume(market: Name, key: Text)
@@ -34,7 +34,8 @@ pub fn parse(line: [u8]) -> Command {
     ["help"] => :help
     ["rules"] => :rules
     ["quit"] => :quit
-    ["markets"] => :markets
+    ["markets"] => :markets(none)
+    ["markets", first] => :markets(parse_name(first))
     ["open", market, restaurant] => :open(parse_name(market), parse_name(restaurant))
     ["join", market, restaurant] => :join(parse_name(market), parse_name(restaurant))
     ["resume", market, key] => :resume(parse_name(market), key)

@@ -79,8 +79,10 @@ pub fn State.edit_market<T: Owned>(
   answer
 }
 
-pub fn State.markets_with_room(self) -> List<(Name, Market)> {
-  @markets.all_by(it => it.with_room).to_list()
+// Returns up to `most` of them in order of name, from `first` on.
+pub fn State.markets_with_room(self, first: Name?, most: Size) -> List<(Name, Market)> {
+  start: Name = first else "a"  // No name comes before this one.
+  @markets.all_by(it => it.with_room).from(start).limit(most).to_list()
 }
 
 pub fn State.overdue(self, now: Moment) -> List<Name> {

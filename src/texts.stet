@@ -9,7 +9,7 @@ pub const greeting =
 
 pub const help = """
   Before a game:
-    markets                  list the markets that have a free seat
+    markets [FROM]           list the markets that have a free seat, from a name on
     open MARKET NAME         open a market, with your restaurant in the first seat
     join MARKET NAME         take a seat
     resume MARKET KEY        come back to your seat

@@ -19,14 +19,23 @@ fn label(seat: Seat) -> Text {
 
 pub fn seat_names(shown: Market) -> Text { shown.seats.map(seat => label(seat)).join(", ") }
 
-pub fn markets(listed: [(Name, Market)]) -> Text {
+pub const markets_per_page = 30
+
+// If there's more than a page of them, it says how to ask for the next.
+pub fn markets(listed: [(Name, Market)], first: Name? = none) -> Text {
   if listed.is_empty() {
-    return "No market is waiting for players. You can `open` one.\n"
+    scope = first.map(name => " from {name} on") else ""
+    return "No market{scope} is waiting for players. You can `open` one.\n"
   }
 
   var rows: List<List<Text>> = [["market", "restaurants"]]
-  for (name, each) in listed { rows.push([name, seat_names(each)]) }
-  columns(rows, [:left, :left])
+  for (name, each) in listed.first_items(markets_per_page) { rows.push([name, seat_names(each)]) }
+  var text = columns(rows, [:left, :left])
+  if listed.get(markets_per_page) is some((next, _)) {
+    text.add("For more, send: markets {next}\n")
+  }
+
+  text
 }
 
 fn ingredients(menu: Menu) -> Text { menu.needs.map(fish => fish.name).join(" + ") }

@@ -45,7 +45,12 @@ def open_markets(number):
 
 
 def list_markets(client):
-    return re.findall(r"^  (quay-\S+)", client.ask("markets"), re.MULTILINE)
+    names, commands = [], ["markets"]
+    while commands:
+        page = client.ask(commands[0])
+        names += re.findall(r"^  (quay-\S+)", page, re.MULTILINE)
+        commands = re.findall(r"For more, send: (.*)", page)
+    return names
 
 
 command = [os.environ["PROGRAM"], "--listen", f"127.0.0.1:{PORT}", "--data", "data"]
@@ -64,7 +69,7 @@ try:
 
     stalled = [Client() for _ in range(STALLED_CLIENTS)]
     for client in stalled:
-        client.socket.sendall(b"markets\n" * 30)
+        client.socket.sendall(b"markets\n" * 3000)
     time.sleep(5)
 
     player.ask("buy cod at 12")
