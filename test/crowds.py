@@ -1,10 +1,9 @@
 #!/usr/bin/env python3
-"""Fills a small server with waiting markets, and has many clients ask for the list without reading.
-
-No connection may be stopped for want of memory, and a player and a newcomer have to be served.
-"""
+"""Crowds a server that has little memory. No connection may be stopped for want of it."""
+import contextlib
 import os
 import re
+import resource
 import socket
 import subprocess
 import time
@@ -53,13 +52,24 @@ def list_markets(client):
     return names
 
 
-command = [os.environ["PROGRAM"], "--listen", f"127.0.0.1:{PORT}", "--data", "data"]
-environment = {**os.environ, "STET_MEMORY": "128M"}
-with open("log", "w") as log:
-    server = subprocess.Popen(command, env=environment, stdout=subprocess.PIPE, stderr=log)
+@contextlib.contextmanager
+def server_with(memory):
+    command = [os.environ["PROGRAM"], "--listen", f"127.0.0.1:{PORT}", "--data", f"data-{memory}"]
+    environment = {**os.environ, "STET_MEMORY": memory}
+    with open("log", "w") as log:
+        server = subprocess.Popen(command, env=environment, stdout=subprocess.PIPE, stderr=log)
 
-try:
-    assert server.stdout.readline().startswith(b"listening")
+    try:
+        assert server.stdout.readline().startswith(b"listening")
+        yield
+        assert "task stopped" not in open("log").read(), "a connection ran out of memory"
+    finally:
+        server.kill()
+        server.wait()
+
+
+def crowd_the_list_of_markets():
+    """Many clients ask for the longest list without reading it, while others carry on."""
     with ThreadPoolExecutor(10) as pool:
         markets = sorted(sum(pool.map(open_markets, range(ADDRESSES)), []))
 
@@ -74,6 +84,30 @@ try:
 
     player.ask("buy cod at 12")
     assert list_markets(Client()) == markets
-    assert "task stopped" not in open("log").read(), "a connection ran out of memory"
-finally:
-    server.kill()
+
+
+def crowd_one_game():
+    """Every connection that the server will take follows the largest game to its end."""
+    player = Client()
+    resume = player.ask("open quay ann").split("send: ")[1].strip()
+    for line in ["rival"] * 5 + ["start 10"] + ["pass"] * 8:
+        player.ask(line)
+
+    followers = []
+    while (follower := Client()).lines.readline().startswith("* Welcome"):
+        follower.ask(resume)
+        followers.append(follower)
+    assert len(followers) >= 300
+
+    for line in ["buy cod at 1", "cancel 1"] * 10 + ["pass"] * 2:
+        player.ask(line)
+    for follower in followers:
+        assert any(line.startswith("* The game is over") for line in follower.lines)
+
+
+_, most_files = resource.getrlimit(resource.RLIMIT_NOFILE)
+resource.setrlimit(resource.RLIMIT_NOFILE, (most_files, most_files))
+with server_with("128M"):
+    crowd_the_list_of_markets()
+with server_with("64M"):
+    crowd_one_game()
