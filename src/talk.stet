@@ -15,6 +15,7 @@ pub const options: listener.Options = listener.Options {
   request_read_timeout: 5m,
   shutdown_timeout: 4s,
   files_per_connection: 0,
+  memory_per_connection: 80 << 10,  // It takes about 64 KB to follow the largest game.
 }
 
 data Reply { text: Text, is_last: Bool = false }
