@@ -1,12 +1,26 @@
-// These tests move a game on between a connection's last news and its next commands, which can be
-// any that the protocol has.
-import clock { FakeRandom }
+// These tests call a session directly, so a game can move on between a connection's last news and
+// its next command. Where commands are generated, they can be any that the protocol has.
 import system { FakeDisk, FakeEnv }
 import server/saved_state
+import ./auction { Lot }
 import ./helpers { key, midnight, order }
 import ./market { Length }
+import ./orders { Order }
 
-with Env = FakeEnv {}, Random = FakeRandom(), Fs, Disk, FileInfo, FileControl = FakeDisk()
+// Gives the same numbers each time, apart from the one at position `altered`.
+shared type RiggedRandom { altered: Int = -1, drawn: Int = 0 }
+
+RiggedRandom is Random {
+  fn below(edit self, n: Int) -> Int {
+    number = if @drawn == @altered { 1_000 } else { @drawn }
+    @drawn += 1
+    number % max(n, 1)
+  }
+
+  fn bytes(edit self, n: Int) -> List<u8> { List.filled_by(n, _ => u8.wrap(@below(256))) }
+}
+
+with Env = FakeEnv {}, Random = RiggedRandom {}, Fs, Disk, FileInfo, FileControl = FakeDisk()
 
 // Changes the market as another connection or the deadline would.
 fn meanwhile(make_edit: pure fn(edit Market, edit Rng) fails Refusal uses nothing) {
@@ -123,5 +137,44 @@ test "no reply grows with the number of markets" (commands: List<Command>) {
     })
 
     for command in commands { expect reply(edit session, command).size <= 4_096 }
+  }
+}
+
+// ## Dealing
+
+// What everyone is shown of a new game, and each kind of secret in it.
+data Deal { board: (List<Lot>, List<Size>), specialities: List<Menu>, house_orders: List<Order> }
+
+fn deal(name: Name, altered: Int) -> Deal {
+  var session = Session(0)
+  _ = session.run(:open(name, "ann"))
+  for _ in 0..5 { _ = session.run(:rival) }
+  (Random.altered, Random.drawn) = (altered, 0)
+  _ = session.run(:start(Length {}))
+
+  game = database.state().market(name)
+  papers = market.all_papers(game)
+  Deal {
+    board: (game.lots, game.line),
+    specialities: papers.map(each => each.speciality),
+    house_orders: papers.flat_map(each => each.orders),
+  }
+}
+
+// Otherwise a player could search for the number that gives the board, and then deal the secrets.
+test "no random number decides both the board and a secret" {
+  with saved_state.Store = database.open_in("data") {
+    usual = deal("quay", -1)
+    var others = List<Deal>()
+    for at in 0..Random.drawn { others.push(deal("quay-{at}", at)) }
+
+    expect others.all(
+      other => other.board == usual.board or other.specialities == usual.specialities
+    )
+    same_board = others.filter(other => other.board == usual.board)
+    expect same_board.any(other => other.specialities != usual.specialities)
+    expect same_board.any(other => {
+      other.specialities == usual.specialities and other.house_orders != usual.house_orders
+    })
   }
 }

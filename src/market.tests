@@ -7,6 +7,9 @@ pub fn set_speciality(edit game: Market, seat: Size, speciality: Menu) {
   game.seats[seat].papers.speciality = speciality
 }
 
+// Lets another module's test see the house's papers, which no key opens.
+pub fn all_papers(game: Market) -> List<Papers> { game.seats.map(seat => seat.papers) }
+
 // Lets another module's test spoil a game's books, which no method can do.
 pub fn lose_a_coin(edit game: Market, seat: Size) { game.seats[seat].purse -= 1 }
 
