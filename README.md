@@ -64,7 +64,7 @@ The rest is only tested. That includes reading commands and orders from English,
 | fish, orders | The fish, and orders with their English |
 | auction | One dawn |
 | fates, kitchen | Why each order did or didn't buy, and what a basket scores |
-| market, boats, house | A whole game, its daily catch and its computer rivals |
+| market, boats, house, dice | A whole game, its daily catch, its computer rivals and its chance |
 | state, timekeeper | The saved markets, and their deadlines |
 | main, talk, protocol, commands | From a connection to a change |
 | views, news, texts, refusal | What players read |

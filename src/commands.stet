@@ -1,8 +1,8 @@
 // Carries out a player's commands. A change gets its reply only once it's on disk.
 import error
-import random { Rng }
 import server/rate
 import server/rules
+import ./dice { Dice }
 import ./kitchen { Menu }
 import ./market { Market }
 import ./names { KeyHash, Name }
@@ -50,12 +50,12 @@ pub fn Session.run(edit self, command: Command) -> Text {
       "ok, the house takes a seat"
     }
     :leave => {
-      @change((game, key, now, rng) => game.leave(key, now, edit rng))
+      @change((game, key, now, dice) => game.leave(key, now, edit dice))
       @seating = none
       "ok, you have given up your seat"
     }
     :start(length) => {
-      @change((game, _, now, rng) => game.start(length, now, edit rng))
+      @change((game, _, now, dice) => game.start(length, now, edit dice))
       "ok, the game has started"
     }
     :board => "{@show((game, key) => views.board(game, key, Clock.now()))}ok"
@@ -72,11 +72,11 @@ pub fn Session.run(edit self, command: Command) -> Text {
     :orders => "{@show(views.sheet)}ok"
     :rehearse => "{@show(views.rehearsal)}ok"
     :seal => {
-      @hand_in((game, key, now, rng) => game.seal(key, now, edit rng))
+      @hand_in((game, key, now, dice) => game.seal(key, now, edit dice))
       "ok, sealed"
     }
     :pass => {
-      @hand_in((game, key, now, rng) => game.pass(key, now, edit rng))
+      @hand_in((game, key, now, dice) => game.pass(key, now, edit dice))
       "ok, your runner stays in bed"
     }
     :sales(morning) => "{@show((game, _) => views.sales(game, morning))}ok"
@@ -94,26 +94,26 @@ fn Session.show(self, view: fn(Market, KeyHash) -> Text fails Refusal) -> Text {
 
 fn Session.change<T: Copy + Owned>(
   self,
-  make_edit: pure fn(edit Market, KeyHash, Moment, edit Rng) -> T fails Refusal uses nothing,
+  make_edit: pure fn(edit Market, KeyHash, Moment, edit Dice) -> T fails Refusal uses nothing,
 ) -> T {
   seat = @seat()
   database.change(rules.no_caller(), (state, tx) => {
     if seat.game(state) is none { fail Refusal.not_seated }
-    var rng = random.new(Random.below(Int.max_value()))
-    state.edit_market(seat.market, game => make_edit(edit game, seat.key, tx.now, edit rng))
+    var dice = Dice()
+    state.edit_market(seat.market, game => make_edit(edit game, seat.key, tx.now, edit dice))
   })
 }
 
 // Sealing is final, so a line that just missed a dawn mustn't seal the morning after it.
 fn Session.hand_in(
   self,
-  seal: pure fn(edit Market, KeyHash, Moment, edit Rng) fails Refusal uses nothing,
+  seal: pure fn(edit Market, KeyHash, Moment, edit Dice) fails Refusal uses nothing,
 ) {
   heard = @seat().heard
-  @change((game, key, now, rng) => {
+  @change((game, key, now, dice) => {
     game.check_writing()
     if news.is_another_morning(heard, game) { fail Refusal.new_morning }
-    seal(edit game, key, now, edit rng)
+    seal(edit game, key, now, edit dice)
   })
 }
 

@@ -3,7 +3,7 @@
 import system { FakeDisk, FakeEnv }
 import server/saved_state
 import ./auction { Lot }
-import ./helpers { key, midnight, order }
+import ./helpers { key, loaded_dice, midnight, order }
 import ./market { Length }
 import ./orders { Order }
 
@@ -23,11 +23,11 @@ RiggedRandom is Random {
 with Env = FakeEnv {}, Random = RiggedRandom {}, Fs, Disk, FileInfo, FileControl = FakeDisk()
 
 // Changes the market as another connection or the deadline would.
-fn meanwhile(make_edit: pure fn(edit Market, edit Rng) fails Refusal uses nothing) {
+fn meanwhile(make_edit: pure fn(edit Market, edit Dice) fails Refusal uses nothing) {
   database.change(rules.no_caller(), (state, tx) => {
     tx.skip_proof()
-    var rng = random.new(1)
-    state.edit_market("quay", game => make_edit(edit game, edit rng))
+    var dice = loaded_dice(1)
+    state.edit_market("quay", game => make_edit(edit game, edit dice))
   })
 }
 
@@ -55,10 +55,10 @@ test "nobody's sheet is sealed on a morning that they haven't been told of" (
 ) {
   with saved_state.Store = database.open_in("data") {
     var session = seated_at_quay()
-    meanwhile((game, rng) => game.start(Length {}, midnight, edit rng))
+    meanwhile((game, dice) => game.start(Length {}, midnight, edit dice))
     if has_heard_of_start {
       _ = session.take_news()
-      meanwhile((game, rng) => game.keep_time(game.due, edit rng))
+      meanwhile((game, dice) => game.keep_time(game.due, edit dice))
     }
 
     if has_written {
@@ -79,7 +79,7 @@ test "nobody's sheet is sealed on a morning that they haven't been told of" (
 test "an owner who has just left can't read the scores" {
   with saved_state.Store = database.open_in("data") {
     var session = seated_at_quay()
-    meanwhile((game, rng) => game.leave(key(0), midnight, edit rng))
+    meanwhile((game, dice) => game.leave(key(0), midnight, edit dice))
     expect session.run(:scores) fails Refusal.not_seated
   }
 }
@@ -88,13 +88,16 @@ type Loss = left_before_start | left_during_game | market_removed | market_repla
 
 fn lose_seat(loss: Loss) {
   if loss is :left_during_game {
-    meanwhile((game, rng) => game.start(Length {}, midnight, edit rng))
+    meanwhile((game, dice) => game.start(Length {}, midnight, edit dice))
   }
 
-  meanwhile((game, rng) => game.leave(key(0), midnight, edit rng))
-  if loss is :left_during_game { meanwhile((game, rng) => game.keep_time(game.due, edit rng)) }
+  meanwhile((game, dice) => game.leave(key(0), midnight, edit dice))
+  if loss is :left_during_game {
+    meanwhile((game, dice) => game.keep_time(game.due, edit dice))
+  }
+
   if loss is :market_removed | :market_replaced {
-    meanwhile((game, rng) => game.leave(key(1), midnight, edit rng))
+    meanwhile((game, dice) => game.leave(key(1), midnight, edit dice))
   }
 
   if loss is :market_replaced { open_quay(Market("cy", key(2), midnight)) }

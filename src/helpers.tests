@@ -1,6 +1,7 @@
 // Short ways to set up an auction or a game.
 import random { Rng }
 import ./auction { Auction, Lot, Pace, Runner }
+import ./dice { Dice }
 import ./fish { Fish }
 import ./market { Length, Market }
 import ./names { KeyHash }
@@ -53,10 +54,19 @@ pub const midnight = Moment.epoch()
 
 pub fn key(seat: Int) -> KeyHash { names.hash_key("key-{seat}") }
 
+// The same seed gives the same dice.
+pub fn loaded_dice(seed: Int) -> Dice {
+  Dice {
+    board: random.stream(seed, 0),
+    specialities: random.stream(seed, 1),
+    house: random.stream(seed, 2),
+  }
+}
+
 // A game of three mornings, in which `key(n)` opens seat n.
 pub fn started(seats: Int, seed: Int) -> Market {
-  var rng = random.new(seed), game = Market("ann", key(0), midnight)
+  var dice = loaded_dice(seed), game = Market("ann", key(0), midnight)
   for at in 1..seats { game.join("guest-{at}", key(at)) }
-  game.start(Length { mornings: 3 }, midnight, edit rng)
+  game.start(Length { mornings: 3 }, midnight, edit dice)
   game
 }

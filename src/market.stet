@@ -1,10 +1,10 @@
 // One game. Nothing here waits or uses a port.
 part market_rules
 
-import random { Rng }
 import server/store
 import ./auction { Auction, Lot, Runner, Sale }
 import ./boats
+import ./dice { Dice }
 import ./fates { Entry }
 import ./fish { Price }
 import ./house
@@ -118,23 +118,23 @@ fn Market.add_seat(edit self, name: Name, key: KeyHash?) {
   @seats.push(Seat { name, key })
 }
 
-pub fn Market.start(edit self, length: Length, now: Moment, edit rng: Rng) {
+pub fn Market.start(edit self, length: Length, now: Moment, edit dice: Dice) {
   if @phase is not :gathering { fail Refusal.already_started }
   if @seats.size < 2 { fail Refusal.too_few_seats }
 
   @length = length
-  for at, speciality in rng.sample(kitchen.specialities, @seats.size) {
+  for at, speciality in dice.specialities.sample(kitchen.specialities, @seats.size) {
     @seats[at].papers.speciality = speciality
   }
 
   @line = List.filled_by(@seats.size, at => at)
-  rng.shuffle(edit @line)
-  @begin_morning(now, edit rng)
+  dice.board.shuffle(edit @line)
+  @begin_morning(now, edit dice)
 }
 
 // ## Before dawn
 
-fn Market.begin_morning(edit self, now: Moment, edit rng: Rng) {
+fn Market.begin_morning(edit self, now: Moment, edit dice: Dice) {
   proved require @past.size < @length.mornings
   proved require every seat in @seats { seat.purse <= allowance * @past.size }
   proved require every at in 0..@seats.size { @line.has(at) }
@@ -146,15 +146,15 @@ fn Market.begin_morning(edit self, now: Moment, edit rng: Rng) {
 
   @phase = :writing
   @due = now + 1m * @length.minutes
-  @lots = boats.land_catch(@seats.size, edit rng)
+  @lots = boats.land_catch(@seats.size, edit dice.board)
   for edit seat in @seats {
     seat.purse += allowance
-    if seat.is_house() { seat.let_house_write(@lots, edit rng) }
+    if seat.is_house() { seat.let_house_write(@lots, edit dice) }
   }
 }
 
-fn Seat.let_house_write(edit self, lots: [Lot], edit rng: Rng) {
-  @papers.orders = house.write_orders(lots, @papers.speciality, @purse, edit rng)
+fn Seat.let_house_write(edit self, lots: [Lot], edit dice: Dice) {
+  @papers.orders = house.write_orders(lots, @papers.speciality, @purse, edit dice.house)
   @is_sealed = true
 }
 
@@ -225,7 +225,7 @@ pub fn Market.rehearse(self, key: KeyHash) -> List<Entry> {
 }
 
 // An empty sheet needs a `pass`, or a seal that just missed the dawn would waste the next morning.
-pub fn Market.seal(edit self, key: KeyHash, now: Moment, edit rng: Rng) {
+pub fn Market.seal(edit self, key: KeyHash, now: Moment, edit dice: Dice) {
   claim never panics
   claim if open_sheet(old self, key) is some(sheet) and sheet.size > 0 {
     succeeds and is_handed_in(old self, self, key, now)
@@ -235,10 +235,10 @@ pub fn Market.seal(edit self, key: KeyHash, now: Moment, edit rng: Rng) {
 
   at = @unsealed_seat(key)
   if @seats[at].papers.orders.is_empty() { fail Refusal.nothing_to_seal }
-  @finish_writing(at, now, edit rng)
+  @finish_writing(at, now, edit dice)
 }
 
-pub fn Market.pass(edit self, key: KeyHash, now: Moment, edit rng: Rng) {
+pub fn Market.pass(edit self, key: KeyHash, now: Moment, edit dice: Dice) {
   claim never panics
   claim if open_sheet(old self, key) is some(sheet) and sheet.size == 0 {
     succeeds and is_handed_in(old self, self, key, now)
@@ -248,24 +248,24 @@ pub fn Market.pass(edit self, key: KeyHash, now: Moment, edit rng: Rng) {
 
   at = @unsealed_seat(key)
   if not @seats[at].papers.orders.is_empty() { fail Refusal.has_orders }
-  @finish_writing(at, now, edit rng)
+  @finish_writing(at, now, edit dice)
 }
 
 // The last owner to finish brings the dawn.
-fn Market.finish_writing(edit self, at: Size, now: Moment, edit rng: Rng) {
+fn Market.finish_writing(edit self, at: Size, now: Moment, edit dice: Dice) {
   proved require @phase is :writing
   claim any sealed: Market {
     is_sealed_at(old self, sealed, at) and waits_for_last_seal(sealed, self, now)
   }
 
   @seats[at].is_sealed = true
-  if @seats.all(seat => seat.is_sealed) { @hold_auction(now, edit rng) }
+  if @seats.all(seat => seat.is_sealed) { @hold_auction(now, edit dice) }
 }
 
 // ## Leaving
 
 // Once a game has started, the house takes the restaurant over, so that the others needn't wait.
-pub fn Market.leave(edit self, key: KeyHash, now: Moment, edit rng: Rng) {
+pub fn Market.leave(edit self, key: KeyHash, now: Moment, edit dice: Dice) {
   claim never panics
   claim if seat_opened_by(old self, key) is some(seat) {
     succeeds and has_left(old self, self, seat, now)
@@ -281,8 +281,8 @@ pub fn Market.leave(edit self, key: KeyHash, now: Moment, edit rng: Rng) {
 
   @seats[at].key = none
   if @phase is :writing and not @seats[at].is_sealed {
-    @seats[at].let_house_write(@lots, edit rng)
-    @finish_writing(at, now, edit rng)
+    @seats[at].let_house_write(@lots, edit dice)
+    @finish_writing(at, now, edit dice)
   }
 }
 
@@ -291,7 +291,7 @@ pub fn Market.is_deserted(self) -> Bool { @seats.all(seat => seat.is_house()) }
 // ## Dawn
 
 // At the deadline, each runner leaves with whatever has been written, sealed or not.
-pub fn Market.keep_time(edit self, now: Moment, edit rng: Rng) {
+pub fn Market.keep_time(edit self, now: Moment, edit dice: Dice) {
   claim never panics
   claim if old @phase is :writing and now >= old @due {
     is_dawn(old self, self, now)
@@ -299,12 +299,12 @@ pub fn Market.keep_time(edit self, now: Moment, edit rng: Rng) {
     self == old self
   }
 
-  if @phase is :writing and now >= @due { @hold_auction(now, edit rng) }
+  if @phase is :writing and now >= @due { @hold_auction(now, edit dice) }
 }
 
 pub fn Market.has_expired(self, now: Moment) -> Bool { @phase is not :writing and now >= @due }
 
-fn Market.hold_auction(edit self, now: Moment, edit rng: Rng) {
+fn Market.hold_auction(edit self, now: Moment, edit dice: Dice) {
   proved require @phase is :writing
   claim is_dawn(old self, self, now)
   claim if has_true_books(old self) { has_true_books(self) }
@@ -341,7 +341,7 @@ fn Market.hold_auction(edit self, now: Moment, edit rng: Rng) {
   @line = outcome.line
 
   if @past.size < @length.mornings {
-    @begin_morning(now, edit rng)
+    @begin_morning(now, edit dice)
   } else {
     @phase = :over
     @due = now + keep_unplayed

@@ -1,5 +1,4 @@
-import random
-import ./helpers { key, lot, midnight, order, started }
+import ./helpers { key, loaded_dice, lot, midnight, order, started }
 import ./views
 
 // Lets another module's test choose a secret that a game would deal at random.
@@ -14,11 +13,11 @@ pub fn all_papers(game: Market) -> List<Papers> { game.seats.map(seat => seat.pa
 pub fn lose_a_coin(edit game: Market, seat: Size) { game.seats[seat].purse -= 1 }
 
 test "a game needs two restaurants, starts once, and then takes nobody else" {
-  var rng = random.new(1), game = Market("ann", key(0), midnight)
-  expect game.start(Length { mornings: 3 }, midnight, edit rng) fails :too_few_seats
+  var dice = loaded_dice(1), game = Market("ann", key(0), midnight)
+  expect game.start(Length { mornings: 3 }, midnight, edit dice) fails :too_few_seats
   game.join("bo", key(1))
-  game.start(Length { mornings: 3 }, midnight, edit rng)
-  expect game.start(Length { mornings: 3 }, midnight, edit rng) fails :already_started
+  game.start(Length { mornings: 3 }, midnight, edit dice)
+  expect game.start(Length { mornings: 3 }, midnight, edit dice) fails :already_started
   expect game.join("cy", key(2)) fails :already_started
 }
 
@@ -57,22 +56,22 @@ test "a rehearsal gives away nothing about other owners' orders" {
 // ## Dawn
 
 fn Market.seal_all(edit self) {
-  var rng = random.new(@past.size)
-  for at in 0..@seats.size { @finish_writing(at, midnight, edit rng) }
+  var dice = loaded_dice(@past.size)
+  for at in 0..@seats.size { @finish_writing(at, midnight, edit dice) }
 }
 
 test "sealed orders can't be changed, and dawn waits for the last seal" {
-  var rng = random.new(1), game = started(2, 1)
+  var dice = loaded_dice(1), game = started(2, 1)
   game.write(key(0), order("cod at 9"))
-  expect game.pass(key(0), midnight, edit rng) fails :has_orders
-  game.seal(key(0), midnight, edit rng)
+  expect game.pass(key(0), midnight, edit dice) fails :has_orders
+  game.seal(key(0), midnight, edit dice)
   expect game.write(key(0), order("cod at 9")) fails :sealed
   expect game.cancel(key(0), 1) fails :sealed
-  expect game.seal(key(0), midnight, edit rng) fails :sealed
+  expect game.seal(key(0), midnight, edit dice) fails :sealed
   expect game.past.size == 0
 
-  expect game.seal(key(1), midnight, edit rng) fails :nothing_to_seal
-  game.pass(key(1), midnight, edit rng)
+  expect game.seal(key(1), midnight, edit dice) fails :nothing_to_seal
+  game.pass(key(1), midnight, edit dice)
   expect game.past.size == 1 and game.papers(key(0)).orders == []
   expect not game.seats.any(seat => seat.is_sealed)
 }
@@ -138,27 +137,27 @@ test "the public sales name no order, and an owner's account names each of their
 }
 
 test "however late the deadline is noticed, it brings one dawn and a full morning after it" {
-  var rng = random.new(1), game = started(2, 1)
-  game.keep_time(midnight + 10m - 1ms, edit rng)
+  var dice = loaded_dice(1), game = started(2, 1)
+  game.keep_time(midnight + 10m - 1ms, edit dice)
   expect game.past.size == 0
 
   late = midnight + each(10m, 24h * 3_650)
-  for _ in 0..2 { game.keep_time(late, edit rng) }
+  for _ in 0..2 { game.keep_time(late, edit dice) }
   expect game.past.size == 1 and game.due == late + 10m and not game.has_expired(late + 48h)
 }
 
 // ## The house
 
 test "the house takes over from an owner who leaves, but keeps orders that were sealed" {
-  var rng = random.new(1), game = started(3, 1)
+  var dice = loaded_dice(1), game = started(3, 1)
   game.write(key(1), order("cod at 3"))
-  game.seal(key(1), midnight, edit rng)
-  game.leave(key(1), midnight, edit rng)
+  game.seal(key(1), midnight, edit dice)
+  game.leave(key(1), midnight, edit dice)
   expect game.seats[1].papers.orders == [order("cod at 3")]
   expect game.papers(key(1)) fails :wrong_key
 
-  game.pass(key(0), midnight, edit rng)
-  game.leave(key(2), midnight, edit rng)
+  game.pass(key(0), midnight, edit dice)
+  game.leave(key(2), midnight, edit dice)
   expect game.past.size == 1 and game.seats.map(seat => seat.is_sealed) == [false, true, true]
 }
 
@@ -166,10 +165,10 @@ test "the house is a rival worth beating, at a market of any size" {
   rivals = each(1, 3, 5)
   var points = 0
   for seed in 0..20 {
-    var rng = random.new(seed), game = Market("marcel", key(0), midnight)
+    var dice = loaded_dice(seed), game = Market("marcel", key(0), midnight)
     for _ in 0..rivals { game.add_rival() }
-    game.start(Length { mornings: 10 }, midnight, edit rng)
-    for _ in 0..10 { game.pass(key(0), midnight, edit rng) }
+    game.start(Length { mornings: 10 }, midnight, edit dice)
+    for _ in 0..10 { game.pass(key(0), midnight, edit dice) }
     expect game.phase is :over and game.books_balance()
     for at in 1..=rivals { points += game.score(at) }
   }

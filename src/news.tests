@@ -1,5 +1,4 @@
-import random
-import ./helpers { key, midnight, order, started }
+import ./helpers { key, loaded_dice, midnight, order, started }
 import ./orders { Order }
 
 // All that the second seat can be shown.
@@ -15,11 +14,11 @@ fn seen_by_guest(game: Market) -> List<Text> {
 }
 
 fn with_orders(seed: Int, sheet: [Order]) -> Market {
-  var rng = random.new(seed), game = started(2, seed)
+  var dice = loaded_dice(seed), game = started(2, seed)
   game.write(key(1), order("cod at 12"))
   game.write(key(0), order("crab at 1"))
   for written in sheet.first_items(orders.max_orders - 1) { game.write(key(0), written) }
-  game.seal(key(0), midnight, edit rng)
+  game.seal(key(0), midnight, edit dice)
   game
 }
 
@@ -34,8 +33,8 @@ test "after dawn, orders that bought nothing stay secret" (seed: u32, sheet: Lis
   hopeless = sheet.map(written => Order { ..written, limit: 3 })  // below every floor
   var games = [with_orders(seed, hopeless), with_orders(seed, [])]
   for edit game in games {
-    var rng = random.new(seed)
-    game.seal(key(1), midnight, edit rng)
+    var dice = loaded_dice(seed)
+    game.seal(key(1), midnight, edit dice)
   }
 
   expect seen_by_guest(games[0]) == seen_by_guest(games[1])

@@ -1,6 +1,6 @@
 // Proves that what an owner is shown doesn't depend on the other seats' orders, specialities or
 // accounts. Nothing calls this code.
-import random
+import ./dice { Dice }
 import ./market { differ_only_in_secrets, Length, Market }
 import ./names { KeyHash, Name }
 import ./news { Progress }
@@ -85,18 +85,18 @@ pub type Move =
   | pass
   | leave
 
-fn refusal_of(move: Move, edit game: Market, key: KeyHash, now: Moment, seed: Int) -> Refusal? {
-  var rng = random.new(seed)
+fn refusal_of(move: Move, edit game: Market, key: KeyHash, now: Moment, loaded: Dice) -> Refusal? {
+  var dice = loaded
   {
     match move {
       :join(name) => game.join(name, key)
       :add_rival => game.add_rival()
-      :start(length) => game.start(length, now, edit rng)
+      :start(length) => game.start(length, now, edit dice)
       :write(order) => game.write(key, order)
       :cancel(number) => game.cancel(key, number)
-      :seal => game.seal(key, now, edit rng)
-      :pass => game.pass(key, now, edit rng)
-      :leave => game.leave(key, now, edit rng)
+      :seal => game.seal(key, now, edit dice)
+      :pass => game.pass(key, now, edit dice)
+      :leave => game.leave(key, now, edit dice)
     }
   } catch reason {
     return reason
@@ -111,12 +111,12 @@ pub fn no_refusal_tells_a_secret(
   key: KeyHash,
   move: Move,
   now: Moment,
-  seed: Int,
+  dice: Dice,
 ) -> Bool fails nothing {
   proved require differ_only_in_secrets(a, b, key)
   claim result
 
-  refusal_of(move, edit a, key, now, seed) == refusal_of(move, edit b, key, now, seed)
+  refusal_of(move, edit a, key, now, dice) == refusal_of(move, edit b, key, now, dice)
 }
 
 // So nobody else can tell that an order was written or canceled.

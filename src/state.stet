@@ -1,7 +1,7 @@
 // The saved markets.
-import random { Rng }
 import server/saved_state
 import server/store
+import ./dice { Dice }
 import ./market { Market }
 import ./names { Name }
 import ./refusal { Refusal }
@@ -90,8 +90,8 @@ pub fn State.overdue(self, now: Moment) -> List<Name> {
 }
 
 // The market may have moved on, or gone, since it was found to be overdue.
-pub fn State.keep_time(edit self, name: Name, now: Moment, edit rng: Rng) {
+pub fn State.keep_time(edit self, name: Name, now: Moment, edit dice: Dice) {
   game = @markets.get(name) else return
   if game.has_expired(now) { return @markets.remove(name) }
-  _ = @markets.update(name, found => found.keep_time(now, edit rng))
+  _ = @markets.update(name, found => found.keep_time(now, edit dice))
 }

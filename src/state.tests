@@ -1,5 +1,4 @@
-import random
-import ./helpers { key, midnight, started }
+import ./helpers { key, loaded_dice, midnight, started }
 
 fn state_with(game: Market) -> State {
   var state = State {}
@@ -14,8 +13,8 @@ fn rule_broken_by(before: Market, after: Market) -> Text? {
 }
 
 fn after_one_dawn(seed: Int) -> Market {
-  var rng = random.new(seed), game = started(2, seed)
-  game.keep_time(midnight + 10m, edit rng)
+  var dice = loaded_dice(seed), game = started(2, seed)
+  game.keep_time(midnight + 10m, edit dice)
   game
 }
 
@@ -33,22 +32,22 @@ test "a game can be saved only if its books balance" {
 }
 
 test "a finished game is kept for 24 hours" {
-  var rng = random.new(1), state = state_with(started(2, 1))
-  for morning in 1..=3 { state.keep_time("quay", midnight + 10m * morning, edit rng) }
+  var dice = loaded_dice(1), state = state_with(started(2, 1))
+  for morning in 1..=3 { state.keep_time("quay", midnight + 10m * morning, edit dice) }
   expiry = midnight + 30m + 24h
-  state.keep_time("quay", expiry - 1ms, edit rng)
+  state.keep_time("quay", expiry - 1ms, edit dice)
   expect state.market("quay").phase is :over and state.overdue(expiry) == ["quay"]
 
-  for _ in 0..2 { state.keep_time("quay", expiry, edit rng) }
+  for _ in 0..2 { state.keep_time("quay", expiry, edit dice) }
   expect state.market("quay") fails :no_such_market
 }
 
 test "the server holds 2,000 markets, and a deserted one makes room" {
-  var rng = random.new(1), state = State {}
+  var dice = loaded_dice(1), state = State {}
   opened = Market("ann", key(0), midnight)
   for number in 0..2_000 { state.open("quay-{number}", opened) }
   expect state.open("pier", opened) fails :server_full
 
-  state.edit_market("quay-7", game => game.leave(key(0), midnight, edit rng))
+  state.edit_market("quay-7", game => game.leave(key(0), midnight, edit dice))
   expect state.open("pier", opened) succeeds
 }

@@ -8,7 +8,7 @@ import server/rules
 import server/saved_state
 import ./fates { Fate }
 import ./fish { Fish }
-import ./helpers { key, midnight, started }
+import ./helpers { key, loaded_dice, midnight, started }
 import ./kitchen
 import ./market { Market }
 import ./names { Name }
@@ -74,8 +74,8 @@ fn with_sheets(seed: Int, sheets: [List<Order>]) -> Market {
 }
 
 fn after_dawn(take game: Market) -> Market {
-  var rng = random.new(1)
-  game.keep_time(midnight + 10m, edit rng)
+  var dice = loaded_dice(1)
+  game.keep_time(midnight + 10m, edit dice)
   game
 }
 

@@ -1,7 +1,7 @@
 // Brings the dawn to markets whose time is up, and clears away the ones that are done with.
-import random
 import tasks
 import server/rules
+import ./dice { Dice }
 import ./names { Name }
 import ./state { database }
 
@@ -22,7 +22,7 @@ pub fn run() {
 
 fn move_on(name: Name) {
   database.change(rules.no_caller(), (state, tx) => {
-    var rng = random.new(Random.below(Int.max_value()))
-    state.keep_time(name, tx.now, edit rng)
+    var dice = Dice()
+    state.keep_time(name, tx.now, edit dice)
   })
 }
