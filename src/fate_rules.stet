@@ -67,8 +67,8 @@ spec fn was_a_chance(held: Auction, sales: [Sale], written: Order, exit: Exit) -
     and exit.price <= written.limit
 }
 
-// Whether the lot was on offer at that moment and price, and then was sold, or else was withdrawn
-// with no order eligible.
+// Whether the lot was on offer at that moment and price, and then was sold. Or else it was never
+// sold, and that was the end of its last tick, with no order eligible.
 spec fn is_true_exit(held: Auction, sales: [Sale], exit: Exit) -> Bool {
   lot = held.lots.get(exit.lot) else return false
   exit.sales_before <= sales.size
@@ -81,6 +81,9 @@ spec fn is_true_exit(held: Auction, sales: [Sale], exit: Exit) -> Bool {
         and sale.lot == exit.lot
         and sale.tick == exit.tick
         and sale.price == exit.price
-      none => auction.is_quiet(held, sales[..exit.sales_before], exit.tick)
+      none => every sale in sales { sale.lot != exit.lot }
+        and auction.asking_price(lot, exit.tick + 1) < lot.floor
+        and exit.sales_before == sales.count(sale => sale.tick <= exit.tick)
+        and auction.is_quiet(held, sales[..exit.sales_before], exit.tick)
     }
 }
