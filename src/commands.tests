@@ -3,7 +3,7 @@
 import system { FakeDisk, FakeEnv }
 import server/saved_state
 import ./auction { Lot }
-import ./helpers { key, loaded_dice, midnight, order }
+import ./helpers { key, loaded_dice, midnight, order, started }
 import ./market { Length }
 import ./orders { Order }
 
@@ -31,16 +31,16 @@ fn meanwhile(make_edit: pure fn(edit Market, edit Dice) fails Refusal uses nothi
   })
 }
 
-fn open_quay(game: Market) {
+fn open_market(name: Name, game: Market) {
   database.change(rules.no_caller(), (state, tx) => {
     tx.skip_proof()
-    state.open("quay", game)
+    state.open(name, game)
   })
 }
 
 // Returns the connection of the first of two owners at a market that hasn't started.
 fn seated_at_quay() -> Session {
-  open_quay(Market("ann", key(0), midnight))
+  open_market("quay", Market("ann", key(0), midnight))
   meanwhile((game, _) => game.join("bo", key(1)))
   var session = Session(0)
   _ = session.run(:resume("quay", "key-0"))
@@ -100,8 +100,10 @@ fn lose_seat(loss: Loss) {
     meanwhile((game, dice) => game.leave(key(1), midnight, edit dice))
   }
 
-  if loss is :market_replaced { open_quay(Market("cy", key(2), midnight)) }
+  if loss is :market_replaced { open_market("quay", Market("cy", key(2), midnight)) }
 }
+
+fn takes_a_seat(command: Command) -> Bool { command is :open(_, _) | :join(_, _) | :resume(_, _) }
 
 fn reply(edit session: Session, command: Command) -> Text {
   session.run(command) catch e {
@@ -117,11 +119,38 @@ test "a connection whose seat has gone is answered as if it had never had one" (
   with saved_state.Store = database.open_in("data") {
     var former = seated_at_quay(), stranger = Session(0)
     lose_seat(loss)
-    for command in commands {
-      // These take a new seat.
-      if command is :open(_, _) | :join(_, _) | :resume(_, _) { continue }
+    for command in commands.filter(each => not takes_a_seat(each)) {
       expect reply(edit former, command) == reply(edit stranger, command)
     }
+  }
+}
+
+// ## Secrets
+
+fn transcript(name: Name, game: Market, commands: [Command]) -> List<Text> {
+  open_market(name, game)
+  var session = Session(0)
+  _ = session.run(:resume(name, "key-0"))
+  var heard: List<Text> = [session.take_news()]
+  for command in commands.filter(each => not takes_a_seat(each)) {
+    heard.push(reply(edit session, command) + session.take_news())
+  }
+
+  heard
+}
+
+// The lists in secrecy.stet and talk.tests are kept by hand, but this draws a new command too.
+test "no command's reply depends on a rival's orders or speciality" (
+  commands: List<Command>,
+  sheet: List<Order>,
+  speciality: Menu,
+) {
+  plain = started(2, 1)
+  var busy = copy plain
+  market.set_speciality(edit busy, 1, speciality)
+  for written in sheet.first_items(orders.max_orders) { busy.write(key(1), written) }
+  with saved_state.Store = database.open_in("data") {
+    expect transcript("quay", plain, commands) == transcript("pier", busy, commands)
   }
 }
 
