@@ -7,7 +7,9 @@ SPEC.md is a short brief. These are the readings that the program takes, and the
 - **What is a tie?** Orders of different runners that can take the same lot in the same tick, whatever their limits. That includes an order that a purchase in that very tick has just enabled.
 - **What does "we already have" count?** Only what this runner has bought this morning. Fish doesn't keep.
 - **What if an owner never seals?** Dawn comes at a deadline anyway, and the runner follows what is written so far.
-- **Should a speciality stay secret once it's served?** It doesn't. Each dinner's menus and points are public, so the bonus shows.
+- **Should a speciality stay secret once it's served?** It doesn't. Each dinner's menus and points are public, so the bonus shows. Since no two restaurants share one, a rival can often work mine out even before I serve it. Dealing each independently would stop most of that, but two owners could then want the same fish.
+- **Which morning is a late line for?** The one that's running when the server reads it. So lines that were pasted, or on their way, as a dawn was announced can write and seal the new morning's sheet unseen. The alternative is for a player to name the morning, as in `seal 2`.
+- **Should a market be open to strangers?** It is. One connection can join and start every waiting market, and two addresses can in time hold all 2,000. The alternatives are invitations, letting only the founder start, and a limit on each address's seats.
 
 ## Rules that must always hold
 1. My runner never spends more than my purse, and never pays more than I wrote.
