@@ -1,7 +1,7 @@
 // These tests run the real main on a simulated network, disk and clock.
 import tasks
 import server/scenarios {
-  kill, move_clock, power_loss, send_sigterm, set_disk_fault, start, wait, write_bytes,
+  close, kill, move_clock, power_loss, send_sigterm, set_disk_fault, start, wait, write_bytes,
 }
 
 with scenarios
@@ -331,6 +331,7 @@ test "whatever fails, confirmed orders are kept, and a dawn happens once or not 
     expect ask("bo", "buy crab at 12") == "ok"
     heard = simulate(() => send("bo", "seal"))
 
+    wait(10s)  // A save can outlast the connection that asked for it.
     _ = send("bo again", bo)
     _ = send("ann again", ann)
     if ask("bo again", "sales") == "ok" {
@@ -346,6 +347,22 @@ test "whatever fails, confirmed orders are kept, and a dawn happens once or not 
       expect reply_to("bo again", "orders") == "  1. buy crab at 12\nok"
       expect ask("ann again", "cancel 1") == "no: your orders are sealed, and the runner has left"
     }
+  })
+}
+
+test "a seal that outlasts its connection brings one dawn, and the next connection hears of it" {
+  with_server(() => {
+    (_, bo) = start_game("start")
+    _ = send("ann", "pass")
+    set_disk_fault(:slow(2s))
+    _ = write_bytes("bo", "pass\n", 100ms)
+    close("bo")
+    expect send("bo again", bo).contains("* Morning 1 of 5.")
+
+    set_disk_fault(:ok)
+    wait(10s)
+    expect listen("bo again").count("* The sales of morning") == 1
+    expect reply_to("bo again", "board").starts_with("Morning 2 of 5.")
   })
 }
 
