@@ -3,11 +3,6 @@
 ## Open questions about the spec
 SPEC.md is a short brief. These are the readings that the program takes, and the owner may want others.
 
-- **How does the priority rotate?** The runners stand in a line. The one nearest the front wins a tie, and then goes to the back. The line carries over to the next morning.
-- **What is a tie?** Orders of different runners that can take the same lot in the same tick, whatever their limits. That includes an order that a purchase in that very tick has just enabled.
-- **What does "we already have" count?** Only what this runner has bought this morning. Fish doesn't keep.
-- **What if an owner never seals?** Dawn comes at a deadline anyway, and the runner follows what is written so far.
-- **Should a speciality stay secret once it's served?** It doesn't. Each dinner's menus and points are public, so the bonus shows. Since no two restaurants share one, a rival can often work mine out even before I serve it. Dealing each independently would stop most of that, but two owners could then want the same fish.
 - **Which morning is a late line for?** The one that's running when the server reads it. So lines that were pasted, or on their way, as a dawn was announced can write and seal the new morning's sheet unseen. The alternative is for a player to name the morning, as in `seal 2`.
 - **Should a market be open to strangers?** It is. One connection can join and start every waiting market, and two addresses can in time hold all 2,000. The alternatives are invitations, letting only the founder start, and a limit on each address's seats.
 
@@ -21,10 +16,14 @@ SPEC.md is a short brief. These are the readings that the program takes, and the
 7. What the server has confirmed survives a crash, and each morning's auction happens once.
 
 ## Other rules that a player would notice
-The server's `rules` and `help` (src/texts.stet) give the game itself. These aren't there.
+The server's `rules` and `help` (src/texts.stet) give the game itself. These are the finer points.
 
 - A morning has three lots for each restaurant and two more. Each opens at 18 to 26 coins, has a floor of 4 to 8, and drops a coin every 1 to 4 ticks.
-- The first line for ties is drawn at random. No two restaurants have the same speciality.
+- The runners stand in a line, which is first drawn at random. The one nearest the front wins a tie, and then goes to the back. The line carries over to the next morning.
+- A tie is between orders of different runners that can take the same lot in the same tick, whatever their limits. That includes an order that a purchase in that very tick has just enabled.
+- "We already have" counts only what this runner has bought this morning.
+- If an owner never seals, dawn comes at the deadline anyway, and the runner follows what is written so far.
+- A speciality shows once it's served, and no two are the same. Working one out is fair play, so `rules` tells everyone both things.
 - An order has a limit of 1 to 99 and up to four conditions, which all have to hold. `if a or b` and `unless a and b` are refused.
 - Of equally cheap lots, a runner takes the lowest-numbered.
 - Canceling an order renumbers the later ones. Sealing is final, and an empty sheet needs `pass`.

@@ -6,7 +6,7 @@ An auction game for two to six restaurants, served over TCP. Each night you writ
     stet build
     tmp/main --listen 127.0.0.1:7000
 
-Games are saved in the folder `data`, or in the one that `--data` names. Connect with any line-by-line client, such as `nc 127.0.0.1 7000`. The connection isn't encrypted, so use a network that you trust, or a tunnel.
+Games are saved in the folder `data`, or in the one that `--data` names. Connect with any line-by-line client, such as `nc 127.0.0.1 7000`. The connection isn't encrypted, so use a network that you trust, or a tunnel. There's no limit on the seats that one address can hold, or on the connections to one seat.
 
 ## Playing
 Send `rules` to learn the game, and `help` for every command. This plays a morning against the house:

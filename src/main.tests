@@ -321,6 +321,13 @@ test "a newcomer can follow the rules' first steps" {
   })
 }
 
+test "the rules say how a speciality can be worked out" {
+  with_server(() => {
+    rules = send("ann", "rules")
+    expect rules.contains("A speciality shows once it's served, and no two are the same")
+  })
+}
+
 // ## Failures
 
 // This runs many times, with a crash, a power loss, a full disk or a failed sync at each step.

@@ -50,8 +50,10 @@ pub const rules = """
   runner could have taken that lot too, it was a tie, and the winner goes to the back.
 
   In the evening your kitchen serves the best `menus` that the basket can make, each at
-  most once. Fish doesn't keep. Your secret speciality scores {kitchen.speciality_bonus} more. Orders stay
-  secret, but sales are public, so study them to see what your rivals want and will pay.
+  most once. Fish doesn't keep. Your secret speciality scores {kitchen.speciality_bonus} more.
+  A speciality shows once it's served, and no two are the same, so working one out is
+  fair play. Orders stay secret, but sales are public, so study them to see what your
+  rivals want and will pay.
   After the last morning the most points wins, and then the most coins.
 
   To try it alone, send these in turn: `open quay ann`, `rival`, `start`.
