@@ -101,6 +101,37 @@ test "one address can't open markets without end" {
   })
 }
 
+// ## The host
+
+test "only the host starts a game or adds a rival" {
+  with_server(() => {
+    _ = sit("ann", "open quay ann")
+    _ = sit("bo", "join quay bo")
+    for line in ["start", "rival"] { expect ask("bo", line) == "no: only the host can do that" }
+    expect reply_to("bo", "markets").ends_with("quay    ann, bo\nok")
+    expect ask("ann", "start") == "ok, the game has started"
+    for line in ["start", "rival"] {
+      expect ask("bo", line) == "no: that game has already started"
+    }
+  })
+}
+
+test "when the host leaves, the earliest player takes over, and never the house" {
+  with_server(() => {
+    _ = sit("ann", "open quay ann")
+    expect ask("ann", "rival") == "ok, the house takes a seat"
+    for name in ["bo", "cy"] { _ = sit(name, "join quay {name}") }
+    _ = send("ann", "leave")
+    for name in ["bo", "cy"] {
+      expect listen(name).ends_with("marcel (house), bo, cy. The host is bo, who can `start`.\n")
+    }
+
+    expect ask("cy", "start") == "no: only the host can do that"
+    expect ask("bo", "start") == "ok, the game has started"
+    expect reply_to("bo", "scores").count("  40  ") == 3
+  })
+}
+
 // ## Playing
 
 // Starts a game between ann and bo, and returns the commands that resume their seats.
