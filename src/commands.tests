@@ -125,6 +125,44 @@ test "a connection whose seat has gone is answered as if it had never had one" (
   }
 }
 
+// ## The host
+
+type Player = Int where 0 <= it <= 3
+type Deed = join | leave | rival | send(Command)
+
+fn house_seats(game: Market) -> Int { game.seats.count(seat => seat.is_house()) }
+
+test "however players come and go, just the earliest can start the game or add a rival" (
+  deeds: List<(Player, Deed)>,
+) {
+  with saved_state.Store = database.open_in("data") {
+    var sessions = List.filled_by(4, _ => Session(0)), arrivals: List<Player> = [0, 1]
+    _ = sessions[0].run(:open("quay", "chef-0"))
+    _ = sessions[1].run(:join("quay", "chef-1"))
+    for (player, deed) in deeds {
+      command: Command = match deed {
+        :join => :join("quay", "chef-{player}")
+        :leave => :leave
+        :rival => :rival
+        :send(other) => if takes_a_seat(other) { continue } else { other }
+      }
+
+      before = database.state().market("quay")
+      is_done = not reply(edit sessions[player], command).starts_with("no:")
+      after = database.state().market("quay") catch _ { return }
+      is_host = arrivals[0] == player
+      seats = before.seats.size
+      expect house_seats(after) - house_seats(before)
+        == if is_host and command is :rival and seats < 6 { 1 } else { 0 }
+      expect (after.phase is :writing) == (is_host and command is :start(_) and seats >= 2)
+
+      if after.phase is :writing { return }
+      if is_done and deed is :join { arrivals.push(player) }
+      if command is :leave { arrivals.retain(other => other != player) }
+    }
+  }
+}
+
 // ## Secrets
 
 fn transcript(name: Name, game: Market, commands: [Command]) -> List<Text> {
