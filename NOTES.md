@@ -14,6 +14,7 @@ SPEC.md is a short brief. These are the readings that the program takes, and the
 5. Nobody else can read or change my orders, or is shown my speciality before I serve it.
 6. I score for the best menus that my basket can make, and no fish is cooked twice.
 7. What the server has confirmed survives a crash, and each morning's auction happens once.
+8. Nobody but the host starts a game or adds a rival.
 
 ## Other rules that a player would notice
 The server's `rules` and `help` (src/texts.stet) give the game itself. These are the finer points.
@@ -31,7 +32,8 @@ The server's `rules` and `help` (src/texts.stet) give the game itself. These are
 - A `seal` or `pass` is refused if a morning has begun that this connection hasn't yet been sent the news of.
 - A game has 1 to 10 mornings, with 1 to 60 minutes for each. A deadline that passes while the server is down brings one dawn when it's back.
 - Players who are level on points and coins share the win.
-- Anyone can join a market that hasn't started, and anyone seated can add a rival or start it.
+- Anyone can join a market that hasn't started.
+- The host is the earliest seated player who is still there, never the house. The news of who is seated names the host. Once a game has started, everyone's `start` and `rival` are told that it has.
 - The house plays for an owner who leaves a running game, from the first sheet that they hadn't sealed. It never sees another's orders.
 - A market is removed when its last player leaves, 24 hours after opening if it hasn't started, and 24 hours after its game ends.
 - A key is shown once, even if it's unknown whether its seat was saved, and can't be recovered. Opening or joining another market moves the connection there, and the old seat stays.

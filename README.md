@@ -21,7 +21,7 @@ Send `rules` to learn the game, and `help` for every command. This plays a morni
     rehearse
     seal
 
-To play with friends, have them send `join quay NAME` before you `start`. Each player gets a `resume` line, which takes them back to their seat from any connection.
+To play with friends, have them send `join quay NAME` before you `start`. Each player gets a `resume` line, which takes them back to their seat from any connection. Only the host, who is the earliest player still seated, can `start` or add a `rival`.
 
 Once everyone has sealed, or after ten minutes, you're sent the sales and what became of each of your orders. It looks like this:
 

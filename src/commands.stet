@@ -46,7 +46,7 @@ pub fn Session.run(edit self, command: Command) -> Text {
     :join(name, restaurant) => @join(name, restaurant)
     :resume(name, key) => @resume(name, names.hash_key(key))
     :rival => {
-      @change((game, _, _, _) => game.add_rival())
+      @change((game, key, _, _) => game.add_rival(key))
       "ok, the house takes a seat"
     }
     :leave => {
@@ -55,7 +55,7 @@ pub fn Session.run(edit self, command: Command) -> Text {
       "ok, you have given up your seat"
     }
     :start(length) => {
-      @change((game, _, now, dice) => game.start(length, now, edit dice))
+      @change((game, key, now, dice) => game.start(key, length, now, edit dice))
       "ok, the game has started"
     }
     :board => "{@show((game, key) => views.board(game, key, Clock.now()))}ok"

@@ -55,7 +55,7 @@ test "nobody's sheet is sealed on a morning that they haven't been told of" (
 ) {
   with saved_state.Store = database.open_in("data") {
     var session = seated_at_quay()
-    meanwhile((game, dice) => game.start(Length {}, midnight, edit dice))
+    meanwhile((game, dice) => game.start(key(0), Length {}, midnight, edit dice))
     if has_heard_of_start {
       _ = session.take_news()
       meanwhile((game, dice) => game.keep_time(game.due, edit dice))
@@ -88,7 +88,7 @@ type Loss = left_before_start | left_during_game | market_removed | market_repla
 
 fn lose_seat(loss: Loss) {
   if loss is :left_during_game {
-    meanwhile((game, dice) => game.start(Length {}, midnight, edit dice))
+    meanwhile((game, dice) => game.start(key(0), Length {}, midnight, edit dice))
   }
 
   meanwhile((game, dice) => game.leave(key(0), midnight, edit dice))

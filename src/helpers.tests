@@ -67,6 +67,6 @@ pub fn loaded_dice(seed: Int) -> Dice {
 pub fn started(seats: Int, seed: Int) -> Market {
   var dice = loaded_dice(seed), game = Market("ann", key(0), midnight)
   for at in 1..seats { game.join("guest-{at}", key(at)) }
-  game.start(Length { mornings: 3 }, midnight, edit dice)
+  game.start(key(0), Length { mornings: 3 }, midnight, edit dice)
   game
 }

@@ -132,6 +132,17 @@ test "when the host leaves, the earliest player takes over, and never the house"
   })
 }
 
+test "a guest who races the host's leaving starts the game only once the host has gone" {
+  with_server(() => {
+    _ = sit("ann", "open quay ann")
+    for name in ["bo", "cy"] { _ = sit(name, "join quay {name}") }
+    lines = [("ann", "leave"), ("bo", "start"), ("cy", "start")]
+    replies = simulate(only: [], () => tasks.map(lines, ((name, line)) => ask(name, line)))
+    expect replies[0].starts_with("ok") and replies[2].starts_with("no:")
+    expect not reply_to("bo", "scores").contains("ann")
+  })
+}
+
 // ## Playing
 
 // Starts a game between ann and bo, and returns the commands that resume their seats.
@@ -191,9 +202,9 @@ test "players hear of each arrival, seal and dawn without asking" {
   with_server(() => {
     _ = sit("ann", "open quay ann")
     _ = sit("bo", "join quay bo")
-    expect listen("ann") == "* Seated so far: ann, bo. Anyone seated can `start`.\n"
-    _ = send("bo", "start 1")
-    expect listen("ann").starts_with("* Morning 1 of 1.")
+    expect listen("ann") == "* Seated so far: ann, bo. The host is ann, who can `start`.\n"
+    _ = send("ann", "start 1")
+    expect listen("bo").starts_with("* Morning 1 of 1.")
 
     _ = send("bo", "buy cod at 3")
     expect listen("ann") == ""
@@ -337,7 +348,7 @@ test "leaving before the start frees the seat for every connection that held it"
     _ = send("ann", "leave")
     expect listen("phone") == "* You no longer have a seat at that market.\n"
     expect ask("phone", "rival") == "no: `open`, `join` or `resume` a market first"
-    expect listen("bo") == "* Seated so far: bo. Anyone seated can `start`.\n"
+    expect listen("bo") == "* Seated so far: bo. The host is bo, who can `start`.\n"
   })
 }
 
@@ -452,14 +463,14 @@ test "a key doesn't wait for the lines that were pasted after it" {
   with_server(() => {
     _ = sit("ann", "open quay ann")
     set_disk_fault(:slow(2s))
-    _ = write_bytes("bo", "join quay bo\nrival\nrival\nstart\n", 100ms)
+    _ = write_bytes("bo", "open pier bo\nrival\nrival\nstart\n", 100ms)
     wait(3s)
     heard = listen("bo")
 
     set_disk_fault(:ok)
     kill()
     start([])
-    expect send("cy", "markets").contains("ann, bo")
+    expect send("cy", "markets").contains("pier    bo")
     expect ask("bo again", resume_line(heard).lines()[0]) == "ok, welcome back, bo"
   })
 }

@@ -77,6 +77,13 @@ pub type Market {
   claim every pub method {
     if has_true_books(old self) { has_true_books(self) }
   }
+  // There's no other way to do what only the host may.
+  claim every pub method except [start] {
+    if old @phase is :gathering { @phase is :gathering }
+  }
+  claim every pub method except [add_rival] {
+    if @phase is :gathering { rival_count(self) == rival_count(old self) }
+  }
 
 pub Market is store.Row
 
@@ -105,7 +112,18 @@ pub fn Market.has_room(self) -> Bool { @phase is :gathering and @seats.size < ma
 
 pub fn Market.join(edit self, name: Name, key: KeyHash) { @add_seat(name, key) }
 
-pub fn Market.add_rival(edit self) {
+// The earliest seated player who is still here. Only a deserted market has none.
+pub fn Market.host(self) -> Size? { @seats.find_where(seat => not seat.is_house()) }
+
+fn Market.check_host(self, key: KeyHash) {
+  if @phase is not :gathering { fail Refusal.already_started }
+  if not (@host() is some(at) and @seats[at].key == key) { fail Refusal.not_host }
+}
+
+pub fn Market.add_rival(edit self, key: KeyHash) {
+  claim if succeeds { is_hosted_by(old self, key) } else { self == old self }
+
+  @check_host(key)
   name = house.chefs.first_where(chef => @seats.all(seat => seat.name != chef))
     else fail Refusal.market_full
   @add_seat(name, none)
@@ -118,8 +136,19 @@ fn Market.add_seat(edit self, name: Name, key: KeyHash?) {
   @seats.push(Seat { name, key })
 }
 
-pub fn Market.start(edit self, length: Length, now: Moment, edit dice: Dice) {
-  if @phase is not :gathering { fail Refusal.already_started }
+pub fn Market.start(edit self, key: KeyHash, length: Length, now: Moment, edit dice: Dice) {
+  claim if fails { self == old self }
+  claim if old @phase is not :gathering {
+    fails Refusal.already_started
+  } else if not is_hosted_by(old self, key) {
+    fails Refusal.not_host
+  } else if old @seats.size < 2 {
+    fails Refusal.too_few_seats
+  } else {
+    succeeds and @phase is :writing
+  }
+
+  @check_host(key)
   if @seats.size < 2 { fail Refusal.too_few_seats }
 
   @length = length

@@ -14,10 +14,10 @@ pub fn lose_a_coin(edit game: Market, seat: Size) { game.seats[seat].purse -= 1 
 
 test "a game needs two restaurants, starts once, and then takes nobody else" {
   var dice = loaded_dice(1), game = Market("ann", key(0), midnight)
-  expect game.start(Length { mornings: 3 }, midnight, edit dice) fails :too_few_seats
+  expect game.start(key(0), Length { mornings: 3 }, midnight, edit dice) fails :too_few_seats
   game.join("bo", key(1))
-  game.start(Length { mornings: 3 }, midnight, edit dice)
-  expect game.start(Length { mornings: 3 }, midnight, edit dice) fails :already_started
+  game.start(key(0), Length { mornings: 3 }, midnight, edit dice)
+  expect game.start(key(0), Length { mornings: 3 }, midnight, edit dice) fails :already_started
   expect game.join("cy", key(2)) fails :already_started
 }
 
@@ -166,8 +166,8 @@ test "the house is a rival worth beating, at a market of any size" {
   var points = 0
   for seed in 0..20 {
     var dice = loaded_dice(seed), game = Market("marcel", key(0), midnight)
-    for _ in 0..rivals { game.add_rival() }
-    game.start(Length { mornings: 10 }, midnight, edit dice)
+    for _ in 0..rivals { game.add_rival(key(0)) }
+    game.start(key(0), Length { mornings: 10 }, midnight, edit dice)
     for _ in 0..10 { game.pass(key(0), midnight, edit dice) }
     expect game.phase is :over and game.books_balance()
     for at in 1..=rivals { points += game.score(at) }

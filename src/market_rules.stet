@@ -65,6 +65,17 @@ proof fn results_keep_the_books(
   prove after.past == before.past + [morning]
 }
 
+// ## Gathering
+
+// Whether this key opens a seat that has only the house's seats before it.
+pub spec fn is_hosted_by(game: Market, key: KeyHash) -> Bool {
+  any at, seat in game.seats {
+    seat.key == key and every earlier in 0..at { game.seats[earlier].key is none }
+  }
+}
+
+pub spec fn rival_count(game: Market) -> Int { game.seats.count(seat => seat.key is none) }
+
 // ## What an owner can do
 
 pub spec fn seat_opened_by(game: Market, key: KeyHash) -> Int? {

@@ -30,7 +30,10 @@ pub fn since(heard: Progress?, game: Market, key: KeyHash, now: Moment) -> Text 
   var text = views.mornings_from(game, key, first_unheard)
 
   match game.phase {
-    :gathering => text.add("Seated so far: {views.seat_names(game)}. Anyone seated can `start`.\n")
+    :gathering => {
+      host = game.seats[game.host() else panic("this player is seated")].name
+      text.add("Seated so far: {views.seat_names(game)}. The host is {host}, who can `start`.\n")
+    }
     :writing if is_another_morning(heard, game) => {
       if not game.past.is_empty() { text.add("{views.scores(game)}\n") }
       text.add(views.board(game, key, now))

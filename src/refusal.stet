@@ -18,6 +18,7 @@ pub table Refusal     | message: Str {
   wrong_key           | "that key opens no seat at that market"
   not_seated          | "`open`, `join` or `resume` a market first"
   bad_length          | "a game has 1 to 10 mornings, with 1 to 60 minutes to write for each"
+  not_host            | "only the host can do that"
   too_few_seats       | "a game needs two restaurants; wait for someone, or add a `rival`"
   already_started     | "that game has already started"
   not_started         | "the game hasn't started; `start` it when everyone is here"

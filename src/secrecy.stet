@@ -64,6 +64,7 @@ pub fn no_news_tells_a_secret(
   has_same_scores = views.scores(a) == views.scores(b)
   has_same_board = answer(() => views.board(a, key, now)) == answer(() => views.board(b, key, now))
   has_same_names = views.seat_names(a) == views.seat_names(b)
+  prove a.host() == b.host()
   prove has_same_mornings and has_same_scores and has_same_board and has_same_names
   prove a.seats.any(seat => seat.is_sealed and not seat.is_house())
     == b.seats.any(seat => seat.is_sealed and not seat.is_house())
@@ -90,8 +91,8 @@ fn refusal_of(move: Move, edit game: Market, key: KeyHash, now: Moment, loaded: 
   {
     match move {
       :join(name) => game.join(name, key)
-      :add_rival => game.add_rival()
-      :start(length) => game.start(length, now, edit dice)
+      :add_rival => game.add_rival(key)
+      :start(length) => game.start(key, length, now, edit dice)
       :write(order) => game.write(key, order)
       :cancel(number) => game.cancel(key, number)
       :seal => game.seal(key, now, edit dice)
@@ -116,6 +117,7 @@ pub fn no_refusal_tells_a_secret(
   proved require differ_only_in_secrets(a, b, key)
   claim result
 
+  prove market.is_hosted_by(a, key) == market.is_hosted_by(b, key)
   refusal_of(move, edit a, key, now, dice) == refusal_of(move, edit b, key, now, dice)
 }
 

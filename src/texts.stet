@@ -13,6 +13,7 @@ pub const help = """
     open MARKET NAME         open a market, with your restaurant in the first seat
     join MARKET NAME         take a seat
     resume MARKET KEY        come back to your seat
+  For the host, who is the earliest player still seated:
     rival                    add a restaurant that the house plays
     start [MORNINGS [MINS]]  begin: 5 mornings, with 10 minutes to write, unless you say
   Before each dawn:

@@ -34,13 +34,17 @@ class Client:
 
 
 def open_markets(number):
-    """Opens as many as one address may, each with one free seat and the longest names."""
-    client = Client(f"127.0.1.{number + 1}")
-    names = [f"quay-{number}-{at}".ljust(16, "x") for at in range(MARKETS_EACH)]
-    for name in names:
-        for verb, letter in zip(["open", "join", "join", "join", "join"], "abcde"):
-            client.ask(f"{verb} {name} {letter * 16}")
-    return names
+    """Opens as many as one address may, each with one free seat and the longest names.
+
+    Returns each market's name, with its host's resume line.
+    """
+    client, hosts = Client(f"127.0.1.{number + 1}"), []
+    for at in range(MARKETS_EACH):
+        name = f"quay-{number}-{at}".ljust(16, "x")
+        hosts.append((name, client.ask(f"open {name} {'a' * 16}").split("send: ")[1].strip()))
+        for letter in "bcde":
+            client.ask(f"join {name} {letter * 16}")
+    return hosts
 
 
 def list_markets(client):
@@ -71,10 +75,10 @@ def server_with(memory):
 def crowd_the_list_of_markets():
     """Many clients ask for the longest list without reading it, while others carry on."""
     with ThreadPoolExecutor(10) as pool:
-        markets = sorted(sum(pool.map(open_markets, range(ADDRESSES)), []))
+        hosts = dict(sum(pool.map(open_markets, range(ADDRESSES)), []))
 
     player = Client()
-    player.ask(f"join {markets.pop()} ann")
+    player.ask(hosts.pop(max(hosts)))
     player.ask("start")
 
     stalled = [Client() for _ in range(STALLED_CLIENTS)]
@@ -83,7 +87,7 @@ def crowd_the_list_of_markets():
     time.sleep(5)
 
     player.ask("buy cod at 12")
-    assert list_markets(Client()) == markets
+    assert list_markets(Client()) == sorted(hosts)
 
 
 def crowd_one_game():
