@@ -3,7 +3,7 @@
 // themselves, and what a dawn makes of the secrets.
 import clock { FakeRandom }
 import random { Rng }
-import system { FakeDisk }
+import system { FakeDisk, FakeEnv }
 import server/rules
 import server/saved_state
 import ./fates { Fate }
@@ -13,8 +13,9 @@ import ./kitchen
 import ./market { Market }
 import ./names { Name }
 import ./orders { Condition, Order }
+import ./views
 
-with Random = FakeRandom(), Fs, Disk, FileInfo, FileControl = FakeDisk()
+with Env = FakeEnv {}, Random = FakeRandom(), Fs, Disk, FileInfo, FileControl = FakeDisk()
 
 // Every command that reads or changes a game, both where it works and where it's refused.
 const script = """
@@ -155,4 +156,64 @@ test "after dawn, a rival's speciality shows only if they served it" {
   }
 
   expect compared >= 25
+}
+
+// ## Passwords
+
+type Stage = waiting | full | started
+type Restaurant = fresh | taken | not_a_name
+type Guess = nothing | right | longer | shorter | not_a_name | other(Name)
+
+fn say(edit session: Session, line: Str) -> Reply { respond(edit session, line, false) }
+
+fn word_for(guess: Guess, password: Name) -> Text? {
+  match guess {
+    :nothing => none
+    :right => password
+    :longer => "{password}x"
+    :shorter => if password.size > 1 { password.first_bytes(password.size - 1) } else { none }
+    :not_a_name => "!"
+    :other(word) => word
+  }
+}
+
+test "a password is asked for first, and whoever gives it is answered as at an open market" (
+  password: Name,
+  stage: Stage,
+  attempts: List<(Restaurant, Guess)>,
+) {
+  with saved_state.Store = database.open_in("data") {
+    for opening in ["open quay ann password {password}", "open pier ann"] {
+      var host = Session(0)
+      expect say(edit host, opening).text.starts_with("ok")
+      for _ in 0..if stage is :full { 5 } else { 1 } { _ = say(edit host, "rival") }
+      if stage is :started { _ = say(edit host, "start") }
+    }
+
+    var guest = Session(1)
+    for at, (restaurant, guess) in attempts {
+      name = match restaurant {
+        :fresh => "guest-{at}"
+        :taken => "ann"
+        :not_a_name => "9"
+      }
+
+      word = word_for(guess, password)
+      ending = word.map(given => " password {given}") else ""
+      reply = say(edit guest, "join quay {name}{ending}")
+      if word is none {
+        expect reply == Reply { text: "no: that market needs a password" }
+      } else if word != password {
+        expect reply == Reply { text: "no: that isn't the password", is_last: true }
+      } else {
+        at_pier = say(edit guest, "join pier {name} password !")
+        expect reply.text.cut_text("resume").0 == at_pier.text.cut_text("resume").0
+        expect not reply.is_last
+      }
+
+      seated = ["quay", "pier"].map(each => views.seat_names(database.state().market(each)))
+      expect seated[0] == seated[1]
+      expect not say(edit guest, "markets").text.contains("quay")
+    }
+  }
 }
