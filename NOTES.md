@@ -4,7 +4,6 @@
 SPEC.md is a short brief. These are the readings that the program takes, and the owner may want others.
 
 - **Which morning is a late line for?** The one that's running when the server reads it. So lines that were pasted, or on their way, as a dawn was announced can write and seal the new morning's sheet unseen. The alternative is for a player to name the morning, as in `seal 2`.
-- **Should a market be open to strangers?** It is. One connection can join and start every waiting market, and two addresses can in time hold all 2,000. The alternatives are invitations, letting only the founder start, and a limit on each address's seats.
 
 ## Rules that must always hold
 1. My runner never spends more than my purse, and never pays more than I wrote.
@@ -15,6 +14,7 @@ SPEC.md is a short brief. These are the readings that the program takes, and the
 6. I score for the best menus that my basket can make, and no fish is cooked twice.
 7. What the server has confirmed survives a crash, and each morning's auction happens once.
 8. Nobody but the host starts a game or adds a rival.
+9. Nobody gets a seat at a market with a password without giving it, even after a restart.
 
 ## Other rules that a player would notice
 The server's `rules` and `help` (src/texts.stet) give the game itself. These are the finer points.
@@ -32,7 +32,8 @@ The server's `rules` and `help` (src/texts.stet) give the game itself. These are
 - A `seal` or `pass` is refused if a morning has begun that this connection hasn't yet been sent the news of.
 - A game has 1 to 10 mornings, with 1 to 60 minutes for each. A deadline that passes while the server is down brings one dawn when it's back.
 - Players who are level on points and coins share the win.
-- Anyone can join a market that hasn't started.
+- Anyone can join a market that hasn't started and has no password. It ignores a password in `join`.
+- A market's password follows the rule for names, is never shown to anyone, and lasts as long as the market. `resume` doesn't need it. A missing or wrong one is refused before anything about seats, the restaurant's name or the game having started.
 - The host is the earliest seated player who is still there, never the house. The news of who is seated names the host. Once a game has started, everyone's `start` and `rival` are told that it has.
 - The house plays for an owner who leaves a running game, from the first sheet that they hadn't sealed. It never sees another's orders.
 - A market is removed when its last player leaves, 24 hours after opening if it hasn't started, and 24 hours after its game ends.
@@ -40,4 +41,4 @@ The server's `rules` and `help` (src/texts.stet) give the game itself. These are
 - Names have 1 to 16 letters, digits or hyphens, and start with a letter. Case and commas are ignored everywhere.
 - `markets` lists 30 at a time, in order of name, and says what to send for the next page.
 - The server holds 2,000 markets, and one address may try to open 20 an hour.
-- A connection is closed after a wrong key, a line of over 512 bytes, a first line that isn't a command, a save whose outcome is unknown, or five silent minutes without a seat.
+- A connection is closed after a wrong key or password, a line of over 512 bytes, a first line that isn't a command, a save whose outcome is unknown, or five silent minutes without a seat.

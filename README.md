@@ -23,6 +23,8 @@ Send `rules` to learn the game, and `help` for every command. This plays a morni
 
 To play with friends, have them send `join quay NAME` before you `start`. Each player gets a `resume` line, which takes them back to their seat from any connection. Only the host, who is the earliest player still seated, can `start` or add a `rival`.
 
+To keep strangers out, send `open quay ann password WORD`. `markets` never lists that market, and your friends join it with `join quay NAME password WORD`. Choose a word that's hard to guess, and that you use nowhere else. A wrong guess closes the connection, but nothing limits how often someone tries, and the saved hash is a fast one.
+
 Once everyone has sealed, or after ten minutes, you're sent the sales and what became of each of your orders. It looks like this:
 
     * Your runner's account of morning 1:

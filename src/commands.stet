@@ -39,11 +39,11 @@ pub fn Session.run(edit self, command: Command) -> Text {
     :rules => "{texts.rules}\nok"
     :quit => "ok, goodbye"
     :markets(first) => {
-      listed = database.state().markets_with_room(first, views.markets_per_page + 1)
+      listed = database.state().listed_markets(first, views.markets_per_page + 1)
       "{views.markets(listed, first)}ok"
     }
-    :open(name, restaurant) => @open(name, restaurant)
-    :join(name, restaurant) => @join(name, restaurant)
+    :open(name, restaurant, password) => @open(name, restaurant, password)
+    :join(name, restaurant, password) => @join(name, restaurant, password)
     :resume(name, key) => @resume(name, names.hash_key(key))
     :rival => {
       @change((game, key, _, _) => game.add_rival(key))
@@ -129,13 +129,22 @@ fn Session.speciality(self) -> Menu? {
 // A seat's save failed, but may still have taken effect. Only its key can show whether it did.
 pub data UnsureSeat { cause: error.Error, resume_line: Text }
 
-fn Session.open(edit self, name: Name, restaurant: Name) -> Text {
+fn Session.open(edit self, name: Name, restaurant: Name, password: Name?) -> Text {
   if not rate.spend(openings, "{@source}", 1) { fail Refusal.too_many_openings }
-  @sit_down(name, (state, key, now) => state.open(name, Market(restaurant, key, now)))
+  hash = password.map(word => names.hash_password(word))
+  @sit_down(name, (state, key, now) => state.open(name, Market(restaurant, key, now, hash)))
 }
 
-fn Session.join(edit self, name: Name, restaurant: Name) -> Text {
-  @sit_down(name, (state, key, _) => state.edit_market(name, game => game.join(restaurant, key)))
+fn Session.join(edit self, name: Name, wanted: Str, password: Str?) -> Text {
+  restaurant = Name.of(wanted) else {
+    // A refusal about the password comes before this one too.
+    database.state().check_password(name, password)
+    fail Refusal.bad_name
+  }
+
+  @sit_down(name, (state, key, _) => {
+    state.edit_market(name, game => game.join(restaurant, key, password))
+  })
 }
 
 fn Session.sit_down(

@@ -103,7 +103,9 @@ fn lose_seat(loss: Loss) {
   if loss is :market_replaced { open_market("quay", Market("cy", key(2), midnight)) }
 }
 
-fn takes_a_seat(command: Command) -> Bool { command is :open(_, _) | :join(_, _) | :resume(_, _) }
+fn takes_a_seat(command: Command) -> Bool {
+  command is :open(_, _, _) | :join(_, _, _) | :resume(_, _)
+}
 
 fn reply(edit session: Session, command: Command) -> Text {
   session.run(command) catch e {
@@ -137,11 +139,11 @@ test "however players come and go, just the earliest can start the game or add a
 ) {
   with saved_state.Store = database.open_in("data") {
     var sessions = List.filled_by(4, _ => Session(0)), arrivals: List<Player> = [0, 1]
-    _ = sessions[0].run(:open("quay", "chef-0"))
-    _ = sessions[1].run(:join("quay", "chef-1"))
+    _ = sessions[0].run(:open("quay", "chef-0", none))
+    _ = sessions[1].run(:join("quay", "chef-1", none))
     for (player, deed) in deeds {
       command: Command = match deed {
-        :join => :join("quay", "chef-{player}")
+        :join => :join("quay", "chef-{player}", none)
         :leave => :leave
         :rival => :rival
         :send(other) => if takes_a_seat(other) { continue } else { other }
@@ -167,6 +169,7 @@ test "however players come and go, just the earliest can start the game or add a
 
 fn transcript(name: Name, game: Market, commands: [Command]) -> List<Text> {
   open_market(name, game)
+  Random.drawn = 0
   var session = Session(0)
   _ = session.run(:resume(name, "key-0"))
   var heard: List<Text> = [session.take_news()]
@@ -189,6 +192,17 @@ test "no command's reply depends on a rival's orders or speciality" (
   for written in sheet.first_items(orders.max_orders) { busy.write(key(1), written) }
   with saved_state.Store = database.open_in("data") {
     expect transcript("quay", plain, commands) == transcript("pier", busy, commands)
+  }
+}
+
+test "no command's reply depends on the market's password" (
+  commands: List<Command>,
+  first: Name,
+  second: Name,
+) {
+  games = [first, second].map(word => Market("ann", key(0), midnight, names.hash_password(word)))
+  with saved_state.Store = database.open_in("data") {
+    expect transcript("quay", games[0], commands) == transcript("pier", games[1], commands)
   }
 }
 
@@ -217,7 +231,7 @@ data Deal { board: (List<Lot>, List<Size>), specialities: List<Menu>, house_orde
 
 fn deal(name: Name, altered: Int) -> Deal {
   var session = Session(0)
-  _ = session.run(:open(name, "ann"))
+  _ = session.run(:open(name, "ann", none))
   for _ in 0..5 { _ = session.run(:rival) }
   (Random.altered, Random.drawn) = (altered, 0)
   _ = session.run(:start(Length {}))

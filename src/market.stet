@@ -9,7 +9,7 @@ import ./fates { Entry }
 import ./fish { Price }
 import ./house
 import ./kitchen { Dinner, Menu }
-import ./names { KeyHash, Name }
+import ./names { KeyHash, Name, PasswordHash }
 import ./orders { max_orders, Order }
 import ./refusal { Refusal }
 
@@ -56,6 +56,7 @@ pub type Market {
   pub readonly lots: List<Lot> = [],   // for the coming dawn
   pub readonly line: List<Size> = [],  // the seats, in order of priority
   pub readonly past: List<Morning> = [],
+  password: PasswordHash? = none,
 } where seats.size <= max_seats
   // A dawn relies on these, so that it can't panic and leave its market stuck.
   claim match @phase {
@@ -84,11 +85,21 @@ pub type Market {
   claim every pub method except [add_rival] {
     if @phase is :gathering { rival_count(self) == rival_count(old self) }
   }
+  // Nor is there a way around the password.
+  claim every pub method { @password == old @password }
+  claim every pub method except [join] { seats_nobody_new(old self, self) }
 
 pub Market is store.Row
 
-pub fn Market.new(founder: Name, key: KeyHash, now: Moment) -> Market {
-  Market { seats: [Seat { name: founder, key }], due: now + keep_unplayed }
+pub fn Market.new(
+  founder: Name,
+  key: KeyHash,
+  now: Moment,
+  take password: PasswordHash? = none,
+) -> Market {
+  claim result.password == old password
+
+  Market { seats: [Seat { name: founder, key }], due: now + keep_unplayed, password }
 }
 
 // Returns the position of the seat that this key opens.
@@ -108,9 +119,27 @@ pub fn Market.papers(self, key: KeyHash) -> Papers {
 
 // ## Gathering
 
-pub fn Market.has_room(self) -> Bool { @phase is :gathering and @seats.size < max_seats }
+fn Market.has_room(self) -> Bool { @phase is :gathering and @seats.size < max_seats }
 
-pub fn Market.join(edit self, name: Name, key: KeyHash) { @add_seat(name, key) }
+pub fn Market.is_listed(self) -> Bool { @has_room() and @password is none }
+
+// A market without a password ignores one that's given.
+pub fn Market.check_password(self, given: Str?) {
+  password = @password else return
+  if not password.matches(given else fail Refusal.needs_password) { fail Refusal.wrong_password }
+}
+
+pub fn Market.join(edit self, name: Name, key: KeyHash, password: Str? = none) {
+  claim if fails { self == old self }
+  claim if not admits(old self, password) {
+    if password is none { fails Refusal.needs_password } else { fails Refusal.wrong_password }
+  } else {
+    succeeds == has_seat_for(old self, name)
+  }
+
+  @check_password(password)
+  @add_seat(name, key)
+}
 
 // The earliest seated player who is still here. Only a deserted market has none.
 pub fn Market.host(self) -> Size? { @seats.find_where(seat => not seat.is_house()) }

@@ -76,6 +76,25 @@ pub spec fn is_hosted_by(game: Market, key: KeyHash) -> Bool {
 
 pub spec fn rival_count(game: Market) -> Int { game.seats.count(seat => seat.key is none) }
 
+// Whether the market has no password, or this is it.
+pub spec fn admits(game: Market, given: Str?) -> Bool {
+  password = game.password else return true
+  given is some(word) and password.matches(word)
+}
+
+pub spec fn has_seat_for(game: Market, name: Name) -> Bool {
+  game.phase is :gathering
+    and game.seats.size < 6
+    and every seat in game.seats { seat.name != name }
+}
+
+// Whether every key that opens a seat already did.
+pub spec fn seats_nobody_new(before: Market, after: Market) -> Bool {
+  every seat in after.seats {
+    seat.key is none or any earlier in before.seats { earlier.key == seat.key }
+  }
+}
+
 // ## What an owner can do
 
 pub spec fn seat_opened_by(game: Market, key: KeyHash) -> Int? {
@@ -156,8 +175,8 @@ spec fn is_taken_over(before: Market, after: Market, at: Int) -> Bool {
 
 // ## What an owner may know
 
-// Whether two games differ only in the orders, specialities and accounts of seats that this key
-// doesn't open.
+// Whether two games differ only in their passwords, and in the orders, specialities and accounts of
+// seats that this key doesn't open.
 pub spec fn differ_only_in_secrets(a: Market, b: Market, key: KeyHash) -> Bool {
   (a.phase, a.due, a.length, a.lots, a.line, a.past)
       == (b.phase, b.due, b.length, b.lots, b.line, b.past)

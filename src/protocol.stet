@@ -9,8 +9,8 @@ pub type Command =
   | rules
   | quit
   | markets(first: Name?)
-  | open(market: Name, restaurant: Name)
-  | join(market: Name, restaurant: Name)
+  | open(market: Name, restaurant: Name, password: Name?)
+  | join(market: Name, restaurant: Text, password: Text?)
   | resume(market: Name, key: Text)
   | rival
   | leave
@@ -36,8 +36,12 @@ pub fn parse(line: [u8]) -> Command {
     ["quit"] => :quit
     ["markets"] => :markets(none)
     ["markets", first] => :markets(parse_name(first))
-    ["open", market, restaurant] => :open(parse_name(market), parse_name(restaurant))
-    ["join", market, restaurant] => :join(parse_name(market), parse_name(restaurant))
+    ["open", market, restaurant] => :open(parse_name(market), parse_name(restaurant), none)
+    ["open", market, restaurant, "password", word] => {
+      :open(parse_name(market), parse_name(restaurant), parse_name(word))
+    }
+    ["join", market, restaurant] => :join(parse_name(market), restaurant, none)
+    ["join", market, restaurant, "password", word] => :join(parse_name(market), restaurant, word)
     ["resume", market, key] => :resume(parse_name(market), key)
     ["rival"] => :rival
     ["leave"] => :leave

@@ -13,6 +13,8 @@ pub table Refusal     | message: Str {
   too_many_conditions | "a runner can remember four conditions for each order"
   too_many_openings   | "you've opened a lot of markets; try again later"
   no_such_market      | "there's no market with that name"
+  needs_password      | "that market needs a password"
+  wrong_password      | "that isn't the password"
   market_full         | "every seat at that market is taken"
   name_taken          | "a restaurant at that market already has that name"
   wrong_key           | "that key opens no seat at that market"

@@ -1,5 +1,5 @@
 // Proves that what an owner is shown doesn't depend on the other seats' orders, specialities or
-// accounts. Nothing calls this code.
+// accounts, or on the market's password. Nothing calls this code.
 import ./dice { Dice }
 import ./market { differ_only_in_secrets, Length, Market }
 import ./names { KeyHash, Name }
@@ -77,7 +77,7 @@ pub fn no_news_tells_a_secret(
 
 // Each change that commands.stet makes to a game. Add a case for a new one.
 pub type Move =
-  | join(Name)
+  | join(Name, password: Text?)
   | add_rival
   | start(Length)
   | write(Order)
@@ -90,7 +90,7 @@ fn refusal_of(move: Move, edit game: Market, key: KeyHash, now: Moment, loaded: 
   var dice = loaded
   {
     match move {
-      :join(name) => game.join(name, key)
+      :join(name, password) => game.join(name, key, password)
       :add_rival => game.add_rival(key)
       :start(length) => game.start(key, length, now, edit dice)
       :write(order) => game.write(key, order)
@@ -115,6 +115,9 @@ pub fn no_refusal_tells_a_secret(
   dice: Dice,
 ) -> Bool fails nothing {
   proved require differ_only_in_secrets(a, b, key)
+
+  // A guess at the password shows whether it's right, and no more.
+  proved require if move is :join(_, guess) { market.admits(a, guess) == market.admits(b, guess) }
   claim result
 
   prove market.is_hosted_by(a, key) == market.is_hosted_by(b, key)

@@ -8,11 +8,11 @@ import ./refusal { Refusal }
 
 const max_markets = 2_000
 
-data MarketIndexes { with_room: store.Index<Name>, due: store.Index<Moment> }
+data MarketIndexes { listed: store.Index<Name>, due: store.Index<Moment> }
 
 MarketIndexes is store.Indexes<Name, Market> {
   fn add_keys(edit self, name: Name, row: Market) {
-    if row.has_room() { @with_room.add(name) }
+    if row.is_listed() { @listed.add(name) }
     @due.add(row.due)
   }
 }
@@ -68,6 +68,10 @@ pub fn State.market(self, name: Name) -> Market {
   @markets.get(name) else fail Refusal.no_such_market
 }
 
+pub fn State.check_password(self, name: Name, given: Str?) {
+  if @markets.get(name) is some(game) { game.check_password(given) }
+}
+
 pub fn State.edit_market<T: Owned>(
   edit self,
   name: Name,
@@ -80,9 +84,9 @@ pub fn State.edit_market<T: Owned>(
 }
 
 // Returns up to `most` of them in order of name, from `first` on.
-pub fn State.markets_with_room(self, first: Name?, most: Size) -> List<(Name, Market)> {
+pub fn State.listed_markets(self, first: Name?, most: Size) -> List<(Name, Market)> {
   start: Name = first else "a"  // No name comes before this one.
-  @markets.all_by(it => it.with_room).from(start).limit(most).to_list()
+  @markets.all_by(it => it.listed).from(start).limit(most).to_list()
 }
 
 pub fn State.overdue(self, now: Moment) -> List<Name> {

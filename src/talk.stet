@@ -52,7 +52,8 @@ fn respond(edit session: Session, line: [u8], is_first_line: Bool) -> Reply {
       Refusal(reason) => {
         // People mistype, so only a first line shows that the client speaks some other protocol.
         is_stranger = is_first_line and reason is :unknown_command
-        Reply { text: "no: {reason.message}", is_last: is_stranger or reason is :wrong_key }
+        is_wrong_guess = reason is :wrong_key | :wrong_password
+        Reply { text: "no: {reason.message}", is_last: is_stranger or is_wrong_guess }
       }
       error.Error(failure) => {
         Log.line("can't save a change: {failure}")

@@ -9,9 +9,12 @@ pub const greeting =
 
 pub const help = """
   Before a game:
-    markets [FROM]           list the markets that have a free seat, from a name on
-    open MARKET NAME         open a market, with your restaurant in the first seat
-    join MARKET NAME         take a seat
+    markets [FROM]           list the markets that anyone can join, from a name on
+    open MARKET NAME [password WORD]
+                             open a market, with your restaurant in the first seat;
+                             with a password, it isn't listed, and `join` needs the word
+    join MARKET NAME [password WORD]
+                             take a seat
     resume MARKET KEY        come back to your seat
   For the host, who is the earliest player still seated:
     rival                    add a restaurant that the house plays
