@@ -335,6 +335,35 @@ test "a pass that just misses the dawn doesn't waste the next morning" {
   })
 }
 
+test "a seal or pass that names its morning can't waste another" {
+  with_server(() => {
+    _ = sit("ann", "open quay ann")
+    _ = send("ann", "rival")
+    expect send("ann", "start 3").contains("* Morning 1 of 3.")
+    expect ask("ann", "pass 2") == "no: that isn't this morning"
+    expect send("ann", "pass 1").contains("* The sales of morning 1:")
+    expect ask("ann", "pass 1") == "no: that isn't this morning"
+    expect ask("ann", "buy cod at 12") == "ok"
+    expect ask("ann", "seal 1") == "no: that isn't this morning"
+    expect send("ann", "seal 2").contains("* The sales of morning 2:")
+  })
+}
+
+test "a pass for morning 1 that races its deadline leaves morning 2 open" {
+  with_server(() => {
+    _ = start_game("start 3 1")
+    simulate(only: [], () => {
+      move_clock(1m)
+      wait(each(0ms, 500ms, 2s))
+      expect ask("ann", "pass 1") is "ok, your runner stays in bed" | "no: that isn't this morning"
+      wait(3s)
+    })
+
+    expect reply_to("ann", "board").starts_with("Morning 2 of 3.")
+    expect ask("ann", "buy cod at 12") == "ok"
+  })
+}
+
 test "a market that never starts is cleared away, and its keys don't open the next of that name" {
   with_server(() => {
     ann = sit("ann", "open quay ann")
