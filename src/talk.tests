@@ -25,12 +25,15 @@ const script = """
   seal; seal; buy cod at 9; cancel 1; scores; leave; orders; resume MARKET key-0
   """
 
-fn transcript(name: Name, game: Market) -> Text {
+fn open_market(name: Name, game: Market) {
   database.change(rules.no_caller(), (state, tx) => {
     tx.skip_proof()
     state.open(name, game)
   })
+}
 
+fn transcript(name: Name, game: Market) -> Text {
+  open_market(name, game)
   var session = Session(0), text = ""
   for line in "resume MARKET key-0; {script}"
       .replace("MARKET", name)
@@ -214,6 +217,67 @@ test "a password is asked for first, and whoever gives it is answered as at an o
       seated = ["quay", "pier"].map(each => views.seat_names(database.state().market(each)))
       expect seated[0] == seated[1]
       expect not say(edit guest, "markets").text.contains("quay")
+    }
+  }
+}
+
+// ## Naming the morning
+
+type Number = Int where -1 <= it <= 4
+type Event = write | deadline | hear_news | seal(Number) | pass(Number)
+
+fn resumed(name: Name, game: Market) -> Session {
+  open_market(name, game)
+  var session = Session(0)
+  _ = say(edit session, "resume {name} key-0")
+  _ = session.take_news()
+  session
+}
+
+fn reach_deadline(name: Name) {
+  database.change(rules.no_caller(), (state, tx) => {
+    tx.skip_proof()
+    var dice = loaded_dice(1)
+    state.edit_market(name, game => game.keep_time(game.due, edit dice))
+  })
+}
+
+fn take_turn(edit session: Session, name: Name, event: Event, ending: Str) -> Text {
+  Random.seed = 1
+  match event {
+    :write => say(edit session, "buy cod at 12").text
+    :deadline => {
+      reach_deadline(name)
+      ""
+    }
+    :hear_news => session.take_news()
+    :seal(_) => say(edit session, "seal{ending}").text
+    :pass(_) => say(edit session, "pass{ending}").text
+  }
+}
+
+// The twin at the pier sends a plain `seal` or `pass`, and nothing when the morning is wrong.
+test "naming another morning changes nothing, and otherwise the number makes no difference" (
+  events: List<Event>,
+  has_started: Bool,
+  is_rival_the_house: Bool,
+) {
+  var game = if has_started { started(2, 1) } else { Market("ann", key(0), midnight) }
+  var dice = loaded_dice(1)
+  if has_started and is_rival_the_house { game.leave(key(1), midnight, edit dice) }
+  with saved_state.Store = database.open_in("data") {
+    var named = resumed("quay", game), twin = resumed("pier", game)
+    for event in events {
+      before = database.state().market("quay")
+      number: Int? = if event is :seal(n) | :pass(n) { n } else { none }
+      reply = take_turn(edit named, "quay", event, number.map(n => " {n}") else "")
+      if before.phase is :writing and number is some(n) and n != before.past.size + 1 {
+        expect reply == "no: that isn't this morning"
+      } else {
+        expect reply == take_turn(edit twin, "pier", event, "")
+      }
+
+      expect database.state().market("quay") == database.state().market("pier")
     }
   }
 }
