@@ -1,9 +1,7 @@
 # Notes
 
 ## Open questions about the spec
-SPEC.md is a short brief. These are the readings that the program takes, and the owner may want others.
-
-- **Which morning is a late line for?** The one that's running when the server reads it. So lines that were pasted, or on their way, as a dawn was announced can write and seal the new morning's sheet unseen. The alternative is for a player to name the morning, as in `seal 2`.
+None.
 
 ## Rules that must always hold
 1. My runner never spends more than my purse, and never pays more than I wrote.
@@ -15,6 +13,7 @@ SPEC.md is a short brief. These are the readings that the program takes, and the
 7. What the server has confirmed survives a crash, and each morning's auction happens once.
 8. Nobody but the host starts a game or adds a rival.
 9. Nobody gets a seat at a market with a password without giving it, even after a restart.
+10. A `seal` or `pass` that names a morning never seals any other.
 
 ## Other rules that a player would notice
 The server's `rules` and `help` (src/texts.stet) give the game itself. These are the finer points.
@@ -29,6 +28,7 @@ The server's `rules` and `help` (src/texts.stet) give the game itself. These are
 - Of equally cheap lots, a runner takes the lowest-numbered.
 - Canceling an order renumbers the later ones. Sealing is final, and an empty sheet needs `pass`.
 - An order that arrives just before a dawn is confirmed with the sheet that it went on. One that arrives just after goes on the new morning's sheet.
+- While a game runs, a `seal` or `pass` that names any morning but the one being written is refused for that first. Otherwise the number makes no difference.
 - A `seal` or `pass` is refused if a morning has begun that this connection hasn't yet been sent the news of.
 - A game has 1 to 10 mornings, with 1 to 60 minutes for each. A deadline that passes while the server is down brings one dawn when it's back.
 - Players who are level on points and coins share the win.

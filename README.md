@@ -32,6 +32,8 @@ Once everyone has sealed, or after ten minutes, you're sent the sales and what b
     *   2. buy squid at 14 if we have hake: lost a tie
     *   3. buy cod at 12 unless we have hake: held back by "unless we have hake"
 
+A line that's on its way as a dawn is announced applies to the new morning. To be sure of which one you seal, name it, as in `seal 2` or `pass 2`.
+
 If you write a client: a reply ends with a line that starts with `ok` or `no:`. Lines that start with `*` are news, and come only between replies.
 
 ## What's proved

@@ -71,12 +71,12 @@ pub fn Session.run(edit self, command: Command) -> Text {
     })
     :orders => "{@show(views.sheet)}ok"
     :rehearse => "{@show(views.rehearsal)}ok"
-    :seal => {
-      @hand_in((game, key, now, dice) => game.seal(key, now, edit dice))
+    :seal(morning) => {
+      @hand_in(morning, (game, key, now, dice) => game.seal(key, morning, now, edit dice))
       "ok, sealed"
     }
-    :pass => {
-      @hand_in((game, key, now, dice) => game.pass(key, now, edit dice))
+    :pass(morning) => {
+      @hand_in(morning, (game, key, now, dice) => game.pass(key, morning, now, edit dice))
       "ok, your runner stays in bed"
     }
     :sales(morning) => "{@show((game, _) => views.sales(game, morning))}ok"
@@ -107,11 +107,12 @@ fn Session.change<T: Copy + Owned>(
 // Sealing is final, so a line that just missed a dawn mustn't seal the morning after it.
 fn Session.hand_in(
   self,
+  morning: Int?,
   seal: pure fn(edit Market, KeyHash, Moment, edit Dice) fails Refusal uses nothing,
 ) {
   heard = @seat().heard
   @change((game, key, now, dice) => {
-    game.check_writing()
+    game.check_morning(morning)
     if news.is_another_morning(heard, game) { fail Refusal.new_morning }
     seal(edit game, key, now, edit dice)
   })

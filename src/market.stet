@@ -224,6 +224,12 @@ pub fn Market.check_writing(self) {
   }
 }
 
+// A line that names no morning is for the one that's being written.
+pub fn Market.check_morning(self, named: Int?) {
+  @check_writing()
+  if named is some(number) and number != @past.size + 1 { fail Refusal.wrong_morning }
+}
+
 // Returns the position of this key's seat, if its orders may still be changed.
 fn Market.unsealed_seat(self, key: KeyHash) -> Size {
   @check_writing()
@@ -283,27 +289,33 @@ pub fn Market.rehearse(self, key: KeyHash) -> List<Entry> {
 }
 
 // An empty sheet needs a `pass`, or a seal that just missed the dawn would waste the next morning.
-pub fn Market.seal(edit self, key: KeyHash, now: Moment, edit dice: Dice) {
+pub fn Market.seal(edit self, key: KeyHash, morning: Int?, now: Moment, edit dice: Dice) {
   claim never panics
-  claim if open_sheet(old self, key) is some(sheet) and sheet.size > 0 {
+  claim if open_sheet(old self, key) is some(sheet)
+      and sheet.size > 0
+      and is_for(old self, morning) {
     succeeds and is_handed_in(old self, self, key, now)
   } else {
     fails and self == old self
   }
 
+  @check_morning(morning)
   at = @unsealed_seat(key)
   if @seats[at].papers.orders.is_empty() { fail Refusal.nothing_to_seal }
   @finish_writing(at, now, edit dice)
 }
 
-pub fn Market.pass(edit self, key: KeyHash, now: Moment, edit dice: Dice) {
+pub fn Market.pass(edit self, key: KeyHash, morning: Int?, now: Moment, edit dice: Dice) {
   claim never panics
-  claim if open_sheet(old self, key) is some(sheet) and sheet.size == 0 {
+  claim if open_sheet(old self, key) is some(sheet)
+      and sheet.size == 0
+      and is_for(old self, morning) {
     succeeds and is_handed_in(old self, self, key, now)
   } else {
     fails and self == old self
   }
 
+  @check_morning(morning)
   at = @unsealed_seat(key)
   if not @seats[at].papers.orders.is_empty() { fail Refusal.has_orders }
   @finish_writing(at, now, edit dice)

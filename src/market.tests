@@ -63,15 +63,15 @@ fn Market.seal_all(edit self) {
 test "sealed orders can't be changed, and dawn waits for the last seal" {
   var dice = loaded_dice(1), game = started(2, 1)
   game.write(key(0), order("cod at 9"))
-  expect game.pass(key(0), midnight, edit dice) fails :has_orders
-  game.seal(key(0), midnight, edit dice)
+  expect game.pass(key(0), none, midnight, edit dice) fails :has_orders
+  game.seal(key(0), none, midnight, edit dice)
   expect game.write(key(0), order("cod at 9")) fails :sealed
   expect game.cancel(key(0), 1) fails :sealed
-  expect game.seal(key(0), midnight, edit dice) fails :sealed
+  expect game.seal(key(0), none, midnight, edit dice) fails :sealed
   expect game.past.size == 0
 
-  expect game.seal(key(1), midnight, edit dice) fails :nothing_to_seal
-  game.pass(key(1), midnight, edit dice)
+  expect game.seal(key(1), none, midnight, edit dice) fails :nothing_to_seal
+  game.pass(key(1), none, midnight, edit dice)
   expect game.past.size == 1 and game.papers(key(0)).orders == []
   expect not game.seats.any(seat => seat.is_sealed)
 }
@@ -151,12 +151,12 @@ test "however late the deadline is noticed, it brings one dawn and a full mornin
 test "the house takes over from an owner who leaves, but keeps orders that were sealed" {
   var dice = loaded_dice(1), game = started(3, 1)
   game.write(key(1), order("cod at 3"))
-  game.seal(key(1), midnight, edit dice)
+  game.seal(key(1), none, midnight, edit dice)
   game.leave(key(1), midnight, edit dice)
   expect game.seats[1].papers.orders == [order("cod at 3")]
   expect game.papers(key(1)) fails :wrong_key
 
-  game.pass(key(0), midnight, edit dice)
+  game.pass(key(0), none, midnight, edit dice)
   game.leave(key(2), midnight, edit dice)
   expect game.past.size == 1 and game.seats.map(seat => seat.is_sealed) == [false, true, true]
 }
@@ -168,7 +168,7 @@ test "the house is a rival worth beating, at a market of any size" {
     var dice = loaded_dice(seed), game = Market("marcel", key(0), midnight)
     for _ in 0..rivals { game.add_rival(key(0)) }
     game.start(key(0), Length { mornings: 10 }, midnight, edit dice)
-    for _ in 0..10 { game.pass(key(0), midnight, edit dice) }
+    for _ in 0..10 { game.pass(key(0), none, midnight, edit dice) }
     expect game.phase is :over and game.books_balance()
     for at in 1..=rivals { points += game.score(at) }
   }

@@ -107,6 +107,11 @@ pub spec fn open_sheet(game: Market, key: KeyHash) -> [Order]? {
   if game.phase is :writing and not seat.is_sealed { seat.papers.orders } else { none }
 }
 
+// Whether a line names no morning, or the first whose dawn hasn't come.
+pub spec fn is_for(game: Market, morning: Int?) -> Bool {
+  morning is none or morning == game.past.size + 1
+}
+
 spec fn differs_only_at(before: Market, after: Market, at: Int, seat: Seat) -> Bool {
   0 <= at < before.seats.size
     and after.seats == before.seats.with_item_at(at, seat)

@@ -18,7 +18,7 @@ fn with_orders(seed: Int, sheet: [Order]) -> Market {
   game.write(key(1), order("cod at 12"))
   game.write(key(0), order("crab at 1"))
   for written in sheet.first_items(orders.max_orders - 1) { game.write(key(0), written) }
-  game.seal(key(0), midnight, edit dice)
+  game.seal(key(0), none, midnight, edit dice)
   game
 }
 
@@ -34,7 +34,7 @@ test "after dawn, orders that bought nothing stay secret" (seed: u32, sheet: Lis
   var games = [with_orders(seed, hopeless), with_orders(seed, [])]
   for edit game in games {
     var dice = loaded_dice(seed)
-    game.seal(key(1), midnight, edit dice)
+    game.seal(key(1), none, midnight, edit dice)
   }
 
   expect seen_by_guest(games[0]) == seen_by_guest(games[1])

@@ -21,8 +21,8 @@ pub type Command =
   | cancel(number: Int)
   | orders
   | rehearse
-  | seal
-  | pass
+  | seal(morning: Int?)
+  | pass(morning: Int?)
   | sales(morning: Int?)
   | basket(morning: Int?)
   | scores
@@ -56,8 +56,10 @@ pub fn parse(line: [u8]) -> Command {
     ["cancel", number] => :cancel(number.to_int() else fail Refusal.no_such_order)
     ["orders"] => :orders
     ["rehearse"] => :rehearse
-    ["seal"] => :seal
-    ["pass"] => :pass
+    ["seal"] => :seal(none)
+    ["seal", word] if word.to_int() is some(morning) => :seal(morning)
+    ["pass"] => :pass(none)
+    ["pass", word] if word.to_int() is some(morning) => :pass(morning)
     ["sales"] => :sales(none)
     ["sales", morning] => :sales(parse_morning(morning))
     ["basket"] => :basket(none)

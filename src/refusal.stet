@@ -28,6 +28,7 @@ pub table Refusal     | message: Str {
   no_such_order       | "you have no order with that number"
   sealed              | "your orders are sealed, and the runner has left"
   new_morning         | "a new morning has just begun; look at its lots first"
+  wrong_morning       | "that isn't this morning"
   game_over           | "the game is over; see `scores`"
   no_such_morning     | "that morning's auction hasn't been held"
   nothing_to_seal     | "you have written no orders; to sit this morning out, send `pass`"

@@ -82,8 +82,8 @@ pub type Move =
   | start(Length)
   | write(Order)
   | cancel(number: Int)
-  | seal
-  | pass
+  | seal(morning: Int?)
+  | pass(morning: Int?)
   | leave
 
 fn refusal_of(move: Move, edit game: Market, key: KeyHash, now: Moment, loaded: Dice) -> Refusal? {
@@ -95,8 +95,8 @@ fn refusal_of(move: Move, edit game: Market, key: KeyHash, now: Moment, loaded: 
       :start(length) => game.start(key, length, now, edit dice)
       :write(order) => game.write(key, order)
       :cancel(number) => game.cancel(key, number)
-      :seal => game.seal(key, now, edit dice)
-      :pass => game.pass(key, now, edit dice)
+      :seal(morning) => game.seal(key, morning, now, edit dice)
+      :pass(morning) => game.pass(key, morning, now, edit dice)
       :leave => game.leave(key, now, edit dice)
     }
   } catch reason {

@@ -21,8 +21,8 @@ with Env = FakeEnv {}, Random = FakeRandom(), Fs, Disk, FileInfo, FileControl = 
 const script = """
   markets; open MARKET eve; join MARKET eve; join MARKET eve password brine; rival; start
   board; menus; orders; rehearse; scores; sales; sales 1; sales 9; basket; basket 1; basket 9
-  cancel 9; cancel 1; buy cod at 12; buy hake at 99 unless cod; rehearse; pass
-  seal; seal; buy cod at 9; cancel 1; scores; leave; orders; resume MARKET key-0
+  cancel 9; cancel 1; buy cod at 12; buy hake at 99 unless cod; rehearse; pass; pass 9
+  seal 9; seal; seal 1; seal; buy cod at 9; cancel 1; scores; leave; orders; resume MARKET key-0
   """
 
 fn open_market(name: Name, game: Market) {

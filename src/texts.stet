@@ -26,8 +26,9 @@ pub const help = """
                                buy crab at 9 if sole and cod unless 2 crab
     orders, cancel NUMBER    list your orders, or strike one out
     rehearse                 see what they would do if no other runner came
-    seal                     send your runner off; dawn comes when everyone has
-    pass                     write no orders this morning
+    seal [MORNING]           send your runner off; dawn comes when everyone has
+    pass [MORNING]           write no orders this morning
+                             name the morning, as in `pass 2`, and a late line is refused
   After it:
     sales [MORNING]          see who bought what, and what they served
     basket [MORNING]         see what became of each of your orders
