@@ -220,6 +220,22 @@ test "orders are read back as the runner understands them" {
   })
 }
 
+test "an order or a morning can be numbered in words" {
+  with_server(() => {
+    _ = start_game("start")
+    for order in ["cod at 12", "hake at 11", "sole at 10"] { _ = send("ann", "buy {order}") }
+    expect reply_to("ann", "cancel two") == "  1. buy cod at 12\n  2. buy sole at 10\nok"
+    expect ask("ann", "cancel three") == "no: you have no order with that number"
+
+    _ = send("bo", "pass")
+    _ = send("ann", "seal")
+    for view in ["sales", "basket"] {
+      expect ask("ann", "{view} one") == "ok"
+      expect reply_to("ann", "{view} one") == reply_to("ann", "{view} 1")
+    }
+  })
+}
+
 test "when everyone seals at once, one auction is held" {
   with_server(() => {
     _ = start_game("start")
@@ -339,13 +355,13 @@ test "a seal or pass that names its morning can't waste another" {
   with_server(() => {
     _ = sit("ann", "open quay ann")
     _ = send("ann", "rival")
-    expect send("ann", "start 3").contains("* Morning 1 of 3.")
+    expect send("ann", "start three").contains("* Morning 1 of 3.")
     expect ask("ann", "pass 2") == "no: that isn't this morning"
     expect send("ann", "pass 1").contains("* The sales of morning 1:")
     expect ask("ann", "pass 1") == "no: that isn't this morning"
     expect ask("ann", "buy cod at 12") == "ok"
     expect ask("ann", "seal 1") == "no: that isn't this morning"
-    expect send("ann", "seal 2").contains("* The sales of morning 2:")
+    expect send("ann", "seal two").contains("* The sales of morning 2:")
   })
 }
 
