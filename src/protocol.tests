@@ -1,3 +1,5 @@
+import ./texts
+
 test "any line is read or refused, without a panic" (line: List<u8>) {
   _ = parse(concat([
     each("", "buy ", "buy cod at ", "buy cod at 9 if ", "open a ", "start "),
@@ -8,3 +10,35 @@ test "any line is read or refused, without a panic" (line: List<u8>) {
 }
 
 expect parse("start {each("0", "11", "-1", "many", "3 0", "3 61")}") fails :bad_length
+
+// ## Numbers
+
+type Spellable = Int where 0 <= it <= 99
+
+fn spelled(number: Spellable) -> Text {
+  small = """
+    zero one two three four five six seven eight nine ten eleven twelve thirteen fourteen fifteen
+    sixteen seventeen eighteen nineteen
+    """.words()
+    .list()
+  if number < 20 { return small[number] }
+  tens = "twenty thirty forty fifty sixty seventy eighty ninety".words().list()[number / 10 - 2]
+  if number % 10 == 0 { tens } else { "{tens}-{small[number % 10]}" }
+}
+
+// It tries every word of `help` as a command's name, so a new command is covered too.
+test "wherever a command takes digits, it takes the same number in words" (
+  a: Spellable,
+  b: Spellable,
+) {
+  var compared = 0
+  for word in texts.help.words() {
+    for shape in [" A", " A B", " cod at A", " cod at A if B hake"] {
+      in_digits = parse(word + shape.replace("A", "{a}").replace("B", "{b}")) catch _ { continue }
+      expect parse(word + shape.replace("A", spelled(a)).replace("B", spelled(b))) == in_digits
+      compared += 1
+    }
+  }
+
+  expect compared >= 5
+}
