@@ -38,6 +38,7 @@ The server's `rules` and `help` (src/texts.stet) give the game itself. These are
 - The house plays for an owner who leaves a running game, from the first sheet that they hadn't sealed. It never sees another's orders.
 - A market is removed when its last player leaves, 24 hours after opening if it hasn't started, and 24 hours after its game ends.
 - A key is shown once, even if it's unknown whether its seat was saved, and can't be recovered. Opening or joining another market moves the connection there, and the old seat stays.
+- Any number can be given in digits, or up to 99 as one word, such as `twelve` or `twenty-one`.
 - Names have 1 to 16 letters, digits or hyphens, and start with a letter. Case and commas are ignored everywhere.
 - `markets` lists 30 at a time, in order of name, and says what to send for the next page.
 - The server holds 2,000 markets, and one address may try to open 20 an hour.

@@ -65,13 +65,13 @@ The rest is only tested. That includes reading commands and orders from English,
 ## The source
 | In src/ | What it's for |
 |-|-|
-| fish, orders | The fish, and orders with their English |
+| fish, orders, numbers | The fish, and orders and numbers with their English |
 | auction | One dawn |
 | fates, kitchen | Why each order did or didn't buy, and what a basket scores |
 | market, boats, house, dice | A whole game, its daily catch, its computer rivals and its chance |
 | state, timekeeper | The saved markets, and their deadlines |
 | main, talk, protocol, commands | From a connection to a change |
 | views, news, texts, refusal | What players read |
-| names | Names and keys |
+| names | Names, keys and passwords |
 | auction_rules, fate_rules, kitchen_rules, market_rules | The rules that those modules are proved against |
 | secrecy | The proof that nobody is shown another's secrets |

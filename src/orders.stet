@@ -1,5 +1,6 @@
 // An owner's written orders, and how to read them from plain English.
 import ./fish { Fish, Price }
+import ./numbers
 import ./refusal { Refusal }
 
 pub const max_orders = 8  // for one runner on one morning
@@ -48,7 +49,7 @@ pub fn parse(words: [Str]) -> Order {
   [fish, "at", price, ..] = words else fail Refusal.bad_order
   Order {
     fish: parse_fish(fish),
-    limit: Price.of(parse_number(price) else fail Refusal.bad_price) else fail Refusal.bad_price,
+    limit: Price.of(numbers.parse(price) else fail Refusal.bad_price) else fail Refusal.bad_price,
     conditions: parse_conditions(words[3..].filter(word => word is not "we" | "already" | "have")),
   }
 }
@@ -61,7 +62,7 @@ fn parse_conditions(words: [Str]) -> List<Condition> {
     rest = rest[1..]
 
     var count: Count = 1
-    if rest.first() is some(word) and parse_number(word) is some(number) {
+    if rest.first() is some(word) and numbers.parse(word) is some(number) {
       count = Count.of(number) else fail Refusal.bad_count
       rest = rest[1..]
     }
@@ -86,25 +87,3 @@ fn parse_sense(word: Str, previous: Sense?) -> Sense {
 }
 
 fn parse_fish(word: Str) -> Fish { Fish.from_name(word) else fail Refusal.unknown_fish }
-
-const below_twenty: List<Text> = """
-  zero one two three four five six seven eight nine ten eleven twelve thirteen fourteen fifteen
-  sixteen seventeen eighteen nineteen
-  """.words()
-  .map(word => "{word}")
-
-const tens: List<Text> = [
-  "twenty", "thirty", "forty", "fifty", "sixty", "seventy", "eighty", "ninety",
-]
-
-// Reads "12", "twelve" or "twenty-one".
-fn parse_number(word: Str) -> Int? {
-  if word.to_int() is some(number) { return number }
-  if below_twenty.find_where(name => name == word) is some(number) { return number }
-
-  (first, second) = word.cut('-')
-  round = 20 + 10 * (try tens.find_where(name => name == first))
-  unit_word = second else return round
-  units = try below_twenty.find_where(name => name == unit_word)
-  if 1 <= units <= 9 { round + units } else { none }
-}

@@ -9,11 +9,6 @@ test "the brief's own example" {
 expect read("crab at 9 if sole and two cod unless hake or 3 crab").describe()
   == "buy crab at 9 if we have sole if we have 2 cod unless we have hake unless we have 3 crab"
 
-expect ["one", "nineteen", "twenty", "forty-two", "ninety-nine"].map(word => parse_number(word))
-  == [1, 19, 20, 42, 99]
-
-expect parse_number(each("", "twenty-", "twenty-zero", "twenty-ten", "ten-one")) is none
-
 test "an order that could be misread is refused" {
   expect read(
     each("", "cod", "cod 12", "cod at 9 hake", "cod at 9 if", "cod at 9 and hake")

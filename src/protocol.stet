@@ -1,6 +1,7 @@
 // Turns a line from a player into a command.
 import ./market { Length, Minutes, Mornings }
 import ./names { Name }
+import ./numbers
 import ./orders { Order }
 import ./refusal { Refusal }
 
@@ -53,13 +54,13 @@ pub fn parse(line: [u8]) -> Command {
     ["board"] => :board
     ["menus"] => :menus
     ["buy", ..] => :buy(orders.parse(words[1..]))
-    ["cancel", number] => :cancel(number.to_int() else fail Refusal.no_such_order)
+    ["cancel", number] => :cancel(numbers.parse(number) else fail Refusal.no_such_order)
     ["orders"] => :orders
     ["rehearse"] => :rehearse
     ["seal"] => :seal(none)
-    ["seal", word] if word.to_int() is some(morning) => :seal(morning)
+    ["seal", word] if numbers.parse(word) is some(morning) => :seal(morning)
     ["pass"] => :pass(none)
-    ["pass", word] if word.to_int() is some(morning) => :pass(morning)
+    ["pass", word] if numbers.parse(word) is some(morning) => :pass(morning)
     ["sales"] => :sales(none)
     ["sales", morning] => :sales(parse_morning(morning))
     ["basket"] => :basket(none)
@@ -72,11 +73,11 @@ pub fn parse(line: [u8]) -> Command {
 fn parse_name(word: Str) -> Name { Name.of(word) else fail Refusal.bad_name }
 
 fn parse_mornings(word: Str) -> Mornings {
-  Mornings.of(word.to_int() else fail Refusal.bad_length) else fail Refusal.bad_length
+  Mornings.of(numbers.parse(word) else fail Refusal.bad_length) else fail Refusal.bad_length
 }
 
 fn parse_minutes(word: Str) -> Minutes {
-  Minutes.of(word.to_int() else fail Refusal.bad_length) else fail Refusal.bad_length
+  Minutes.of(numbers.parse(word) else fail Refusal.bad_length) else fail Refusal.bad_length
 }
 
-fn parse_morning(word: Str) -> Int { word.to_int() else fail Refusal.no_such_morning }
+fn parse_morning(word: Str) -> Int { numbers.parse(word) else fail Refusal.no_such_morning }
