@@ -94,6 +94,25 @@ test "a stranger's first line closes the connection, but a player's typo doesn't
   })
 }
 
+test "a command with a word missing is shown its form, even as a first line" {
+  with_server(() => {
+    for (line, form) in [("join quay", "join MARKET NAME"), ("cancel", "cancel NUMBER")] {
+      reply = ask("ann", line)
+      expect reply.starts_with("no:") and reply.contains(form)
+      expect ask("ann", "help") == "ok"
+    }
+  })
+}
+
+test "a web page's request is refused and closed, and nothing in it is carried out" {
+  with_server(() => {
+    request = each("GET / HTTP/1.1\n", "POST / HTTP/1.1\r\nHost: a\r\n\r\nopen quay mal\n")
+    reply = write_bytes("browser", request, 1s)
+    expect reply.bytes().ends_with("no: that isn't a command; try `help`\n") and reply.is_closed()
+    expect send("ann", "markets").contains("No market is waiting")
+  })
+}
+
 test "one address can't open markets without end" {
   with_server(() => {
     replies = List.filled_by(25, i => ask("ann", "open quay-{i} ann"))
