@@ -28,6 +28,32 @@ pub type Command =
   | basket(morning: Int?)
   | scores
 
+// A line starts with a command's name, but has words missing or extra.
+pub data Misworded { form: Text }
+
+const forms: List<Text> = [
+  "help",
+  "rules",
+  "quit",
+  "markets [FROM]",
+  "open MARKET NAME [password WORD]",
+  "join MARKET NAME [password WORD]",
+  "resume MARKET KEY",
+  "rival",
+  "leave",
+  "start [MORNINGS [MINS]]",
+  "board",
+  "menus",
+  "cancel NUMBER",
+  "orders",
+  "rehearse",
+  "seal [MORNING]",
+  "pass [MORNING]",
+  "sales [MORNING]",
+  "basket [MORNING]",
+  "scores",
+]
+
 pub fn parse(line: [u8]) -> Command {
   text = line.utf8_lossy().lower_ascii().replace(",", " ")
   words = text.words().list()
@@ -66,6 +92,9 @@ pub fn parse(line: [u8]) -> Command {
     ["basket"] => :basket(none)
     ["basket", morning] => :basket(parse_morning(morning))
     ["scores"] => :scores
+    [name, ..] if forms.first_where(each => each.cut(' ').0 == name) is some(form) => {
+      fail Misworded { form }
+    }
     else => fail Refusal.unknown_command
   }
 }

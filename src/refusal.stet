@@ -5,7 +5,7 @@ pub table Refusal     | message: Str {
   bad_name            | "a name has 1 to 16 letters, digits or hyphens, and starts with a letter"
   market_exists       | "there's already a market with that name"
   server_full         | "there's no room for another market"
-  bad_order           | "write an order like `buy cod at 12 if squid unless hake`"
+  bad_order           | "write an order like `buy cod at 12 if squid unless hake`; the form is `buy FISH at PRICE ...`"
   unknown_fish        | "the fish are cod, hake, sole, squid, crab and mussels"
   bad_price           | "a price is a whole number from 1 to 99"
   bad_count           | "a condition counts from 1 to 9 lots"

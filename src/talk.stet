@@ -3,7 +3,7 @@ import error
 import net
 import server/listener
 import ./commands { Session, UnsureSeat }
-import ./protocol
+import ./protocol { Misworded }
 import ./refusal { Refusal }
 import ./state { database }
 import ./texts
@@ -16,6 +16,8 @@ pub const options: listener.Options = listener.Options {
   shutdown_timeout: 4s,
   files_per_connection: 0,
   memory_per_connection: 80 << 10,  // It takes about 64 KB to follow the largest game.
+  // So that a request gets its refusal. Its first line isn't a command, so no more of it is read.
+  http: true,
 }
 
 data Reply { text: Text, is_last: Bool = false }
@@ -55,6 +57,7 @@ fn respond(edit session: Session, line: [u8], is_first_line: Bool) -> Reply {
         is_wrong_guess = reason is :wrong_key | :wrong_password
         Reply { text: "no: {reason.message}", is_last: is_stranger or is_wrong_guess }
       }
+      Misworded(misworded) => Reply { text: "no: the form is `{misworded.form}`" }
       error.Error(failure) => {
         Log.line("can't save a change: {failure}")
         if failure.had_no_effect() {
