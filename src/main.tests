@@ -239,6 +239,21 @@ test "orders are read back as the runner understands them" {
   })
 }
 
+test "a full stop at the end of a line is ignored" {
+  with_server(() => {
+    _ = start_game("start")
+    sheet = "  1. buy cod at 12 unless we have hake\nok"
+    expect reply_to("ann", "buy cod at twelve unless we already have hake.") == sheet
+    for price in ["12.5", "12.."] {
+      expect ask("ann", "buy cod at {price}") == "no: a price is a whole number from 1 to 99"
+    }
+
+    expect reply_to("ann", "orders") == sheet
+    expect ask("ann", "seal.") == "ok, sealed"
+    expect ask("cy", ".\r\nhelp.\r") == "ok"  // A full stop by itself is a blank line.
+  })
+}
+
 test "an order or a morning can be numbered in words" {
   with_server(() => {
     _ = start_game("start")
