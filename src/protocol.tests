@@ -42,3 +42,26 @@ test "wherever a command takes digits, it takes the same number in words" (
 
   expect compared >= 5
 }
+
+// ## Full stops
+
+fn reading(line: Str) -> Text {
+  "{parse(line)}" catch e {
+    match e {
+      Refusal(reason) => reason.name
+      Misworded(misworded) => misworded.form
+    }
+  }
+}
+
+test "any line means the same with a full stop at its end" (last_word: Text, order: Order) {
+  if last_word.contains(".") { return }
+  var lines: List<Text> = [order.describe(), "open quay ann password {last_word}"]
+  for word in texts.help.replace(".", "").words() {
+    for rest in ["", " two", " quay ann", " {last_word}"] { lines.push(word + rest) }
+  }
+
+  for line in lines {
+    for ending in [".", " .", ". \r", ".,"] { expect reading(line + ending) == reading(line) }
+  }
+}
