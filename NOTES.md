@@ -40,7 +40,7 @@ The server's `rules` and `help` (src/texts.stet) give the game itself. These are
 - A key is shown once, even if it's unknown whether its seat was saved, and can't be recovered. Opening or joining another market moves the connection there, and the old seat stays.
 - Any number can be given in digits, or up to 99 as one word, such as `twelve` or `twenty-one`.
 - A line that starts with a command's name, but has words missing or extra, is shown that command's form. After `seal` or `pass`, a word that isn't a number counts as extra.
-- Names have 1 to 16 letters, digits or hyphens, and start with a letter. Case and commas are ignored everywhere.
+- Names have 1 to 16 letters, digits or hyphens, and start with a letter. Case and commas are ignored everywhere, and so is one full stop at the end of a line.
 - `markets` lists 30 at a time, in order of name, and says what to send for the next page.
 - The server holds 2,000 markets, and one address may try to open 20 an hour.
 - A connection is closed after a wrong key or password, a line of over 512 bytes, a first line that starts with no command's name, a save whose outcome is unknown, or five silent minutes without a seat.

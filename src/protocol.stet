@@ -54,9 +54,12 @@ const forms: List<Text> = [
   "scores",
 ]
 
+// One full stop at the end of a line is ignored, even if there's nothing before it.
+pub fn is_blank(line: [u8]) -> Bool { line.trim() is "" | "." }
+
 pub fn parse(line: [u8]) -> Command {
   text = line.utf8_lossy().lower_ascii().replace(",", " ")
-  words = text.words().list()
+  words = text.trim_end().trim_suffix(".").words().list()
   match words {
     ["help"] => :help
     ["rules"] => :rules

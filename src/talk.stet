@@ -35,7 +35,7 @@ pub fn handle_connection(edit connection: listener.Connection) {
     connection.idle_timeout = if session.is_seated() { forever } else { options.idle_timeout }
     connection.mark_idle()  // A shutdown doesn't wait for a connection that is between requests.
     line = connection.read_line_or(max_line_size, watch.key, () => watch.is_due()) else continue
-    if line.trim().is_empty() { continue }
+    if protocol.is_blank(line) { continue }
 
     reply = respond(edit session, line, is_first_line)
     connection.send("{reply.text}\n")
