@@ -121,6 +121,8 @@ pub fn no_refusal_tells_a_secret(
   claim result
 
   prove market.is_hosted_by(a, key) == market.is_hosted_by(b, key)
+  prove if move is :join(name, _) { market.has_seat_for(a, name) == market.has_seat_for(b, name) }
+  prove market.open_sheet(a, key) == market.open_sheet(b, key)
   refusal_of(move, edit a, key, now, dice) == refusal_of(move, edit b, key, now, dice)
 }
 
