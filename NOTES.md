@@ -1,7 +1,7 @@
 # Notes
 
 ## Open questions about the spec
-None.
+- **Should guesses at a password be limited?** They aren't. A wrong one closes the connection, but a stranger who knows the market's name can connect again, thousands of times a second on a fast network. A limit for each address would slow that, but could also shut out friends who share one.
 
 ## Rules that must always hold
 1. My runner never spends more than my purse, and never pays more than I wrote.

@@ -50,17 +50,22 @@ If you write a client: a reply ends with a line that starts with `ok` or `no:`. 
 - Your dinner is the best that your basket can make, by the table of menus and your own speciality. No fish is cooked twice, and no menu is served twice.
 - Your score is the sum of your dinners. The leaders are those with the most points, and then the most coins.
 
+**Your market:**
+- Only the host's key starts a game or adds a rival, and no other change that a game offers does either. The host's `start` is accepted whenever two or more are seated and waiting. That the host's `rival` is accepted is only tested.
+- Only `join` gives a new key a seat. Where there's a password, it refuses a missing one, or one that doesn't match the saved hash, and changes nothing. Otherwise it's accepted whenever there's a seat for that name. No change that a game offers alters its password. That just the right word matches, that the hash survives a restart, and that `markets` leaves the market out are only tested.
+
 **Your orders:**
 - `buy` adds just that order to your own sheet, and `cancel` strikes out just that one. `seal` and `pass` seal only your seat, and `leave` gives up only yours, whose sheet the house rewrites if you hadn't sealed it. Apart from bringing the dawn, they change nothing else in the game. The game accepts each whenever its rules allow it, and a refusal changes nothing.
+- A `seal` or `pass` that names any morning but the one being written changes nothing.
 - No change that a game offers can alter sealed orders before their dawn, or the purse, lots and line that they were sealed for.
 
-**Your secrets.** If two games differ only in other seats' orders, specialities and accounts, you get the same views, news and refusals in both. That covers the views and changes that src/secrecy.stet lists, and says nothing of timing or panics. That a dawn gives away no more than its public sales and dinners is only tested, by comparing whole sessions in games of two to six seats. A rival can still reason from those, and from the rule that no two specialities are the same.
+**Your secrets.** If two games differ only in their passwords and in other seats' orders, specialities and accounts, you get the same views, news and refusals in both, except that `join` tells you whether its password was needed and right. That covers the views and changes that src/secrecy.stet lists, and says nothing of timing or panics. That a dawn gives away no more than its public sales and dinners is only tested, by comparing whole sessions in games of two to six seats. A rival can still reason from those, and from the rule that no two specialities are the same.
 
 **Saved games.** No command or deadline can rewrite a past morning, or make a purse differ from its allowances less the public prices of its purchases. Both rules are also checked at every save.
 
 The proofs take Stet's libraries at their word, including its store, and assume that memory doesn't run out.
 
-The rest is only tested. That includes reading commands and orders from English, that a command reaches the right change or view with its own connection's key, that a late `seal` or `pass` is refused, the wording of every reply, rehearsals, seating, dealing the secrets apart from the lots, noticing deadlines, the house's play, and surviving crashes and crowds.
+The rest is only tested. That includes reading commands and orders from English, that a command reaches the right change or view with its own connection's key and the password or morning that it gave, that a `seal` or `pass` is refused for a morning that you haven't been told of, the wording of every reply, rehearsals, the rest of seating, dealing the secrets apart from the lots, noticing deadlines, the house's play, and surviving crashes and crowds.
 
 ## The source
 | In src/ | What it's for |
