@@ -1,5 +1,6 @@
 // These tests call a session directly, so a game can move on between a connection's last news and
 // its next command. Where commands are generated, they can be any that the protocol has.
+import random
 import system { FakeDisk, FakeEnv }
 import server/saved_state
 import ./auction { Lot }
@@ -17,7 +18,11 @@ RiggedRandom is Random {
     number % max(n, 1)
   }
 
-  fn bytes(edit self, n: Int) -> List<u8> { List.filled_by(n, _ => u8.wrap(@below(256))) }
+  // Each call has its own seed, so that no two seats get the same key.
+  fn bytes(edit self, n: Int) -> List<u8> {
+    var rng = random.new(@below(Int.max_value()))
+    List.filled_by(n, _ => u8(rng.below(256)))
+  }
 }
 
 with Env = FakeEnv {}, Random = RiggedRandom {}, Fs, Disk, FileInfo, FileControl = FakeDisk()

@@ -3,6 +3,7 @@
 // themselves, and what a dawn makes of the secrets.
 import clock { FakeRandom }
 import random { Rng }
+import sim
 import system { FakeDisk, FakeEnv }
 import server/rules
 import server/saved_state
@@ -263,6 +264,7 @@ test "naming another morning changes nothing, and otherwise the number makes no 
   has_started: Bool,
   is_rival_the_house: Bool,
 ) {
+  sim.set_max_delay(0ms)  // The two games' deadlines are compared too.
   var game = if has_started { started(2, 1) } else { Market("ann", key(0), midnight) }
   var dice = loaded_dice(1)
   if has_started and is_rival_the_house { game.leave(key(1), midnight, edit dice) }
