@@ -1,19 +1,22 @@
 # Notes
 
 ## Open questions about the spec
-- **Should guesses at a password be limited?** They aren't. A wrong one closes the connection, but a stranger who knows the market's name can connect again, thousands of times a second on a fast network. A limit for each address would slow that, but could also shut out friends who share one.
+None.
 
 ## Rules that must always hold
 1. My runner never spends more than my purse, and never pays more than I wrote.
 2. My runner never buys against a condition that I wrote.
 3. Every purchase comes from one order that I wrote, and my runner's account says which. No order buys twice, and no lot is sold twice.
 4. A lot goes to the first eligible order that its falling price meets, and a tie goes by the rotating priority.
-5. Nobody else can read or change my orders, or is shown my speciality before I serve it.
+5. Nobody else can read or change my orders, or is shown my speciality before I serve it. Their `study` may narrow it down, even to one, but only from my public dinners and their own speciality.
 6. I score for the best menus that my basket can make, and no fish is cooked twice.
 7. What the server has confirmed survives a crash, and each morning's auction happens once.
 8. Nobody but the host starts a game or adds a rival.
 9. Nobody gets a seat at a market with a password without giving it, even after a restart.
 10. A `seal` or `pass` that names a morning never seals any other.
+11. Studying, forecasts and rehearsals tell me nothing of another's orders or speciality beyond what the public sales and dinners show.
+12. They change nothing: no purse, line, order or later lot.
+13. A rehearsal against a morning gives just the sales that a real dawn would, if my rivals wrote their stand-ins' orders.
 
 ## Other rules that a player would notice
 The server's `rules` and `help` (src/texts.stet) give the game itself. These are the finer points.
@@ -27,6 +30,13 @@ The server's `rules` and `help` (src/texts.stet) give the game itself. These are
 - An order has a limit of 1 to 99 and up to four conditions, which all have to hold. `if a or b` and `unless a and b` are refused.
 - Of equally cheap lots, a runner takes the lowest-numbered.
 - Canceling an order renumbers the later ones. Sealing is final, and an empty sheet needs `pass`.
+- `change` keeps an order's number, fish and conditions. A bad price is refused first, and otherwise it's refused just when `cancel` would be, in the same words.
+- `prices` and `study` are for anyone seated, even once the game is over. Before the first dawn they're told that there are no sales, whatever the name.
+- Of two middle prices, `prices` takes the lower.
+- `study` lists each two-fish menu, except my own speciality, with which that restaurant's menus add up to its points on every evening. It deduces nothing more. For my own restaurant, it lists just my speciality.
+- A stand-in has its restaurant's purse and place in line today, and one order for each purchase of that morning, in the same sequence: that fish, at the price paid, with no conditions. The house's restaurants send one too. A rehearsal shows no dinner but mine.
+- `rehearse against` and `forecast` work whenever `rehearse` does, and its refusal comes first. So before the start, `forecast` is told that the game hasn't started. After `against`, a word that isn't a number counts as a morning that hasn't been held.
+- A forecast's average always has one decimal, and a half is rounded up.
 - An order that arrives just before a dawn is confirmed with the sheet that it went on. One that arrives just after goes on the new morning's sheet.
 - While a game runs, a `seal` or `pass` that names any morning but the one being written is refused for that first. Otherwise the number makes no difference.
 - A `seal` or `pass` is refused if a morning has begun that this connection hasn't yet been sent the news of.
@@ -34,6 +44,7 @@ The server's `rules` and `help` (src/texts.stet) give the game itself. These are
 - Players who are level on points and coins share the win.
 - Anyone can join a market that hasn't started and has no password. It ignores a password in `join`.
 - A market's password follows the rule for names, is never shown to anyone, and lasts as long as the market. `resume` doesn't need it. A missing or wrong one is refused before anything about seats, the restaurant's name or the game having started.
+- Guesses at a password are unlimited, though each wrong one closes its connection.
 - The host is the earliest seated player who is still there, never the house. The news of who is seated names the host. Once a game has started, everyone's `start` and `rival` are told that it has.
 - The house plays for an owner who leaves a running game, from the first sheet that they hadn't sealed. It never sees another's orders.
 - A market is removed when its last player leaves, 24 hours after opening if it hasn't started, and 24 hours after its game ends.
