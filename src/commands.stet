@@ -60,13 +60,18 @@ pub fn Session.run(edit self, command: Command) -> Text {
     }
     :board => "{@show((game, key) => views.board(game, key, Clock.now()))}ok"
     :menus => "{views.menus(@speciality())}ok"
-    // These two read the sheet inside the change, since a dawn may clear it before that's on disk.
+    // These three read the sheet inside the change, since a dawn may clear it before that's on
+    // disk.
     :buy(order) => @change((game, key, _, _) => {
       game.write(key, order)
       "{views.sheet(game, key)}ok"
     })
     :cancel(number) => @change((game, key, _, _) => {
       game.cancel(key, number)
+      "{views.sheet(game, key)}ok"
+    })
+    :change(number, limit) => @change((game, key, _, _) => {
+      game.change_limit(key, number, limit)
       "{views.sheet(game, key)}ok"
     })
     :orders => "{@show(views.sheet)}ok"

@@ -239,6 +239,24 @@ test "orders are read back as the runner understands them" {
   })
 }
 
+test "a changed price survives a crash, and can't be changed once it's sealed" {
+  with_server(() => {
+    (ann, _) = start_game("start")
+    expect ask("ann", "change 1") == "no: the form is `change NUMBER at PRICE`"
+    _ = send("ann", "buy crab at 9 unless we have cod")
+    sheet = "  1. buy crab at 14 unless we have cod\nok"
+    expect reply_to("ann", "change 1 at 14") == sheet
+
+    kill()
+    start([])
+    _ = send("ann again", ann)
+    expect reply_to("ann again", "orders") == sheet
+    expect ask("ann again", "seal") == "ok, sealed"
+    expect ask("ann again", "change 1 at 9")
+      == "no: your orders are sealed, and the runner has left"
+  })
+}
+
 test "a full stop at the end of a line is ignored" {
   with_server(() => {
     _ = start_game("start")
@@ -364,6 +382,21 @@ test "an order that just beats the dawn is confirmed, even on the last morning" 
     heard = listen("ann")
     expect heard.starts_with("{sheet}ok\n* The sales of morning 1:")
     expect heard.contains("2. buy cod at 3: ") or heard.contains("*   no orders")
+  })
+}
+
+test "a new price that just beats the dawn is confirmed, and is the one that the runner follows" {
+  with_server(() => {
+    _ = start_game("start {each(1, 2)} 1")
+    _ = send("ann", "buy hake at 3")
+    wait(57s)
+    set_disk_fault(:slow(4s))
+    _ = write_bytes("bo", "buy sole at 3\n", 100ms)
+    _ = write_bytes("ann", "change 1 at 2\n", 100ms)
+    wait(20s)
+    heard = listen("ann")
+    expect heard.starts_with("  1. buy hake at 2\nok\n* The sales of morning 1:")
+    expect heard.contains("1. buy hake at 2: ")
   })
 }
 

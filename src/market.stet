@@ -277,6 +277,22 @@ pub fn Market.cancel(edit self, key: KeyHash, number: Int) {
   _ = @seats[at].papers.orders.remove(number - 1)
 }
 
+pub fn Market.change_limit(edit self, key: KeyHash, number: Int, limit: Price) {
+  // Just that order's limit is replaced, and nothing else changes.
+  claim if open_sheet(old self, key) is some(sheet) and 1 <= number <= sheet.size {
+    succeeds and is_rewritten(old self, self, key, sheet.with_item_at(number - 1, Order {
+      ..sheet[number - 1],
+      limit,
+    }))
+  } else {
+    fails and self == old self
+  }
+
+  at = @unsealed_seat(key)
+  if not (1 <= number <= @seats[at].papers.orders.size) { fail Refusal.no_such_order }
+  @seats[at].papers.orders[number - 1].limit = limit
+}
+
 fn Seat.runner(self) -> Runner { Runner { purse: @purse, orders: @papers.orders } }
 
 // Returns what this owner's orders would do if no other runner came.

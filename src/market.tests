@@ -43,6 +43,20 @@ test "an owner writes and cancels only their own orders, up to eight" {
   expect game.papers(key(1)).orders == []
 }
 
+test "a new limit leaves an order's number, fish and conditions, and every other order" {
+  var game = started(2, 1)
+  for seat in 0..2 {
+    for text in ["cod at 9", "crab at 9 unless cod", "cod at 9"] {
+      game.write(key(seat), order(text))
+    }
+  }
+
+  sheet = game.papers(key(0)).orders
+  game.change_limit(key(1), 2, 14)
+  expect game.papers(key(1)).orders == [sheet[0], order("crab at 14 unless cod"), sheet[2]]
+  expect game.papers(key(0)).orders == sheet
+}
+
 test "a rehearsal gives away nothing about other owners' orders" {
   var game = started(2, 1)
   fish = game.lots[0].fish.name

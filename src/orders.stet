@@ -49,9 +49,13 @@ pub fn parse(words: [Str]) -> Order {
   [fish, "at", price, ..] = words else fail Refusal.bad_order
   Order {
     fish: parse_fish(fish),
-    limit: Price.of(numbers.parse(price) else fail Refusal.bad_price) else fail Refusal.bad_price,
+    limit: parse_price(price),
     conditions: parse_conditions(words[3..].filter(word => word is not "we" | "already" | "have")),
   }
+}
+
+pub fn parse_price(word: Str) -> Price {
+  Price.of(numbers.parse(word) else fail Refusal.bad_price) else fail Refusal.bad_price
 }
 
 fn parse_conditions(words: [Str]) -> List<Condition> {

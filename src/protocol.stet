@@ -1,4 +1,5 @@
 // Turns a line from a player into a command.
+import ./fish { Price }
 import ./market { Length, Minutes, Mornings }
 import ./names { Name }
 import ./numbers
@@ -20,6 +21,7 @@ pub type Command =
   | menus
   | buy(Order)
   | cancel(number: Int)
+  | change(number: Int, limit: Price)
   | orders
   | rehearse
   | seal(morning: Int?)
@@ -45,6 +47,7 @@ const forms: List<Text> = [
   "board",
   "menus",
   "cancel NUMBER",
+  "change NUMBER at PRICE",
   "orders",
   "rehearse",
   "seal [MORNING]",
@@ -83,7 +86,11 @@ pub fn parse(line: [u8]) -> Command {
     ["board"] => :board
     ["menus"] => :menus
     ["buy", ..] => :buy(orders.parse(words[1..]))
-    ["cancel", number] => :cancel(numbers.parse(number) else fail Refusal.no_such_order)
+    ["cancel", number] => :cancel(parse_order_number(number))
+    ["change", number, "at", price] => {
+      limit = orders.parse_price(price)  // A bad price is refused before a bad number.
+      :change(parse_order_number(number), limit)
+    }
     ["orders"] => :orders
     ["rehearse"] => :rehearse
     ["seal"] => :seal(none)
@@ -111,5 +118,7 @@ fn parse_mornings(word: Str) -> Mornings {
 fn parse_minutes(word: Str) -> Minutes {
   Minutes.of(numbers.parse(word) else fail Refusal.bad_length) else fail Refusal.bad_length
 }
+
+fn parse_order_number(word: Str) -> Int { numbers.parse(word) else fail Refusal.no_such_order }
 
 fn parse_morning(word: Str) -> Int { numbers.parse(word) else fail Refusal.no_such_morning }

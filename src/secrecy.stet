@@ -1,6 +1,7 @@
 // Proves that what an owner is shown doesn't depend on the other seats' orders, specialities or
 // accounts, or on the market's password. Nothing calls this code.
 import ./dice { Dice }
+import ./fish { Price }
 import ./market { differ_only_in_secrets, Length, Market }
 import ./names { KeyHash, Name }
 import ./news { Progress }
@@ -82,6 +83,7 @@ pub type Move =
   | start(Length)
   | write(Order)
   | cancel(number: Int)
+  | change_limit(number: Int, limit: Price)
   | seal(morning: Int?)
   | pass(morning: Int?)
   | leave
@@ -95,6 +97,7 @@ fn refusal_of(move: Move, edit game: Market, key: KeyHash, now: Moment, loaded: 
       :start(length) => game.start(key, length, now, edit dice)
       :write(order) => game.write(key, order)
       :cancel(number) => game.cancel(key, number)
+      :change_limit(number, limit) => game.change_limit(key, number, limit)
       :seal(morning) => game.seal(key, morning, now, edit dice)
       :pass(morning) => game.pass(key, morning, now, edit dice)
       :leave => game.leave(key, now, edit dice)
@@ -126,7 +129,7 @@ pub fn no_refusal_tells_a_secret(
   refusal_of(move, edit a, key, now, dice) == refusal_of(move, edit b, key, now, dice)
 }
 
-// So nobody else can tell that an order was written or canceled.
+// So nobody else can tell that an order was written, changed or canceled.
 pub proof fn a_sheet_is_a_secret(
   before: Market,
   after: Market,

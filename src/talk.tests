@@ -24,6 +24,7 @@ const script = """
   markets; open MARKET eve; join MARKET eve; join MARKET eve password brine; rival; start
   board; menus; orders; rehearse; scores; sales; sales 1; sales 9; basket; basket 1; basket 9
   cancel 9; cancel 1; buy cod at 12; buy hake at 99 unless cod; rehearse; pass; pass 9
+  change 9 at 9; change 1 at 13
   seal 9; seal; seal 1; seal; buy cod at 9; cancel 1; scores; leave; orders; resume MARKET key-0
   """
 
@@ -281,6 +282,46 @@ test "naming another morning changes nothing, and otherwise the number makes no 
       }
 
       expect database.state().market("quay") == database.state().market("pier")
+    }
+  }
+}
+
+// ## Changing a price
+
+type Situation = unseated | gathering | writing | sealed | over
+
+// Returns the first owner's connection. If the game is running, she has written two orders.
+fn owner_who_is(situation: Situation) -> Session {
+  if situation is :unseated { return Session(0) }
+  var session = resumed(
+    "quay",
+    if situation is :gathering { Market("ann", key(0), midnight) } else { started(2, 1) },
+  )
+  for line in ["buy cod at 9", "buy hake at 9"] { _ = say(edit session, line) }
+  if situation is :sealed { _ = say(edit session, "seal") }
+  if situation is :over {
+    for _ in 0..3 { reach_deadline("quay") }
+  }
+
+  session
+}
+
+test "`change` refuses a bad price first, and otherwise just what `cancel` does" {
+  with saved_state.Store = database.open_in("data") {
+    var session = owner_who_is(each(Situation.all))
+    for number in ["-1", "0", "3", "first", "99999999999999999999", "two", "1"] {
+      for price in ["0", "100", "cheap"] {
+        expect say(edit session, "change {number} at {price}").text
+          == "no: a price is a whole number from 1 to 99"
+      }
+
+      changed = say(edit session, "change {number} at 99")
+      canceled = say(edit session, "cancel {number}")
+      if canceled.text.starts_with("no:") {
+        expect changed == canceled
+      } else {
+        expect changed.text.ends_with(" at 99\nok")
+      }
     }
   }
 }

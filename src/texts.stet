@@ -25,6 +25,7 @@ pub const help = """
                                buy cod at twelve unless we already have hake
                                buy crab at 9 if sole and cod unless 2 crab
     orders, cancel NUMBER    list your orders, or strike one out
+    change NUMBER at PRICE   give an order a new limit, and keep its number
     rehearse                 see what they would do if no other runner came
     seal [MORNING]           send your runner off; dawn comes when everyone has
     pass [MORNING]           write no orders this morning
