@@ -70,3 +70,53 @@ pub fn started(seats: Int, seed: Int) -> Market {
   game.start(key(0), Length { mornings: 3 }, midnight, edit dice)
   game
 }
+
+fn write_all(edit game: Market, seat: Int, sheet: [Str]) {
+  for text in sheet { game.write(key(seat), order(text)) }
+}
+
+// One game between ann, in seat 0, and bo, after one or two mornings. After two, the line is bo
+// and then ann, and she has written three orders.
+pub fn ann_and_bo(mornings_held: Int) -> Market {
+  var dice = loaded_dice(1), game = Market("ann", key(0), midnight)
+  game.join("bo", key(1))
+  game.start(key(0), Length {}, midnight, edit dice)
+  market.set_speciality(edit game, 0, :goujons)
+  market.set_speciality(edit game, 1, :bisque)
+
+  first_catch: List<Fish> = [:cod, :cod, :hake, :hake, :sole, :squid, :squid, :crab]
+  market.set_board(edit game, first_catch.map(fish => lot(fish)), [1, 0])
+  write_all(edit game, 0, ["cod at 12", "sole at 9", "squid at 7"])
+  write_all(edit game, 1, ["cod at 11", "hake at 14"])
+  game.keep_time(game.due, edit dice)
+  if mornings_held == 1 { return game }
+
+  second_catch = [
+    lot(:cod, 2),
+    lot(:hake, 3),
+    lot(:hake, 3),
+    lot(:squid),
+    lot(:squid, 3),
+    lot(:crab),
+    lot(:mussels, 2),
+    lot(:mussels, 2),
+  ]
+  market.set_board(edit game, second_catch, [1, 0])
+  write_all(edit game, 0, ["cod at 15", "hake at 8", "squid at 6"])
+  write_all(edit game, 1, ["hake at 10", "squid at 13", "crab at 12", "mussels at 10"])
+  game.keep_time(game.due, edit dice)
+
+  third_catch = [
+    Lot { fish: :cod, pace: 2, floor: 5, opening: 20 },
+    Lot { fish: :hake, pace: 1, floor: 6, opening: 22 },
+    Lot { fish: :hake, pace: 3, floor: 4, opening: 18 },
+    Lot { fish: :sole, pace: 2, floor: 7, opening: 19 },
+    Lot { fish: :squid, pace: 1, floor: 5, opening: 18 },
+    Lot { fish: :crab, pace: 4, floor: 8, opening: 20 },
+    Lot { fish: :mussels, pace: 2, floor: 4, opening: 24 },
+    Lot { fish: :mussels, pace: 3, floor: 6, opening: 21 },
+  ]
+  market.set_board(edit game, third_catch, [1, 0])
+  write_all(edit game, 0, ["cod at 11", "sole at 10 if we have cod", "squid at 12"])
+  game
+}

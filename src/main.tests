@@ -298,6 +298,30 @@ test "when everyone seals at once, one auction is held" {
   })
 }
 
+// ## Studying
+
+test "there's nothing to study before the first dawn" {
+  with_server(() => {
+    _ = sit("cy", "open pier cy")
+    _ = start_game("start")
+    for name in ["cy", "ann"] {
+      expect ask(name, "prices") == "no: there are no sales to study yet"
+    }
+  })
+}
+
+test "a game in which everyone passes can be studied, even once it's over" {
+  with_server(() => {
+    _ = start_game("start 2")
+    for name in ["ann", "bo"] { _ = send(name, "pass") }
+    for name in ["ann", "bo"] { _ = send(name, "pass") }
+
+    rows = reply_to("ann", "prices").lines()[1..7].map(row => row.words().map(word => "{word}"))
+    expect rows.sum(row => row[1].to_int() else panic("a count")) == 16
+    expect rows.all(row => row[2..].join(" ") == "0 - - -")
+  })
+}
+
 // ## News
 
 test "players hear of each arrival, seal and dawn without asking" {

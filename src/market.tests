@@ -6,6 +6,12 @@ pub fn set_speciality(edit game: Market, seat: Size, speciality: Menu) {
   game.seats[seat].papers.speciality = speciality
 }
 
+// Lets another module's test choose the lots and the line for the coming dawn.
+pub fn set_board(edit game: Market, lots: [Lot], line: [Size]) {
+  game.lots = lots
+  game.line = line
+}
+
 // Lets another module's test see the house's papers, which no key opens.
 pub fn all_papers(game: Market) -> List<Papers> { game.seats.map(seat => seat.papers) }
 

@@ -28,6 +28,7 @@ pub type Command =
   | pass(morning: Int?)
   | sales(morning: Int?)
   | basket(morning: Int?)
+  | prices
   | scores
 
 // A line starts with a command's name, but has words missing or extra.
@@ -54,6 +55,7 @@ const forms: List<Text> = [
   "pass [MORNING]",
   "sales [MORNING]",
   "basket [MORNING]",
+  "prices",
   "scores",
 ]
 
@@ -101,6 +103,7 @@ pub fn parse(line: [u8]) -> Command {
     ["sales", morning] => :sales(parse_morning(morning))
     ["basket"] => :basket(none)
     ["basket", morning] => :basket(parse_morning(morning))
+    ["prices"] => :prices
     ["scores"] => :scores
     [name, ..] if forms.first_where(each => each.cut(' ').0 == name) is some(form) => {
       fail Misworded { form }

@@ -18,6 +18,7 @@ pub type View =
   | rehearsal
   | sales(morning: Int?)
   | basket(morning: Int?)
+  | prices
   | scores
 
 type Answer = shown(Text) | refused(Refusal)
@@ -35,6 +36,7 @@ fn text_of(view: View, game: Market, key: KeyHash) -> Text {
     :rehearsal => views.rehearsal(game, key)
     :sales(morning) => views.sales(game, morning)
     :basket(morning) => views.basket(game, key, morning)
+    :prices => views.prices(game)
     :scores => views.scores(game)
   }
 }

@@ -33,6 +33,7 @@ pub const help = """
   After it:
     sales [MORNING]          see who bought what, and what they served
     basket [MORNING]         see what became of each of your orders
+    prices                   see what each fish has fetched, over all past mornings
   At any time:
     scores, menus, rules, help
     quit                     hang up, and keep your seat

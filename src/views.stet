@@ -2,11 +2,13 @@
 // game, so that secrecy.stet can prove that the text doesn't depend on anyone else's secrets.
 import unicode { Align }
 import ./fates { Entry }
+import ./fish { Fish }
 import ./kitchen { Dinner, Menu }
 import ./market { Market, Morning, Phase, Seat }
 import ./names { KeyHash, Name }
 import ./orders { Order }
 import ./refusal { Refusal }
+import ./study
 
 // Rows are indented, so a name can never pass for the "ok" that ends a reply.
 fn columns(rows: [List<Text>], alignments: [Align]) -> Text {
@@ -208,6 +210,35 @@ fn mornings_text(
 
   text
 }
+
+// ## Studying
+
+fn check_has_past(game: Market) {
+  if game.past.is_empty() { fail Refusal.nothing_to_study }
+}
+
+pub fn prices(game: Market) -> Text {
+  check_has_past(game)
+  prices_text(game.past)
+}
+
+fn prices_text(past: [Morning]) -> Text {
+  var rows: List<List<Text>> = [["fish", "landed", "sold", "lowest", "middle", "highest"]]
+  for fish in Fish.all {
+    trade = study.trade_in(past, fish)
+    counts: List<Text> = [fish.name, "{trade.landed}", "{trade.sold}"]
+    paid: List<Text> = match trade.spread {
+      some(spread) => ["{spread.lowest}", "{spread.middle}", "{spread.highest}"]
+      none => ["-", "-", "-"]
+    }
+
+    rows.push(counts + paid)
+  }
+
+  columns(rows, [:left, :right, :right, :right, :right, :right])
+}
+
+// ## Scores
 
 data Tally { label: Text, points: Int, coins: Size, is_sealed: Bool }
 
