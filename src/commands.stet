@@ -87,6 +87,7 @@ pub fn Session.run(edit self, command: Command) -> Text {
     :sales(morning) => "{@show((game, _) => views.sales(game, morning))}ok"
     :basket(morning) => "{@show((game, key) => views.basket(game, key, morning))}ok"
     :prices => "{@show((game, _) => views.prices(game))}ok"
+    :study(restaurant) => "{@show((game, key) => views.dossier(game, key, restaurant))}ok"
     :scores => "{@show((game, _) => views.scores(game))}ok"
   }
 }

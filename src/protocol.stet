@@ -29,6 +29,7 @@ pub type Command =
   | sales(morning: Int?)
   | basket(morning: Int?)
   | prices
+  | study(restaurant: Text)
   | scores
 
 // A line starts with a command's name, but has words missing or extra.
@@ -56,6 +57,7 @@ const forms: List<Text> = [
   "sales [MORNING]",
   "basket [MORNING]",
   "prices",
+  "study NAME",
   "scores",
 ]
 
@@ -104,6 +106,7 @@ pub fn parse(line: [u8]) -> Command {
     ["basket"] => :basket(none)
     ["basket", morning] => :basket(parse_morning(morning))
     ["prices"] => :prices
+    ["study", restaurant] => :study(restaurant)
     ["scores"] => :scores
     [name, ..] if forms.first_where(each => each.cut(' ').0 == name) is some(form) => {
       fail Misworded { form }

@@ -35,6 +35,7 @@ test "wherever a command takes digits, it takes the same number in words" (
   for word in texts.help.words() {
     for shape in [" A", " A B", " cod at A", " A at B", " cod at A if B hake"] {
       in_digits = parse(word + shape.replace("A", "{a}").replace("B", "{b}")) catch _ { continue }
+      if in_digits is :study(_) { continue }  // Its word is a name, and not a number.
       expect parse(word + shape.replace("A", spelled(a)).replace("B", spelled(b))) == in_digits
       compared += 1
     }

@@ -32,6 +32,7 @@ pub table Refusal     | message: Str {
   game_over           | "the game is over; see `scores`"
   no_such_morning     | "that morning's auction hasn't been held"
   nothing_to_study    | "there are no sales to study yet"
+  no_such_restaurant  | "nobody here has that name"
   nothing_to_seal     | "you have written no orders; to sit this morning out, send `pass`"
   has_orders          | "you have written orders; `seal` them, or `cancel` them first"
 }

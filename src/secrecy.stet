@@ -19,6 +19,7 @@ pub type View =
   | sales(morning: Int?)
   | basket(morning: Int?)
   | prices
+  | dossier(restaurant: Text)
   | scores
 
 type Answer = shown(Text) | refused(Refusal)
@@ -37,6 +38,7 @@ fn text_of(view: View, game: Market, key: KeyHash) -> Text {
     :sales(morning) => views.sales(game, morning)
     :basket(morning) => views.basket(game, key, morning)
     :prices => views.prices(game)
+    :dossier(restaurant) => views.dossier(game, key, restaurant)
     :scores => views.scores(game)
   }
 }

@@ -1,4 +1,5 @@
-import ./helpers { ann_and_bo }
+import ./helpers { ann_and_bo, key, loaded_dice, midnight }
+import ./market { Length, Market }
 import ./views
 
 // ## Prices
@@ -37,4 +38,47 @@ test "`prices` has a row for each fish, over all past mornings" {
       mussels       2     1      10      10       10
 
     """
+}
+
+// ## One restaurant
+
+test "`study` shows what a restaurant has paid, and narrows its speciality down" {
+  expect views.dossier(ann_and_bo(1), key(0), "bo")
+    .ends_with("could be: fritto misto, laksa, bisque, sole normande.\n")
+  expect views.dossier(ann_and_bo(2), key(0), "bo") == """
+    What bo has paid, oldest first:
+      cod      11
+      hake     14, 10
+      sole     -
+      squid    13
+      crab     12
+      mussels  10
+    Its speciality could be: fritto misto, bisque.
+
+    """
+}
+
+test "studying my own restaurant lists just my speciality" {
+  game = ann_and_bo(each(1, 2))
+  expect views.dossier(game, key(0), "ann").ends_with("could be: goujons.\n")
+  expect views.dossier(game, key(1), "bo").ends_with("could be: bisque.\n")
+}
+
+test "a speciality isn't ruled out because it would have made a better dinner" {
+  // With laksa as a speciality, hake, squid and crab would have made laksa.
+  served = [Dinner([:hake, :squid, :crab], :goujons)]
+  expect served[0].menus == [:fritto_misto]
+  expect possible_specialities(served, :bisque) == [:fish_pie, :laksa, :sole_normande, :goujons]
+}
+
+test "however a game goes, a rival's true speciality is never ruled out" (seed: u32) {
+  var dice = loaded_dice(seed), game = Market("ann", key(0), midnight)
+  for _ in 0..5 { game.add_rival(key(0)) }
+  game.start(key(0), Length { mornings: 3 }, midnight, edit dice)
+  for _ in 0..3 {
+    game.pass(key(0), none, midnight, edit dice)
+    for at, papers in market.all_papers(game) {
+      expect views.dossier(game, key(0), game.seats[at].name).contains(papers.speciality.title)
+    }
+  }
 }

@@ -24,7 +24,7 @@ const script = """
   markets; open MARKET eve; join MARKET eve; join MARKET eve password brine; rival; start
   board; menus; orders; rehearse; scores; sales; sales 1; sales 9; basket; basket 1; basket 9
   cancel 9; cancel 1; buy cod at 12; buy hake at 99 unless cod; rehearse; pass; pass 9
-  change 9 at 9; change 1 at 13; prices
+  change 9 at 9; change 1 at 13; prices; study ann; study guest-1; study cy
   seal 9; seal; seal 1; seal; buy cod at 9; cancel 1; scores; leave; orders; resume MARKET key-0
   """
 

@@ -34,6 +34,7 @@ pub const help = """
     sales [MORNING]          see who bought what, and what they served
     basket [MORNING]         see what became of each of your orders
     prices                   see what each fish has fetched, over all past mornings
+    study NAME               see what a restaurant has paid, and what its speciality could be
   At any time:
     scores, menus, rules, help
     quit                     hang up, and keep your seat

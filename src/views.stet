@@ -238,6 +238,34 @@ fn prices_text(past: [Morning]) -> Text {
   columns(rows, [:left, :right, :right, :right, :right, :right])
 }
 
+pub fn dossier(game: Market, key: KeyHash, restaurant: Str) -> Text {
+  check_has_past(game)
+  seat = game.seats.find_where(each => each.name == restaurant) else fail Refusal.no_such_restaurant
+  own = game.papers(key).speciality
+  possible: List<Menu> = if seat == game.seat_of(key) {
+    [own]
+  } else {
+    study.possible_specialities(game.past.map(morning => morning.dinners[seat]), own)
+  }
+
+  dossier_text(restaurant, game.past, seat, possible)
+}
+
+// No line starts with the name, which could pass for "ok".
+fn dossier_text(restaurant: Str, past: [Morning], seat: Size, possible: [Menu]) -> Text {
+  var rows = List<List<Text>>()
+  for fish in Fish.all {
+    paid = study.prices_paid(past, seat, fish).map(price => "{price}")
+    rows.push([fish.name, if paid.is_empty() { "-" } else { paid.join(", ") }])
+  }
+
+  """
+    What {restaurant} has paid, oldest first:
+    {columns(rows, [:left, :left])}Its speciality could be: {possible.map(menu => menu.title).join(", ")}.
+
+    """
+}
+
 // ## Scores
 
 data Tally { label: Text, points: Int, coins: Size, is_sealed: Bool }
