@@ -75,7 +75,9 @@ pub fn Session.run(edit self, command: Command) -> Text {
       "{views.sheet(game, key)}ok"
     })
     :orders => "{@show(views.sheet)}ok"
-    :rehearse => "{@show(views.rehearsal)}ok"
+    :rehearse(none) => "{@show(views.rehearsal)}ok"
+    :rehearse(some(morning)) =>
+      "{@show((game, key) => views.rehearsal_against(game, key, morning))}ok"
     :seal(morning) => {
       @hand_in(morning, (game, key, now, dice) => game.seal(key, morning, now, edit dice))
       "ok, sealed"

@@ -50,6 +50,22 @@ fn random_order(edit rng: Rng) -> Order {
   Order { fish: Fish.all[rng.below(3)], limit: 3 + 2 * rng.below(5), conditions }
 }
 
+pub fn random_conditions(edit rng: Rng) -> List<Condition> {
+  List.filled_by(rng.below(3), _ => Condition {
+    sense: if rng.chance(0.3) { :needs } else { :forbids },
+    count: 1,
+    fish: Fish.all[rng.below(6)],
+  })
+}
+
+pub fn random_sheet(edit rng: Rng) -> List<Order> {
+  List.filled_by(rng.between(1, 8), _ => Order {
+    fish: Fish.all[rng.below(6)],
+    limit: rng.between(11, 14),
+    conditions: random_conditions(edit rng),
+  })
+}
+
 pub const midnight = Moment.epoch()
 
 pub fn key(seat: Int) -> KeyHash { names.hash_key("key-{seat}") }

@@ -415,15 +415,7 @@ fn Market.hold_auction(edit self, now: Moment, edit dice: Dice) {
     dinners.push(@seats[at].settle(held, outcome.sales, at))
   }
 
-  sales = outcome.sales.map(sale => PublicSale {
-    tick: sale.tick,
-    lot: sale.lot,
-    price: sale.price,
-    buyer: sale.runner,
-    was_tie: sale.was_tie,
-  })
-
-  @past.push(Morning { lots: held.lots, sales, dinners })
+  @past.push(Morning { lots: held.lots, sales: publish(outcome.sales), dinners })
   @line = outcome.line
 
   if @past.size < @length.mornings {
@@ -434,6 +426,16 @@ fn Market.hold_auction(edit self, now: Moment, edit dice: Dice) {
   }
 
   proof dawn_keeps_the_books(before, self, now)
+}
+
+pub fn publish(sales: [Sale]) -> List<PublicSale> {
+  sales.map(sale => PublicSale {
+    tick: sale.tick,
+    lot: sale.lot,
+    price: sale.price,
+    buyer: sale.runner,
+    was_tie: sale.was_tie,
+  })
 }
 
 // Pays for the runner's basket, cooks it, and leaves a clean sheet for the next morning.

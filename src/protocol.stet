@@ -23,7 +23,7 @@ pub type Command =
   | cancel(number: Int)
   | change(number: Int, limit: Price)
   | orders
-  | rehearse
+  | rehearse(against: Int?)
   | seal(morning: Int?)
   | pass(morning: Int?)
   | sales(morning: Int?)
@@ -51,7 +51,7 @@ const forms: List<Text> = [
   "cancel NUMBER",
   "change NUMBER at PRICE",
   "orders",
-  "rehearse",
+  "rehearse [against MORNING]",
   "seal [MORNING]",
   "pass [MORNING]",
   "sales [MORNING]",
@@ -96,7 +96,9 @@ pub fn parse(line: [u8]) -> Command {
       :change(parse_order_number(number), limit)
     }
     ["orders"] => :orders
-    ["rehearse"] => :rehearse
+    ["rehearse"] => :rehearse(none)
+    // A word that isn't a number names no morning, but the refusals of `rehearse` come before that.
+    ["rehearse", "against", morning] => :rehearse(numbers.parse(morning) else 0)
     ["seal"] => :seal(none)
     ["seal", word] if numbers.parse(word) is some(morning) => :seal(morning)
     ["pass"] => :pass(none)

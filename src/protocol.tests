@@ -42,6 +42,7 @@ test "wherever a command takes digits, it takes the same number in words" (
   }
 
   expect compared >= 5
+  expect parse("rehearse against {spelled(a)}") == :rehearse(Int(a))
 }
 
 // ## Full stops

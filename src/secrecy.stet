@@ -16,6 +16,7 @@ pub type View =
   | board(now: Moment)
   | sheet
   | rehearsal
+  | rehearsal_against(morning: Int)
   | sales(morning: Int?)
   | basket(morning: Int?)
   | prices
@@ -35,6 +36,7 @@ fn text_of(view: View, game: Market, key: KeyHash) -> Text {
     :board(now) => views.board(game, key, now)
     :sheet => views.sheet(game, key)
     :rehearsal => views.rehearsal(game, key)
+    :rehearsal_against(morning) => views.rehearsal_against(game, key, morning)
     :sales(morning) => views.sales(game, morning)
     :basket(morning) => views.basket(game, key, morning)
     :prices => views.prices(game)

@@ -8,12 +8,11 @@ import system { FakeDisk, FakeEnv }
 import server/rules
 import server/saved_state
 import ./fates { Fate }
-import ./fish { Fish }
-import ./helpers { key, loaded_dice, midnight, started }
+import ./helpers { key, loaded_dice, midnight, random_conditions, random_sheet, started }
 import ./kitchen
 import ./market { Market }
 import ./names { Name }
-import ./orders { Condition, Order }
+import ./orders { Order }
 import ./protocol { Command }
 import ./views
 
@@ -25,6 +24,7 @@ const script = """
   board; menus; orders; rehearse; scores; sales; sales 1; sales 9; basket; basket 1; basket 9
   cancel 9; cancel 1; buy cod at 12; buy hake at 99 unless cod; rehearse; pass; pass 9
   change 9 at 9; change 1 at 13; prices; study ann; study guest-1; study cy
+  rehearse against 1; rehearse against 9
   seal 9; seal; seal 1; seal; buy cod at 9; cancel 1; scores; leave; orders; resume MARKET key-0
   """
 
@@ -53,22 +53,6 @@ fn transcript(name: Name, game: Market) -> Text {
 
 fn expect_alike(round: Int, a: Market, b: Market) {
   expect transcript("a-{round}", a) == transcript("b-{round}", b)
-}
-
-fn random_conditions(edit rng: Rng) -> List<Condition> {
-  List.filled_by(rng.below(3), _ => Condition {
-    sense: if rng.chance(0.3) { :needs } else { :forbids },
-    count: 1,
-    fish: Fish.all[rng.below(6)],
-  })
-}
-
-fn random_sheet(edit rng: Rng) -> List<Order> {
-  List.filled_by(rng.between(1, 8), _ => Order {
-    fish: Fish.all[rng.below(6)],
-    limit: rng.between(11, 14),
-    conditions: random_conditions(edit rng),
-  })
 }
 
 fn with_sheets(seed: Int, sheets: [List<Order>]) -> Market {
@@ -323,6 +307,37 @@ test "`change` refuses a bad price first, and otherwise just what `cancel` does"
         expect changed.text.ends_with(" at 99\nok")
       }
     }
+  }
+}
+
+// ## Rehearsing against rivals
+
+test "a rehearsal against rivals works when a plain one does, and is otherwise refused alike" {
+  situation = each(Situation.all)
+  with saved_state.Store = database.open_in("data") {
+    var session = owner_who_is(situation)
+    plain = say(edit session, "rehearse").text
+    expect plain.starts_with("no:") == (situation is not :writing | :sealed)
+    for morning in ["1", "0", "nine", "yesterday"] {
+      expect say(edit session, "rehearse against {morning}").text
+        == if plain.starts_with("no:") {
+          plain
+        } else {
+          "no: that morning's auction hasn't been held"
+        }
+    }
+  }
+}
+
+test "a rehearsal's tie doesn't move the line, and sealing doesn't change the rehearsal" {
+  with saved_state.Store = database.open_in("data") {
+    var ann = resumed("quay", helpers.ann_and_bo(2))
+    first = say(edit ann, "rehearse against 1").text
+    expect first.contains("bo (won a tie)")
+    expect say(edit ann, "board").text.contains("with purses: bo (50), ann (63).")
+    expect say(edit ann, "rehearse against two").text.ends_with("goujons, for 14 points.\nok")
+    expect say(edit ann, "seal").text == "ok, sealed"
+    expect say(edit ann, "rehearse against one").text == first
   }
 }
 

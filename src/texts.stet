@@ -26,7 +26,9 @@ pub const help = """
                                buy crab at 9 if sole and cod unless 2 crab
     orders, cancel NUMBER    list your orders, or strike one out
     change NUMBER at PRICE   give an order a new limit, and keep its number
-    rehearse                 see what they would do if no other runner came
+    rehearse [against MORNING]
+                             see what your orders would do if no other runner came,
+                             or if the others bid as they bought on that morning
     seal [MORNING]           send your runner off; dawn comes when everyone has
     pass [MORNING]           write no orders this morning
                              name the morning, as in `pass 2`, and a late line is refused

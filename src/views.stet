@@ -1,13 +1,15 @@
 // What players are shown. A helper with a loop is given just the facts that it shows, and not the
 // game, so that secrecy.stet can prove that the text doesn't depend on anyone else's secrets.
 import unicode { Align }
+import ./auction { Lot }
 import ./fates { Entry }
 import ./fish { Fish }
 import ./kitchen { Dinner, Menu }
-import ./market { Market, Morning, Phase, Seat }
+import ./market { Market, Morning, Phase, PublicSale, Seat }
 import ./names { KeyHash, Name }
 import ./orders { Order }
 import ./refusal { Refusal }
+import ./stand_ins { Stage }
 import ./study
 
 // Rows are indented, so a name can never pass for the "ok" that ends a reply.
@@ -153,21 +155,24 @@ pub fn sales(game: Market, number: Int?) -> Text {
   sales_text(at, game.past[at], game.seats.map(seat => seat.name))
 }
 
-fn sales_text(at: Size, morning: Morning, restaurants: [Name]) -> Text {
+fn sales_table(lots: [Lot], made: [PublicSale], restaurants: [Name]) -> Text {
   var rows: List<List<Text>> = [["tick", "lot", "fish", "price", "buyer"]]
-  for sale in morning.sales {
+  for sale in made {
     buyer = "{restaurants[sale.buyer]}{if sale.was_tie { " (won a tie)" } else { "" }}"
-    fish = morning.lots[sale.lot].fish.name
-    rows.push(["{sale.tick}", "{sale.lot + 1}", fish, "{sale.price}", buyer])
+    rows.push(["{sale.tick}", "{sale.lot + 1}", lots[sale.lot].fish.name, "{sale.price}", buyer])
   }
 
-  for position, lot in morning.lots {
-    if morning.sales.any(sale => sale.lot == position) { continue }
+  for position, lot in lots {
+    if made.any(sale => sale.lot == position) { continue }
     rows.push(["-", "{position + 1}", lot.fish.name, "-", "(unsold at {lot.floor})"])
   }
 
+  columns(rows, [:right, :right, :left, :right, :left])
+}
+
+fn sales_text(at: Size, morning: Morning, restaurants: [Name]) -> Text {
   var text =
-    "The sales of morning {at + 1}:\n{columns(rows, [:right, :right, :left, :right, :left])}"
+    "The sales of morning {at + 1}:\n{sales_table(morning.lots, morning.sales, restaurants)}"
   text.add("That evening:\n")
   for seat, dinner in morning.dinners {
     text.add("  {restaurants[seat]} served {dinner_text(dinner)}\n")
@@ -262,6 +267,24 @@ fn dossier_text(restaurant: Str, past: [Morning], seat: Size, possible: [Menu]) 
   """
     What {restaurant} has paid, oldest first:
     {columns(rows, [:left, :left])}Its speciality could be: {possible.map(menu => menu.title).join(", ")}.
+
+    """
+}
+
+// ## Rehearsing against rivals
+
+pub fn rehearsal_against(game: Market, key: KeyHash, number: Int) -> Text {
+  stage = Stage(game, key)
+  at = find_morning(game, number)
+  rehearsal_text(stage, at, game.past[at], game.seats.map(seat => seat.name))
+}
+
+fn rehearsal_text(stage: Stage, at: Size, morning: Morning, restaurants: [Name]) -> Text {
+  tried = stage.rehearse_against(morning)
+  """
+    If the others bid as they bought on morning {at + 1}:
+    {sales_table(stage.lots, tried.sales, restaurants)}Your orders:
+    {trace_text(tried.account)}You would cook {dinner_text(tried.dinner)}.
 
     """
 }

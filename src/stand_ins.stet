@@ -1,0 +1,55 @@
+// Tries an owner's orders against stand-ins, who bid as the rivals bought on a past morning. This
+// is outside `market`, so that it has no way to the rivals' papers.
+import ./auction { Auction, Lot, Runner }
+import ./fates { Entry }
+import ./kitchen { Dinner, Menu }
+import ./market { Market, Morning, PublicSale }
+import ./names { KeyHash }
+import ./orders { Order }
+
+// What one owner knows of the coming dawn.
+pub data Stage {
+  lots: List<Lot>,
+  line: List<Size>,
+  purses: List<Size>,
+  seat: Size,
+  sheet: List<Order>,
+  speciality: Menu,
+} where seat < purses.size
+
+pub fn Stage.new(game: Market, key: KeyHash) -> Stage {
+  game.check_writing()
+  papers = game.papers(key)
+  Stage {
+    lots: game.lots,
+    line: game.line,
+    purses: game.seats.map(seat => seat.purse),
+    seat: game.seat_of(key),
+    sheet: papers.orders,
+    speciality: papers.speciality,
+  }
+}
+
+// The sales that would be made, and how the owner would fare.
+pub data Rehearsal { sales: List<PublicSale>, account: List<Entry>, dinner: Dinner }
+
+pub fn Stage.rehearse_against(self, morning: Morning) -> Rehearsal {
+  runners = List.filled_by(@purses.size, at => Runner {
+    purse: @purses[at],
+    orders: if at == @seat { @sheet } else { stand_in_orders(morning, at) },
+  })
+
+  held = Auction { lots: @lots, runners, line: @line }
+  sales = held.run().sales
+  Rehearsal {
+    sales: market.publish(sales),
+    account: fates.trace_orders(held, sales, @seat),
+    dinner: Dinner(auction.basket(sales, @seat), @speciality),
+  }
+}
+
+fn stand_in_orders(morning: Morning, buyer: Size) -> List<Order> {
+  morning.sales
+    .filter(sale => sale.buyer == buyer)
+    .map(sale => Order { fish: morning.lots[sale.lot].fish, limit: sale.price })
+}

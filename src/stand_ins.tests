@@ -1,0 +1,105 @@
+import random
+import ./helpers { ann_and_bo, key, loaded_dice, random_sheet, started }
+import ./views
+
+test "a stand-in can take a lot that a plain rehearsal promises" {
+  game = ann_and_bo(2)
+  expect game.seats.map(seat => seat.purse) == [63, 50]
+  expect views.rehearsal(game, key(0)).ends_with("for 17 points.\n")
+  expect views.rehearsal_against(game, key(0), 1) == """
+    If the others bid as they bought on morning 1:
+      tick  lot  fish     price  buyer
+         6    5  squid       12  ann
+         8    2  hake        14  bo
+        18    1  cod         11  bo (won a tie)
+         -    3  hake         -  (unsold at 4)
+         -    4  sole         -  (unsold at 7)
+         -    6  crab         -  (unsold at 8)
+         -    7  mussels      -  (unsold at 4)
+         -    8  mussels      -  (unsold at 6)
+    Your orders:
+      1. buy cod at 11: lost a tie
+      2. buy sole at 10 if we have cod: held back by "if we have cod"
+      3. buy squid at 12: BOUGHT lot 5 for 12 at tick 6
+    You would cook calamari, for 3 points.
+
+    """
+}
+
+test "each morning has its own stand-ins, and one that hasn't been held has none" {
+  game = ann_and_bo(2)
+  expect views.rehearsal_against(game, key(0), 2) == """
+    If the others bid as they bought on morning 2:
+      tick  lot  fish     price  buyer
+         5    5  squid       13  bo
+        12    2  hake        10  bo
+        18    1  cod         11  ann
+        18    4  sole        10  ann
+        28    7  mussels     10  bo
+        32    6  crab        12  bo
+         -    3  hake         -  (unsold at 4)
+         -    8  mussels      -  (unsold at 6)
+    Your orders:
+      1. buy cod at 11: BOUGHT lot 1 for 11 at tick 18
+      2. buy sole at 10 if we have cod: BOUGHT lot 4 for 10 at tick 18
+      3. buy squid at 12: every squid lot was gone before it fell to 12
+    You would cook goujons, for 14 points.
+
+    """
+  expect views.rehearsal_against(game, key(0), each(Int.min_value(), 0, 3)) fails :no_such_morning
+}
+
+// ## Against a real dawn
+
+type Seats = Int where 2 <= it <= 6
+
+// Plays two mornings on drawn sheets. On the third, only the owner in this seat has written.
+fn third_morning(seats: Seats, owner: Int, seed: Int) -> Market {
+  var game = started(seats, seed), rng = random.new(seed), dice = loaded_dice(seed + 1)
+  for _ in 0..2 {
+    for seat in 0..seats {
+      for order in random_sheet(edit rng) { game.write(key(seat), order) }
+    }
+
+    game.keep_time(game.due, edit dice)
+  }
+
+  for order in random_sheet(edit rng) { game.write(key(owner), order) }
+  game
+}
+
+// Each rival reads their purchases off the published table, and writes an order for each.
+fn real_dawn(take game: Market, owner: Int, morning: Int) -> Market {
+  published = views.sales(game, morning)
+  for line in published.lines() {
+    [_, _, fish, price, buyer, ..] = line.words().list() else continue
+    seat = game.seats.find_where(each => each.name == buyer) else continue
+    if seat != owner { game.write(key(seat), helpers.order("{fish} at {price}")) }
+  }
+
+  var dice = loaded_dice(1)
+  game.keep_time(game.due, edit dice)
+  game
+}
+
+test "a rehearsal gives the sales, account and dinner of a real dawn on the stand-ins' orders" (
+  seats: Seats,
+  seed: u32,
+) {
+  owner = seed % seats
+  game = third_morning(seats, owner, seed)
+  for at, morning in game.past {
+    rehearsal = Stage(game, key(owner)).rehearse_against(morning)
+    real = real_dawn(game, owner, at + 1)
+    expect rehearsal.sales == real.past[2].sales
+    expect rehearsal.account == real.papers(key(owner)).traces[2]
+    expect rehearsal.dinner == real.past[2].dinners[owner]
+  }
+}
+
+test "the house sends a stand-in too, and not the orders that it has written for today" {
+  var game = ann_and_bo(2), dice = loaded_dice(1)
+  before = views.rehearsal_against(game, key(0), 2)
+  game.leave(key(1), game.due, edit dice)
+  expect views.rehearsal_against(game, key(0), 2) == before
+}
