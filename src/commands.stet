@@ -78,6 +78,7 @@ pub fn Session.run(edit self, command: Command) -> Text {
     :rehearse(none) => "{@show(views.rehearsal)}ok"
     :rehearse(some(morning)) =>
       "{@show((game, key) => views.rehearsal_against(game, key, morning))}ok"
+    :forecast => "{@show(views.forecast)}ok"
     :seal(morning) => {
       @hand_in(morning, (game, key, now, dice) => game.seal(key, morning, now, edit dice))
       "ok, sealed"

@@ -316,7 +316,13 @@ test "a game in which everyone passes can be studied, even once it's over" {
   with_server(() => {
     _ = start_game("start 2")
     for name in ["ann", "bo"] { _ = send(name, "pass") }
+    expect reply_to("ann", "forecast")
+      == "against morning 1: 0 points, spending 0\nYou would average 0.0 points.\nok"
+
     for name in ["ann", "bo"] { _ = send(name, "pass") }
+    for line in ["forecast", "rehearse against 1"] {
+      expect ask("ann", line) == "no: the game is over; see `scores`"
+    }
 
     rows = reply_to("ann", "prices").lines()[1..7].map(row => row.words().map(word => "{word}"))
     expect rows.sum(row => row[1].to_int() else panic("a count")) == 16
@@ -558,6 +564,12 @@ test "the rules say how a speciality can be worked out" {
   with_server(() => {
     rules = send("ann", "rules")
     expect rules.contains("A speciality shows once it's served, and no two are the same")
+  })
+}
+
+test "the rules point to `study` and `forecast`, with a warning" {
+  with_server(() => {
+    expect send("ann", "rules").contains(each("`study`", "`forecast`", "may not do the same again"))
   })
 }
 

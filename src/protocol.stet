@@ -24,6 +24,7 @@ pub type Command =
   | change(number: Int, limit: Price)
   | orders
   | rehearse(against: Int?)
+  | forecast
   | seal(morning: Int?)
   | pass(morning: Int?)
   | sales(morning: Int?)
@@ -52,6 +53,7 @@ const forms: List<Text> = [
   "change NUMBER at PRICE",
   "orders",
   "rehearse [against MORNING]",
+  "forecast",
   "seal [MORNING]",
   "pass [MORNING]",
   "sales [MORNING]",
@@ -99,6 +101,7 @@ pub fn parse(line: [u8]) -> Command {
     ["rehearse"] => :rehearse(none)
     // A word that isn't a number names no morning, but the refusals of `rehearse` come before that.
     ["rehearse", "against", morning] => :rehearse(numbers.parse(morning) else 0)
+    ["forecast"] => :forecast
     ["seal"] => :seal(none)
     ["seal", word] if numbers.parse(word) is some(morning) => :seal(morning)
     ["pass"] => :pass(none)

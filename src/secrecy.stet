@@ -17,6 +17,7 @@ pub type View =
   | sheet
   | rehearsal
   | rehearsal_against(morning: Int)
+  | forecast
   | sales(morning: Int?)
   | basket(morning: Int?)
   | prices
@@ -37,6 +38,7 @@ fn text_of(view: View, game: Market, key: KeyHash) -> Text {
     :sheet => views.sheet(game, key)
     :rehearsal => views.rehearsal(game, key)
     :rehearsal_against(morning) => views.rehearsal_against(game, key, morning)
+    :forecast => views.forecast(game, key)
     :sales(morning) => views.sales(game, morning)
     :basket(morning) => views.basket(game, key, morning)
     :prices => views.prices(game)

@@ -31,7 +31,7 @@ pub fn Stage.new(game: Market, key: KeyHash) -> Stage {
 }
 
 // The sales that would be made, and how the owner would fare.
-pub data Rehearsal { sales: List<PublicSale>, account: List<Entry>, dinner: Dinner }
+pub data Rehearsal { sales: List<PublicSale>, account: List<Entry>, dinner: Dinner, spent: Int }
 
 pub fn Stage.rehearse_against(self, morning: Morning) -> Rehearsal {
   runners = List.filled_by(@purses.size, at => Runner {
@@ -45,6 +45,7 @@ pub fn Stage.rehearse_against(self, morning: Morning) -> Rehearsal {
     sales: market.publish(sales),
     account: fates.trace_orders(held, sales, @seat),
     dinner: Dinner(auction.basket(sales, @seat), @speciality),
+    spent: auction.spent(sales, @seat),
   }
 }
 

@@ -94,6 +94,7 @@ test "a rehearsal gives the sales, account and dinner of a real dawn on the stan
     expect rehearsal.sales == real.past[2].sales
     expect rehearsal.account == real.papers(key(owner)).traces[2]
     expect rehearsal.dinner == real.past[2].dinners[owner]
+    expect rehearsal.spent == game.seats[owner].purse - real.seats[owner].purse
   }
 }
 

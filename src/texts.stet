@@ -29,6 +29,7 @@ pub const help = """
     rehearse [against MORNING]
                              see what your orders would do if no other runner came,
                              or if the others bid as they bought on that morning
+    forecast                 rehearse against every past morning, and see a summary
     seal [MORNING]           send your runner off; dawn comes when everyone has
     pass [MORNING]           write no orders this morning
                              name the morning, as in `pass 2`, and a late line is refused
@@ -63,7 +64,8 @@ pub const rules = """
   most once. Fish doesn't keep. Your secret speciality scores {kitchen.speciality_bonus} more.
   A speciality shows once it's served, and no two are the same, so working one out is
   fair play. Orders stay secret, but sales are public, so study them to see what your
-  rivals want and will pay.
+  rivals want and will pay. `study` shows what one has paid, and `forecast` tries your
+  orders against their past purchases, but your rivals may not do the same again.
   After the last morning the most points wins, and then the most coins.
 
   To try it alone, send these in turn: `open quay ann`, `rival`, `start`.

@@ -289,6 +289,44 @@ fn rehearsal_text(stage: Stage, at: Size, morning: Morning, restaurants: [Name])
     """
 }
 
+pub fn forecast(game: Market, key: KeyHash) -> Text {
+  stage = Stage(game, key)
+  check_has_past(game)
+  forecast_text(stage, game.past)
+}
+
+fn forecast_text(stage: Stage, past: [Morning]) -> Text {
+  rehearsals = past.map(morning => stage.rehearse_against(morning))
+  var text = ""
+  for at, tried in rehearsals {
+    text.add("against morning {at + 1}: {tried.dinner.points} points, spending {tried.spent}\n")
+  }
+
+  for at, order in stage.sheet {
+    bought = rehearsals.count(tried => tried.account[at].fate is :bought(_, _, _))
+    text.add("  {at + 1}. {order.describe()}: bought in {bought} of {past.size}\n")
+  }
+
+  points = rehearsals.sum(tried => tried.dinner.points)
+  "{text}You would average {average(points, past.size)} points.\n"
+}
+
+// It has one decimal, and a half is rounded up.
+fn average(total: Int, count: Int) -> Text {
+  tenths = (20 * total + count) / (2 * count)
+  "{tenths / 10}.{tenths % 10}"
+}
+
+test average {
+  0, 1  => "0.0"
+  28, 2 => "14.0"
+  10, 3 => "3.3"
+  20, 3 => "6.7"
+  9, 4  => "2.3"
+  3, 8  => "0.4"
+  89, 9 => "9.9"
+}
+
 // ## Scores
 
 data Tally { label: Text, points: Int, coins: Size, is_sealed: Bool }
