@@ -4,7 +4,7 @@ import random
 import system { FakeDisk, FakeEnv }
 import server/saved_state
 import ./auction { Lot }
-import ./helpers { key, loaded_dice, midnight, order, started }
+import ./helpers { ann_and_bo, key, loaded_dice, midnight, order, started }
 import ./market { Length }
 import ./orders { Order }
 
@@ -208,6 +208,21 @@ test "no command's reply depends on the market's password" (
   games = [first, second].map(word => Market("ann", key(0), midnight, names.hash_password(word)))
   with saved_state.Store = database.open_in("data") {
     expect transcript("quay", games[0], commands) == transcript("pier", games[1], commands)
+  }
+}
+
+// ## Studying
+
+test "studying changes nothing, and draws no number that could decide a later lot" {
+  game = ann_and_bo(2)
+  command: Command = each(:prices, :study("bo"), :rehearse(1), :rehearse(2), :forecast)
+  with saved_state.Store = database.open_in("data") {
+    open_market("quay", game)
+    var session = Session(0)
+    _ = session.run(:resume("quay", "key-0"))
+    drawn = Random.drawn
+    expect session.run(command).ends_with("\nok")
+    expect database.state().market("quay") == game and Random.drawn == drawn
   }
 }
 

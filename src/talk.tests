@@ -86,6 +86,22 @@ test "before dawn, no reply depends on the rivals' orders or specialities" {
   }
 }
 
+test "with a morning to study, no reply depends on what the rivals have written today" {
+  seats = each(2..=6)
+  var rng = random.new(seats)
+  with saved_state.Store = database.open_in("data") {
+    for round in 0..4 {
+      plain = after_dawn(with_sheets(round, List.filled_by(seats, _ => random_sheet(edit rng))))
+      var busy = copy plain
+      for rival in 1..seats {
+        for order in random_sheet(edit rng) { busy.write(key(rival), order) }
+      }
+
+      expect_alike(round, busy, plain)
+    }
+  }
+}
+
 // The facts that are meant to be public. Comparing whole sales would overlook a new field that
 // leaks.
 fn public_facts(game: Market) -> List<Text> {

@@ -1,16 +1,19 @@
 #!/usr/bin/env python3
 """Plays many of the largest games at once on the built server, which is killed halfway through.
 
-Each sale is audited from what the players are sent, against the orders that they wrote.
+Each sale is audited from what the players are sent, against the orders that they wrote. So
+are `prices` and `study`, against those sales, and `forecast`, against the rehearsals.
 """
 import os
 import random
 import re
 import socket
+import statistics
 import subprocess
 from concurrent.futures import ThreadPoolExecutor
 
 MARKETS, SEATS, MORNINGS, ORDERS, CONDITIONS = 10, 6, 10, 8, 4
+FIRST_HALF, SECOND_HALF = range(MORNINGS // 2), range(MORNINGS // 2, MORNINGS)
 FISH = ["cod", "hake", "sole", "squid", "crab", "mussels"]
 PORT = int(os.environ["PORT"])
 
@@ -25,6 +28,7 @@ def start_server():
 class Player:
     def __init__(self, verb, market, name):
         self.name, self.purse = name, 0
+        self.paid = {fish: [] for fish in FISH}
         self.connect()
         self.resume = self.ask(f"{verb} {market} {name}").split("send: ")[1].strip()
 
@@ -54,6 +58,20 @@ class Player:
             self.orders.append((fish, limit, conditions))
             self.ask(f"buy {fish} at {limit} " + " ".join("%s %d %s" % each for each in conditions))
 
+    def check_forecast(self, mornings_held):
+        forecast = self.ask("forecast")
+        bought = []
+        for morning in range(1, mornings_held + 1):
+            rehearsal = self.ask(f"rehearse against {morning}")
+            purchases = re.findall(r"(\d+)\. .*: BOUGHT lot \d+ for (\d+)", rehearsal)
+            points = re.search(r"for (\d+) points", rehearsal)[1]
+            spent = sum(int(price) for _, price in purchases)
+            assert f"against morning {morning}: {points} points, spending {spent}\n" in forecast
+            bought += [int(number) for number, _ in purchases]
+
+        counts = re.findall(rf"bought in (\d+) of {mornings_held}", forecast)
+        assert counts == [str(bought.count(at + 1)) for at in range(ORDERS)]
+
     def audit(self):
         """Returns the lots that this player bought."""
         traced = re.findall(r"(\d+)\. .*: BOUGHT lot (\d+) for (\d+) at tick (\d+)", self.ask("basket"))
@@ -69,9 +87,23 @@ class Player:
             for word, count, other in conditions:
                 assert (basket.count(other) >= count) == (word == "if")
             basket.append(fish)
+            self.paid[fish].append(int(price))
             self.purse -= int(price)
             assert self.purse >= 0
         return [lot for _, lot, _, _ in sales]
+
+
+def check_studies(players):
+    prices = players[0].ask("prices")
+    for fish in FISH:
+        paid = sorted(price for player in players for price in player.paid[fish])
+        spread = f"{paid[0]} +{statistics.median_low(paid)} +{paid[-1]}"
+        assert re.search(rf"{fish} +\d+ +{len(paid)} +{spread}\n", prices), prices
+
+    for player in players:
+        study = players[0].ask(f"study {player.name}")
+        for fish, paid in player.paid.items():
+            assert re.search(rf"{fish} +{', '.join(map(str, paid)) or '-'}\n", study), study
 
 
 def gather(number):
@@ -83,9 +115,11 @@ def gather(number):
 
 def play(players, mornings, seed):
     rng = random.Random(seed)
-    for _ in range(mornings):
+    for morning in mornings:
         for player in players:
             player.write_orders(rng)
+            if morning == MORNINGS - 1:
+                player.check_forecast(morning)
             player.ask("seal")
         sold = [lot for player in players for lot in player.audit()]
         assert sold and len(set(sold)) == len(sold)
@@ -95,7 +129,7 @@ server = start_server()
 try:
     with ThreadPoolExecutor(MARKETS) as pool:
         games = list(pool.map(gather, range(MARKETS)))
-        list(pool.map(lambda at: play(games[at], MORNINGS // 2, at), range(MARKETS)))
+        list(pool.map(lambda at: play(games[at], FIRST_HALF, at), range(MARKETS)))
 
         server.kill()
         server.wait()
@@ -104,9 +138,10 @@ try:
             for player in players:
                 player.connect()
                 player.ask(player.resume)
-        list(pool.map(lambda at: play(games[at], MORNINGS // 2, MARKETS + at), range(MARKETS)))
+        list(pool.map(lambda at: play(games[at], SECOND_HALF, MARKETS + at), range(MARKETS)))
 
     for players in games:
+        check_studies(players)
         scores = players[0].ask("scores")
         assert "wins" in scores
         for player in players:
