@@ -2,6 +2,7 @@
 import error
 import server/rate
 import server/rules
+import server/saved_state
 import ./dice { Dice }
 import ./kitchen { Menu }
 import ./market { Market }
@@ -34,6 +35,11 @@ pub fn Session.is_seated(self) -> Bool { @seating is not none }
 
 // Returns the reply, whose last line starts with "ok".
 pub fn Session.run(edit self, command: Command) -> Text {
+  // Studying and rehearsing change nothing.
+  claim if command is :prices | :study(_) | :rehearse(_) | :forecast {
+    self == old self and saved_state.Database.change never called
+  }
+
   match command {
     :help => "{texts.help}\nok"
     :rules => "{texts.rules}\nok"

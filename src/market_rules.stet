@@ -212,7 +212,7 @@ spec fn is_next_morning(before: Market, after: Market, now: Moment) -> Bool {
     }
 }
 
-spec fn is_auction_of(game: Market, held: Auction) -> Bool {
+pub spec fn is_auction_of(game: Market, held: Auction) -> Bool {
   held.lots == game.lots
     and held.line == game.line
     and held.runners.size == game.seats.size
@@ -291,6 +291,42 @@ spec fn is_same_restaurant(before: Seat, after: Seat) -> Bool {
   after.name == before.name
     and after.papers.speciality == before.papers.speciality
     and after.papers.traces == before.papers.traces
+}
+
+// ## Stand-ins
+
+// Whether `real` has this game's lots, line and purses and this owner's orders and speciality, and
+// every other seat has written an order for each of its purchases on that morning.
+pub spec fn has_stand_ins(game: Market, real: Market, owner: Int, morning: Morning) -> Bool {
+  real.lots == game.lots
+    and real.line == game.line
+    and real.seats.size == game.seats.size
+    and every at, seat in real.seats {
+      seat.purse == game.seats[at].purse
+        and if at == owner {
+          seat.papers == game.seats[at].papers
+        } else {
+          repeats_purchases(seat.papers.orders, morning, at)
+        }
+    }
+}
+
+pub spec fn repeats_purchases(sheet: [Order], morning: Morning, buyer: Int) -> Bool {
+  purchases = morning.sales.filter(sale => sale.buyer == buyer)
+  sheet.size == purchases.size and every at, sale in purchases {
+    morning.lots.get(sale.lot)?.fish == sheet[at].fish
+      and sheet[at].limit == sale.price
+      and sheet[at].conditions.is_empty()
+  }
+}
+
+pub proof fn dawn_publishes_its_auction(before: Market, after: Market, now: Moment, held: Auction) {
+  require is_dawn(before, after, now) and is_auction_of(before, held)
+  claim after.past[before.past.size].sales == publish(held.run().sales)
+
+  prove every other: Auction {
+    if is_auction_of(before, other) { other == held }
+  }
 }
 
 // ## What a player can check after a dawn

@@ -52,6 +52,11 @@ pub fn no_view_tells_a_secret(a: Market, b: Market, key: KeyHash, view: View) ->
   proved require differ_only_in_secrets(a, b, key)
   claim result
 
+  if view is :rehearsal_against(_) | :forecast {
+    prove a.seats.map(seat => seat.name) == b.seats.map(seat => seat.name)
+    prove a.seats.map(seat => seat.purse) == b.seats.map(seat => seat.purse)
+  }
+
   answer(() => text_of(view, a, key)) == answer(() => text_of(view, b, key))
 }
 

@@ -34,12 +34,9 @@ pub fn Stage.new(game: Market, key: KeyHash) -> Stage {
 pub data Rehearsal { sales: List<PublicSale>, account: List<Entry>, dinner: Dinner, spent: Int }
 
 pub fn Stage.rehearse_against(self, morning: Morning) -> Rehearsal {
-  runners = List.filled_by(@purses.size, at => Runner {
-    purse: @purses[at],
-    orders: if at == @seat { @sheet } else { stand_in_orders(morning, at) },
-  })
+  claim result.sales == market.publish(@auction_against(morning).run().sales)
 
-  held = Auction { lots: @lots, runners, line: @line }
+  held = @auction_against(morning)
   sales = held.run().sales
   Rehearsal {
     sales: market.publish(sales),
@@ -49,8 +46,41 @@ pub fn Stage.rehearse_against(self, morning: Morning) -> Rehearsal {
   }
 }
 
+fn Stage.auction_against(self, morning: Morning) -> Auction {
+  runners = List.filled_by(@purses.size, at => Runner {
+    purse: @purses[at],
+    orders: if at == @seat { @sheet } else { stand_in_orders(morning, at) },
+  })
+
+  Auction { lots: @lots, runners, line: @line }
+}
+
 fn stand_in_orders(morning: Morning, buyer: Size) -> List<Order> {
+  claim market.repeats_purchases(result, morning, buyer)
+
   morning.sales
     .filter(sale => sale.buyer == buyer)
     .map(sale => Order { fish: morning.lots[sale.lot].fish, limit: sale.price })
+}
+
+// A rehearsal gives just the sales that a real dawn would, if the rivals wrote their stand-ins'
+// orders. Nothing calls this.
+pub fn matches_a_real_dawn(
+  game: Market,
+  key: KeyHash,
+  morning: Morning,
+  real: Market,
+  after: Market,
+  now: Moment,
+) -> Bool {
+  proved require game.phase is :writing and market.is_dawn(real, after, now)
+  proved require market.seat_opened_by(game, key) is some(owner)
+    and market.has_stand_ins(game, real, owner, morning)
+  claim succeeds and result
+
+  stage = Stage(game, key)
+  held = stage.auction_against(morning)
+  prove market.is_auction_of(real, held)
+  proof market.dawn_publishes_its_auction(real, after, now, held)
+  stage.rehearse_against(morning).sales == after.past[real.past.size].sales
 }
