@@ -323,10 +323,6 @@ pub spec fn repeats_purchases(sheet: [Order], morning: Morning, buyer: Int) -> B
 pub proof fn dawn_publishes_its_auction(before: Market, after: Market, now: Moment, held: Auction) {
   require is_dawn(before, after, now) and is_auction_of(before, held)
   claim after.past[before.past.size].sales == publish(held.run().sales)
-
-  prove every other: Auction {
-    if is_auction_of(before, other) { other == held }
-  }
 }
 
 // ## What a player can check after a dawn
