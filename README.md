@@ -32,6 +32,17 @@ Once everyone has sealed, or after ten minutes, you're sent the sales and what b
     *   2. buy squid at 14 if we have hake: lost a tie
     *   3. buy cod at 12 unless we have hake: held back by "unless we have hake"
 
+From then on you can study your rivals, and try your orders against them:
+
+| Send | To see |
+|-|-|
+| `prices` | For each fish, the lots landed and sold, and the lowest, middle and highest price paid |
+| `study NAME` | Every price that a restaurant has paid, and what its speciality could be |
+| `rehearse against MORNING` | Today's sales, and how you'd fare, if the others bid as they bought on that morning |
+| `forecast` | A summary of that for every past morning, and the points that you'd average |
+
+Your rivals may not do the same again. To try another price, send `change NUMBER at PRICE`, as in `change 1 at 14`. The order keeps its number, and so its priority.
+
 A line that's on its way as a dawn is announced applies to the new morning. To be sure of which one you seal, name it, as in `seal 2` or `pass 2`.
 
 If you write a client: a reply ends with a line that starts with `ok` or `no:`. Lines that start with `*` are news, and come only between replies.
@@ -55,17 +66,22 @@ If you write a client: a reply ends with a line that starts with `ok` or `no:`. 
 - Only `join` gives a new key a seat. Where there's a password, it refuses a missing one, or one that doesn't match the saved hash, and changes nothing. Otherwise it's accepted whenever there's a seat for that name. No change that a game offers alters its password. That just the right word matches, that the hash survives a restart, and that `markets` leaves the market out are only tested.
 
 **Your orders:**
-- `buy` adds just that order to your own sheet, and `cancel` strikes out just that one. `seal` and `pass` seal only your seat, and `leave` gives up only yours, whose sheet the house rewrites if you hadn't sealed it. Apart from bringing the dawn, they change nothing else in the game. The game accepts each whenever its rules allow it, and a refusal changes nothing.
+- `buy` adds just that order to your own sheet, `cancel` strikes out just that one, and `change` replaces just that one's limit. `seal` and `pass` seal only your seat, and `leave` gives up only yours, whose sheet the house rewrites if you hadn't sealed it. Apart from bringing the dawn, they change nothing else in the game. The game accepts each whenever its rules allow it, and a refusal changes nothing.
 - A `seal` or `pass` that names any morning but the one being written changes nothing.
 - No change that a game offers can alter sealed orders before their dawn, or the purse, lots and line that they were sealed for.
 
-**Your secrets.** If two games differ only in their passwords and in other seats' orders, specialities and accounts, you get the same views, news and refusals in both, except that `join` tells you whether its password was needed and right. That covers the views and changes that src/secrecy.stet lists, and says nothing of timing or panics. That a dawn gives away no more than its public sales and dinners is only tested, by comparing whole sessions in games of two to six seats. A rival can still reason from those, and from the rule that no two specialities are the same.
+**Studying and rehearsing:**
+- `prices`, `study`, `rehearse` and `forecast` make no change to the saved games.
+- A rehearsal against a morning gives just the sales that a real dawn would, if your rivals wrote their stand-ins' orders. That it's given the morning you named, that your account and dinner match too, and that `forecast` sums the rehearsals up are only tested.
+- Given a rival's dinners, `study` lists just the two-fish menus, other than your speciality, with which each adds up to its points. Finding those dinners, and all the prices that `study` and `prices` show, are only tested.
+
+**Your secrets.** If two games differ only in their passwords and in other seats' orders, specialities and accounts, you get the same views, news and refusals in both, except that `join` tells you whether its password was needed and right. That covers the views and changes that src/secrecy.stet lists, which include studying, rehearsals and forecasts, and says nothing of timing or panics. That a dawn gives away no more than its public sales and dinners is only tested, by comparing whole sessions in games of two to six seats. A rival can still reason from those, and from the rule that no two specialities are the same.
 
 **Saved games.** No command or deadline can rewrite a past morning, or make a purse differ from its allowances less the public prices of its purchases. Both rules are also checked at every save.
 
 The proofs take Stet's libraries at their word, including its store, and assume that memory doesn't run out.
 
-The rest is only tested. That includes reading commands and orders from English, that a command reaches the right change or view with its own connection's key and the password or morning that it gave, that a `seal` or `pass` is refused for a morning that you haven't been told of, the wording of every reply, rehearsals, the rest of seating, dealing the secrets apart from the lots, noticing deadlines, the house's play, and surviving crashes and crowds.
+The rest is only tested. That includes reading commands and orders from English, that a command reaches the right change or view with its own connection's key and the password or morning that it gave, that a `seal` or `pass` is refused for a morning that you haven't been told of, the wording of every reply, plain rehearsals, the rest of seating, dealing the secrets apart from the lots, noticing deadlines, the house's play, and surviving crashes and crowds.
 
 ## The source
 | In src/ | What it's for |
@@ -74,6 +90,7 @@ The rest is only tested. That includes reading commands and orders from English,
 | auction | One dawn |
 | fates, kitchen | Why each order did or didn't buy, and what a basket scores |
 | market, boats, house, dice | A whole game, its daily catch, its computer rivals and its chance |
+| study, stand_ins | What past mornings show, and rehearsals against them |
 | state, timekeeper | The saved markets, and their deadlines |
 | main, talk, protocol, commands | From a connection to a change |
 | views, news, texts, refusal | What players read |
