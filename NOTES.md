@@ -1,7 +1,8 @@
 # Notes
 
 ## Open questions about the spec
-None.
+- **May `needed` give away a rival's orders?** It doesn't, because rule 5 outranks its ticket. If I bought the only squid at 15 and a rival wrote `buy squid at 10`, the exact answer, 11, would read me their order. So it goes only by the public sales and my own account, and says when those leave the answer open, as they do for most orders that bought. Exact answers there would mean loosening rules 5 and 11.
+- **Has an order met a tie if it loses one, and then buys another lot?** `needed` takes it that it has, and so passes over that limit.
 
 ## Rules that must always hold
 1. My runner never spends more than my purse, and never pays more than I wrote.
@@ -14,9 +15,10 @@ None.
 8. Nobody but the host starts a game or adds a rival.
 9. Nobody gets a seat at a market with a password without giving it, even after a restart.
 10. A `seal` or `pass` that names a morning never seals any other.
-11. Studying, forecasts and rehearsals tell me nothing of another's orders or speciality beyond what the public sales and dinners show.
+11. Studying, forecasts, rehearsals and `needed` tell me nothing of another's orders or speciality beyond what the public sales and dinners show.
 12. They change nothing: no purse, line, order or later lot.
 13. A rehearsal against a morning gives just the sales that a real dawn would, if my rivals wrote their stand-ins' orders.
+14. A limit that `needed` names would really have bought that lot at that tick.
 
 ## Other rules that a player would notice
 The server's `rules` and `help` (src/texts.stet) give the game itself. These are the finer points.
@@ -37,6 +39,9 @@ The server's `rules` and `help` (src/texts.stet) give the game itself. These are
 - A stand-in has its restaurant's purse and place in line today, and one order for each purchase of that morning, in the same sequence: that fish, at the price paid, with no conditions. The house's restaurants send one too. A rehearsal shows no dinner but mine.
 - `rehearse against` and `forecast` work whenever `rehearse` does, and its refusal comes first. So before the start, `forecast` is told that the game hasn't started. After `against`, a word that isn't a number counts as a morning that hasn't been held.
 - A forecast's average always has one decimal, and a half is rounded up.
+- `needed` is for anyone seated, even after sealing or once the game is over. Before the first dawn it's told that the auction hasn't been held, whatever its word. After that, a word that isn't a number counts as an order that I don't have.
+- `needed` follows the public sales only as far as the new limit leaves them standing: until the order would give up a lot that it bought, or, once it would stay out of a tie that it lost, until the line next matters. If the order could still buy after that, the answer is open, and the reply names the lowest limit that's sure, if there is one. It deduces nothing from rivals' purses.
+- `needed` judges ties by the public sales too: the order meets one if, in that very tick, the lot that it would take went to a rival, or on a tie. It hasn't met one that an earlier order of mine wins. Where a rival bought another lot in that tick, their secret orders could have made or spared a tie, and that isn't counted. The limit named would have bought its lot either way.
 - An order that arrives just before a dawn is confirmed with the sheet that it went on. One that arrives just after goes on the new morning's sheet.
 - While a game runs, a `seal` or `pass` that names any morning but the one being written is refused for that first. Otherwise the number makes no difference.
 - A `seal` or `pass` is refused if a morning has begun that this connection hasn't yet been sent the news of.
