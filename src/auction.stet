@@ -5,7 +5,7 @@ import ./fish { Fish, Price }
 import ./orders { Condition, Order }
 
 const slowest_pace = 5
-const closing_tick = 99 * slowest_pace  // No lot is still on offer by then.
+pub const closing_tick = 99 * slowest_pace  // No lot is still on offer by then.
 
 pub type Pace = Int where 1 <= it <= slowest_pace
 
@@ -64,7 +64,14 @@ pub fn unmet_condition(order: Order, sales: [Sale], runner: Size) -> Condition? 
 // ## The auction
 
 // Returns the price at which an order can take a lot in this tick, after these sales.
-fn Auction.bid(self, sales: [Sale], tick: Size, runner: Size, order: Size, lot: Size) -> Price? {
+pub fn Auction.bid(
+  self,
+  sales: [Sale],
+  tick: Size,
+  runner: Size,
+  order: Size,
+  lot: Size,
+) -> Price? {
   claim (result is not none) == is_eligible(self, sales, tick, runner, order, lot)
   claim if result is some(price) { price == asking_price(@lots[lot], tick) }
 
@@ -80,7 +87,13 @@ fn Auction.bid(self, sales: [Sale], tick: Size, runner: Size, order: Size, lot: 
 }
 
 // Returns the cheapest lot that an order can take, and its price. Of equals, it's the first.
-fn Auction.best_lot(self, sales: [Sale], tick: Size, runner: Size, order: Size) -> (Size, Price)? {
+pub fn Auction.best_lot(
+  self,
+  sales: [Sale],
+  tick: Size,
+  runner: Size,
+  order: Size,
+) -> (Size, Price)? {
   claim if result is some((lot, price)) {
     is_eligible(self, sales, tick, runner, order, lot)
       and price == asking_price(@lots[lot], tick)
@@ -101,7 +114,7 @@ fn Auction.best_lot(self, sales: [Sale], tick: Size, runner: Size, order: Size) 
   best
 }
 
-fn Auction.is_contested(self, sales: [Sale], tick: Size, buyer: Size, lot: Size) -> Bool {
+pub fn Auction.is_contested(self, sales: [Sale], tick: Size, buyer: Size, lot: Size) -> Bool {
   claim result == has_rival(self, sales, tick, buyer, lot)
 
   for rival in 0..@runners.size {

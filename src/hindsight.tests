@@ -1,0 +1,152 @@
+import random
+import ./helpers { auction_of, lot, random_auction, runner }
+
+// What the owner in this seat is told, from the same facts that a game keeps.
+fn hindsight_of(held: Auction, seat: Size) -> Hindsight {
+  sales = held.run().sales
+  morning = Morning { lots: held.lots, sales: market.publish(sales), dinners: [] }
+  coins_left = held.runners[seat].purse - auction.spent(sales, seat)
+  Hindsight(morning, seat, fates.trace_orders(held, sales, seat), coins_left)
+}
+
+fn first_need(held: Auction) -> Need { hindsight_of(held, 0).need_of(0) }
+
+fn exactly(limit: Price, at: Size, tick: Size) -> Need {
+  Need { enough: Purchase { limit, lot: at, tick }, is_open: false }
+}
+
+fn at_most(limit: Price, at: Size, tick: Size) -> Need {
+  Need { ..exactly(limit, at, tick), is_open: true }
+}
+
+// ## A model, which holds the auction again on everyone's real orders
+
+data Replay { sale: Sale?, has_met_tie: Bool }
+
+fn replay(take held: Auction, seat: Size, order: Size, limit: Price) -> Replay {
+  held.runners[seat].orders[order].limit = limit
+  sales = held.run().sales
+  own = sales.first_where(sale => sale.runner == seat and sale.order == order)
+  var has_met_tie = own?.was_tie else false
+  for at, sale in sales {
+    could_take = held.bid(sales[..at], sale.tick, seat, order, sale.lot) is not none
+    if could_take and sale.runner != seat { has_met_tie = true }
+  }
+
+  Replay { sale: own, has_met_tie }
+}
+
+// No lot in these tests opens above 20, so no higher limit can make a difference.
+fn true_need(held: Auction, seat: Size, order: Size) -> Purchase? {
+  for limit in 1..=20 {
+    tried = replay(held, seat, order, limit)
+    if tried.sale is some(sale) and not tried.has_met_tie {
+      return Purchase { limit, lot: sale.lot, tick: sale.tick }
+    }
+  }
+
+  none
+}
+
+// ## Examples
+
+test "an order that lost or won a tie for the only lot needed one coin more" {
+  same = runner(40, ["cod at 12", "sole at 12 if cod"])
+  held = auction_of([lot(:cod), lot(:sole)], [same, same])
+  expect hindsight_of(held, each(0, 1)).need_of(0) == exactly(13, 0, 7)
+}
+
+test "an order that bought at the floor needed just that" {
+  held = auction_of([lot(:cod)], [runner(5, ["cod at 9"]), runner(40, [])])
+  expect first_need(held) == exactly(5, 0, 15)
+}
+
+test "no limit gets past a tie at the opening price, or buys a fish that wasn't landed" {
+  runners = [runner(40, [each("cod at 9", "crab at 9")]), runner(40, ["cod at 20"])]
+  expect first_need(auction_of([lot(:cod)], runners)) == Need { enough: none, is_open: false }
+}
+
+test "an order that loses a tie has met one, even if it then buys another lot" {
+  lots = [lot(:cod), auction.Lot { ..lot(:cod, pace: 2), floor: 12 }]
+  held = auction_of(lots, [runner(40, ["cod at 12"]), runner(40, ["cod at 9"])])
+  expect replay(held, 1, 0, 12).sale?.lot == 1
+  expect hindsight_of(held, 1).need_of(0) == exactly(13, 0, 7)
+}
+
+// In each of these, the public sales are the same whatever the rival wrote, but the exact answer
+// isn't.
+
+test "an order that bought doesn't give away the next highest bid" {
+  (underbid, exact) = each(("cod at 10", 11), ("cod at 14", 15), ("crab at 10", 5))
+  held = auction_of([lot(:cod)], [runner(40, ["cod at 15"]), runner(40, [underbid])])
+  expect true_need(held, 0, 0)?.limit == exact
+  expect first_need(held) == at_most(15, 0, 5)
+}
+
+test "a tie that would have been won doesn't give away an order that never bought" {
+  (secret, exact) = each(("cod at 5 unless hake", 6), ("crab at 5", 5))
+  runners = [runner(40, ["cod at 1"]), runner(40, ["hake at 5", secret])]
+  held = auction_of([lot(:cod), lot(:hake)], runners)
+  expect true_need(held, 0, 0)?.limit == exact
+  expect first_need(held) == exactly(5, 0, 15)
+  expect replay(held, 0, 0, 5).sale?.tick == 15
+}
+
+test "a rival's second purchase in a tick doesn't give away its condition" {
+  (secret, exact) = each(("cod at 12 if hake", 12), ("cod at 12", 13))
+  runners = [runner(40, ["cod at 1"]), runner(40, ["hake at 12", secret])]
+  held = auction_of([lot(:cod), lot(:hake)], runners)
+  expect true_need(held, 0, 0)?.limit == exact
+  expect first_need(held) == exactly(13, 0, 7)
+}
+
+test "staying out of a lost tie doesn't give away what a rival would do with the next one" {
+  (secret, exact) = each(("cod at 13 if cod", 13), ("cod at 13 if cod unless hake", 5))
+  own = runner(40, ["cod at 12", "hake at 11"])
+  rival = runner(40, ["cod at 12", "hake at 11", secret])
+  held = Auction {
+    lots: [lot(:cod), lot(:hake), lot(:cod, 3)],
+    runners: [own, rival],
+    line: [1, 0],
+  }
+
+  expect true_need(held, 0, 0)?.limit == exact
+  expect first_need(held) == at_most(13, 0, 7)
+}
+
+// ## Against the model
+
+// Checks one order's answer, and returns it.
+fn checked_need(held: Auction, seat: Size, order: Size) -> Need {
+  need = hindsight_of(held, seat).need_of(order)
+  if need.enough is some(named) {
+    sale = replay(held, seat, order, named.limit).sale else panic("the limit buys nothing")
+    expect (sale.lot, sale.tick) == (named.lot, named.tick)
+  }
+
+  // The answer is left open only for an order that bought, or met a tie.
+  real = replay(held, seat, order, held.runners[seat].orders[order].limit)
+  if real.sale is none and not real.has_met_tie { expect not need.is_open }
+
+  // Otherwise it's exact, unless the public sales can't show whether the lower of the two answers
+  // meets a tie, since a rival bought another lot in that tick.
+  exact = true_need(held, seat, order)
+  if not need.is_open and need.enough != exact {
+    lower = [need.enough, exact].filter_map(each => each).sorted_by(each => each.limit)[0]
+    expect held.run().sales.any(sale => {
+      sale.tick == lower.tick and sale.runner != seat and sale.lot != lower.lot
+    })
+  }
+
+  need
+}
+
+test "a limit that's named would have bought that lot at that tick, and is the lowest if it says so" (
+  seed: u32,
+) {
+  var rng = random.new(seed)
+  held = random_auction(edit rng)
+  for seat, each_runner in held.runners {
+    for order in 0..each_runner.orders.size { _ = checked_need(held, seat, order) }
+  }
+}
