@@ -35,8 +35,8 @@ pub fn Session.is_seated(self) -> Bool { @seating is not none }
 
 // Returns the reply, whose last line starts with "ok".
 pub fn Session.run(edit self, command: Command) -> Text {
-  // Studying and rehearsing change nothing.
-  claim if command is :prices | :study(_) | :rehearse(_) | :forecast {
+  // Studying, rehearsing and asking what an order needed change nothing.
+  claim if command is :prices | :study(_) | :rehearse(_) | :forecast | :needed(_) {
     self == old self and saved_state.Database.change never called
   }
 
@@ -95,6 +95,7 @@ pub fn Session.run(edit self, command: Command) -> Text {
     }
     :sales(morning) => "{@show((game, _) => views.sales(game, morning))}ok"
     :basket(morning) => "{@show((game, key) => views.basket(game, key, morning))}ok"
+    :needed(number) => "{@show((game, key) => views.needed(game, key, number))}ok"
     :prices => "{@show((game, _) => views.prices(game))}ok"
     :study(restaurant) => "{@show((game, key) => views.dossier(game, key, restaurant))}ok"
     :scores => "{@show((game, _) => views.scores(game))}ok"

@@ -215,7 +215,7 @@ test "no command's reply depends on the market's password" (
 
 test "studying changes nothing, and draws no number that could decide a later lot" {
   game = ann_and_bo(2)
-  command: Command = each(:prices, :study("bo"), :rehearse(1), :rehearse(2), :forecast)
+  command: Command = each(:prices, :study("bo"), :rehearse(1), :rehearse(2), :forecast, :needed(1))
   with saved_state.Store = database.open_in("data") {
     open_market("quay", game)
     var session = Session(0)

@@ -91,6 +91,19 @@ fn write_all(edit game: Market, seat: Int, sheet: [Str]) {
   for text in sheet { game.write(key(seat), order(text)) }
 }
 
+fn mixed_catch() -> List<Lot> {
+  [
+    Lot { fish: :cod, pace: 2, floor: 5, opening: 20 },
+    Lot { fish: :hake, pace: 1, floor: 6, opening: 22 },
+    Lot { fish: :hake, pace: 3, floor: 4, opening: 18 },
+    Lot { fish: :sole, pace: 2, floor: 7, opening: 19 },
+    Lot { fish: :squid, pace: 1, floor: 5, opening: 18 },
+    Lot { fish: :crab, pace: 4, floor: 8, opening: 20 },
+    Lot { fish: :mussels, pace: 2, floor: 4, opening: 24 },
+    Lot { fish: :mussels, pace: 3, floor: 6, opening: 21 },
+  ]
+}
+
 // One game between ann, in seat 0, and bo, after one or two mornings. After two, the line is bo
 // and then ann, and she has written three orders.
 pub fn ann_and_bo(mornings_held: Int) -> Market {
@@ -122,17 +135,19 @@ pub fn ann_and_bo(mornings_held: Int) -> Market {
   write_all(edit game, 1, ["hake at 10", "squid at 13", "crab at 12", "mussels at 10"])
   game.keep_time(game.due, edit dice)
 
-  third_catch = [
-    Lot { fish: :cod, pace: 2, floor: 5, opening: 20 },
-    Lot { fish: :hake, pace: 1, floor: 6, opening: 22 },
-    Lot { fish: :hake, pace: 3, floor: 4, opening: 18 },
-    Lot { fish: :sole, pace: 2, floor: 7, opening: 19 },
-    Lot { fish: :squid, pace: 1, floor: 5, opening: 18 },
-    Lot { fish: :crab, pace: 4, floor: 8, opening: 20 },
-    Lot { fish: :mussels, pace: 2, floor: 4, opening: 24 },
-    Lot { fish: :mussels, pace: 3, floor: 6, opening: 21 },
-  ]
-  market.set_board(edit game, third_catch, [1, 0])
+  market.set_board(edit game, mixed_catch(), [1, 0])
   write_all(edit game, 0, ["cod at 11", "sole at 10 if we have cod", "squid at 12"])
+  game
+}
+
+// A game between ann, in seat 0, and bo, who is ahead in the line. Both have written for its first
+// morning.
+pub fn first_morning(length: Length, anns_sheet: [Str], bos_sheet: [Str]) -> Market {
+  var dice = loaded_dice(1), game = Market("ann", key(0), midnight)
+  game.join("bo", key(1))
+  game.start(key(0), length, midnight, edit dice)
+  market.set_board(edit game, mixed_catch(), [1, 0])
+  write_all(edit game, 0, anns_sheet)
+  write_all(edit game, 1, bos_sheet)
   game
 }

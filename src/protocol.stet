@@ -29,6 +29,7 @@ pub type Command =
   | pass(morning: Int?)
   | sales(morning: Int?)
   | basket(morning: Int?)
+  | needed(number: Int)
   | prices
   | study(restaurant: Text)
   | scores
@@ -58,6 +59,7 @@ const forms: List<Text> = [
   "pass [MORNING]",
   "sales [MORNING]",
   "basket [MORNING]",
+  "needed NUMBER",
   "prices",
   "study NAME",
   "scores",
@@ -110,6 +112,8 @@ pub fn parse(line: [u8]) -> Command {
     ["sales", morning] => :sales(parse_morning(morning))
     ["basket"] => :basket(none)
     ["basket", morning] => :basket(parse_morning(morning))
+    // A word that isn't a number names no order, but having no account yet is refused before that.
+    ["needed", number] => :needed(numbers.parse(number) else 0)
     ["prices"] => :prices
     ["study", restaurant] => :study(restaurant)
     ["scores"] => :scores

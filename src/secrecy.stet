@@ -20,6 +20,7 @@ pub type View =
   | forecast
   | sales(morning: Int?)
   | basket(morning: Int?)
+  | needed(number: Int)
   | prices
   | dossier(restaurant: Text)
   | scores
@@ -41,6 +42,7 @@ fn text_of(view: View, game: Market, key: KeyHash) -> Text {
     :forecast => views.forecast(game, key)
     :sales(morning) => views.sales(game, morning)
     :basket(morning) => views.basket(game, key, morning)
+    :needed(number) => views.needed(game, key, number)
     :prices => views.prices(game)
     :dossier(restaurant) => views.dossier(game, key, restaurant)
     :scores => views.scores(game)

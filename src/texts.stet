@@ -36,6 +36,8 @@ pub const help = """
   After it:
     sales [MORNING]          see who bought what, and what they served
     basket [MORNING]         see what became of each of your orders
+    needed NUMBER            see what limit that order needed at the last dawn, to buy without
+                             a tie, as far as the public sales can tell
     prices                   see what each fish has fetched, over all past mornings
     study NAME               see what a restaurant has paid, and what its speciality could be
   At any time:

@@ -4,6 +4,7 @@ import unicode { Align }
 import ./auction { Lot }
 import ./fates { Entry }
 import ./fish { Fish }
+import ./hindsight { Hindsight }
 import ./kitchen { Dinner, Menu }
 import ./market { Market, Morning, Phase, PublicSale, Seat }
 import ./names { KeyHash, Name }
@@ -214,6 +215,38 @@ fn mornings_text(
   }
 
   text
+}
+
+// ## What an order needed
+
+pub fn needed(game: Market, key: KeyHash, number: Int) -> Text {
+  at = find_morning(game, none)
+  account = game.papers(key).traces[at]
+  if not (1 <= number <= account.size) { fail Refusal.no_such_order }
+
+  seat = game.seat_of(key)
+  coins_left = game.seats[seat].purse - if game.phase is :writing { market.allowance } else { 0 }
+  need_text(Hindsight(game.past[at], seat, account, coins_left), number)
+}
+
+fn need_text(morning: Hindsight, number: Int) -> Text {
+  need = morning.need_of(number - 1)
+  secret = "could depend on the others' orders, which stay secret"
+  enough = need.enough else {
+    if need.is_open { return "What order {number} needed {secret}.\n" }
+    return "No limit would have been enough for order {number}.\n"
+  }
+
+  purchase = "to buy lot {enough.lot + 1} at tick {enough.tick}"
+  if not need.is_open {
+    return "Order {number} needed a limit of {enough.limit}, {purchase}.\n"
+  }
+
+  """
+    A limit of {enough.limit} would have been enough for order {number}, {purchase}.
+    Whether less would have done {secret}.
+
+    """
 }
 
 // ## Studying
