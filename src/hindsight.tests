@@ -1,5 +1,9 @@
 import random
-import ./helpers { auction_of, lot, random_auction, runner }
+import ./helpers {
+  auction_of, key, loaded_dice, lot, random_auction, random_sheet, runner, started,
+}
+import ./market { Market }
+import ./views
 
 // What the owner in this seat is told, from the same facts that a game keeps.
 fn hindsight_of(held: Auction, seat: Size) -> Hindsight {
@@ -148,5 +152,37 @@ test "a limit that's named would have bought that lot at that tick, and is the l
   held = random_auction(edit rng)
   for seat, each_runner in held.runners {
     for order in 0..each_runner.orders.size { _ = checked_need(held, seat, order) }
+  }
+}
+
+// ## Against a real dawn
+
+type Seats = Int where 2 <= it <= 6
+
+fn after_dawn(take game: Market) -> Market {
+  var dice = loaded_dice(1)
+  game.keep_time(game.due, edit dice)
+  game
+}
+
+test "on any morning of a game, changing an order to the limit that's named buys as it says" (
+  seats: Seats,
+  seed: u32,
+) {
+  owner = key(seed % seats)
+  var game = started(seats, seed), rng = random.new(seed)
+  while game.phase is :writing {
+    for seat in 0..seats {
+      for order in random_sheet(edit rng) { game.write(key(seat), order) }
+    }
+
+    number = rng.between(1, game.papers(owner).orders.size)
+    var changed = copy game
+    game = after_dawn(game)
+    reply = views.needed(game, owner, number)
+    limit = reply.cut_text("limit of ").1?.replace(",", "").words().first()?.to_int() else continue
+    changed.change_limit(owner, number, limit)
+    fate = after_dawn(changed).papers(owner).traces[game.past.size - 1][number - 1].fate
+    expect fate is :bought(at, _, tick) and reply.contains("to buy lot {at + 1} at tick {tick}.")
   }
 }

@@ -2,7 +2,7 @@
 """Plays many of the largest games at once on the built server, which is killed halfway through.
 
 Each sale is audited from what the players are sent, against the orders that they wrote. So
-are `prices` and `study`, against those sales, and `forecast`, against the rehearsals.
+are `prices`, `study` and `needed`, against those sales, and `forecast`, against the rehearsals.
 """
 import os
 import random
@@ -72,6 +72,16 @@ class Player:
         counts = re.findall(rf"bought in (\d+) of {mornings_held}", forecast)
         assert counts == [str(bought.count(at + 1)) for at in range(ORDERS)]
 
+    def check_needs(self):
+        """A lot that's named was of the order's fish, and hadn't been sold before that tick."""
+        sales = self.ask("sales")
+        for at, (fish, _, _) in enumerate(self.orders):
+            reply = self.ask(f"needed {at + 1}")
+            assert f"order {at + 1}" in reply.lower(), reply
+            if named := re.search(r"to buy lot (\d+) at tick (\d+)", reply):
+                sold_at = re.search(rf"(\d+|-) +{named[1]} +{fish} ", sales)[1]
+                assert sold_at == "-" or int(sold_at) >= int(named[2]), (reply, sales)
+
     def audit(self):
         """Returns the lots that this player bought."""
         traced = re.findall(r"(\d+)\. .*: BOUGHT lot (\d+) for (\d+) at tick (\d+)", self.ask("basket"))
@@ -123,6 +133,7 @@ def play(players, mornings, seed):
             player.ask("seal")
         sold = [lot for player in players for lot in player.audit()]
         assert sold and len(set(sold)) == len(sold)
+        players[morning % SEATS].check_needs()
 
 
 server = start_server()
