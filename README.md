@@ -32,7 +32,13 @@ Once everyone has sealed, or after ten minutes, you're sent the sales and what b
     *   2. buy squid at 14 if we have hake: lost a tie
     *   3. buy cod at 12 unless we have hake: held back by "unless we have hake"
 
-From then on you can study your rivals, and try your orders against them:
+To see how far off a price was, send `needed NUMBER`, with an order's number from your latest account. It gives the lowest limit with which that order would have bought a lot without meeting a tie, or says that none would have been enough:
+
+    Order 2 needed a limit of 15, to buy lot 12 at tick 14.
+
+It goes only by the public sales and your own account, so that it can't give away anyone's orders. For most orders that bought, and some that lost a tie, those don't show how low you could have gone. Then it says so, and names a limit that's sure to have been enough, if there is one. Rarely, a rival's secret orders would have made or spared a tie that the sales don't show, and then the limit isn't the lowest without a tie, though it would still have bought that lot.
+
+After a dawn you can also study your rivals, and try your orders against them:
 
 | Send | To see |
 |-|-|
@@ -71,11 +77,12 @@ If you write a client: a reply ends with a line that starts with `ok` or `no:`. 
 - No change that a game offers can alter sealed orders before their dawn, or the purse, lots and line that they were sealed for.
 
 **Studying and rehearsing:**
-- `prices`, `study`, `rehearse` and `forecast` make no change to the saved games.
+- `prices`, `study`, `rehearse`, `forecast` and `needed` make no change to the saved games.
 - A rehearsal against a morning gives just the sales that a real dawn would, if your rivals wrote their stand-ins' orders. That it's given the morning you named, that your account and dinner match too, and that `forecast` sums the rehearsals up are only tested.
 - Given a rival's dinners, `study` lists just the two-fish menus, other than your speciality, with which each adds up to its points. Finding those dinners, and all the prices that `study` and `prices` show, are only tested.
+- That a limit named by `needed` would have bought that lot at that tick, and is the lowest when it says so, is only tested, by holding auctions again on everyone's real orders.
 
-**Your secrets.** If two games differ only in their passwords and in other seats' orders, specialities and accounts, you get the same views, news and refusals in both, except that `join` tells you whether its password was needed and right. That covers the views and changes that src/secrecy.stet lists, which include studying, rehearsals and forecasts, and says nothing of timing or panics. That a dawn gives away no more than its public sales and dinners is only tested, by comparing whole sessions in games of two to six seats. A rival can still reason from those, and from the rule that no two specialities are the same.
+**Your secrets.** If two games differ only in their passwords and in other seats' orders, specialities and accounts, you get the same views, news and refusals in both, except that `join` tells you whether its password was needed and right. That covers the views and changes that src/secrecy.stet lists, which include studying, rehearsals, forecasts and `needed`, and says nothing of timing or panics. That a dawn gives away no more than its public sales and dinners is only tested, by comparing whole sessions in games of two to six seats. A rival can still reason from those, and from the rule that no two specialities are the same.
 
 **Saved games.** No command or deadline can rewrite a past morning, or make a purse differ from its allowances less the public prices of its purchases. Both rules are also checked at every save.
 
@@ -90,7 +97,7 @@ The rest is only tested. That includes reading commands and orders from English,
 | auction | One dawn |
 | fates, kitchen | Why each order did or didn't buy, and what a basket scores |
 | market, boats, house, dice | A whole game, its daily catch, its computer rivals and its chance |
-| study, stand_ins | What past mornings show, and rehearsals against them |
+| study, stand_ins, hindsight | What past mornings show, rehearsals against them, and what an order needed |
 | state, timekeeper | The saved markets, and their deadlines |
 | main, talk, protocol, commands | From a connection to a change |
 | views, news, texts, refusal | What players read |
