@@ -36,7 +36,7 @@ To see how far off a price was, send `needed NUMBER`, with an order's number fro
 
     Order 2 needed a limit of 15, to buy lot 12 at tick 14.
 
-It goes only by the public sales and your own account, so that it can't give away anyone's orders. For most orders that bought, and some that lost a tie, those don't show how low you could have gone. Then it says so, and names a limit that's sure to have been enough, if there is one. Rarely, a rival's secret orders would have made or spared a tie that the sales don't show, and then the limit isn't the lowest without a tie, though it would still have bought that lot.
+It goes only by the public sales and your own account, so that it can't give away anyone's orders. For most orders that bought, and some that lost a tie, those don't show how low you could have gone. Then it says so, and names a limit that's sure to have been enough, if there is one. Rarely, when a rival bought another lot in the same tick, it misjudges a tie and doesn't warn you. Then it may say that no limit would have been enough when one would, or name a limit that meets a tie or isn't the lowest. A limit that it names would still have bought that lot.
 
 After a dawn you can also study your rivals, and try your orders against them:
 
@@ -54,6 +54,8 @@ A line that's on its way as a dawn is announced applies to the new morning. To b
 If you write a client: a reply ends with a line that starts with `ok` or `no:`. Lines that start with `*` are news, and come only between replies.
 
 ## What's proved
+The proofs are about what a game does with a command. Reading your line, and passing it to the right game with your key and the password or morning that you gave, are only tested.
+
 **The auction** always finishes, and for any lots, purses and orders:
 - No runner spends more than its purse, pays more than an order's limit, or buys against an order's conditions.
 - Every sale names one order of its buyer's, for that fish, at that tick's price. No order buys twice, and no lot is sold twice.
@@ -61,34 +63,40 @@ If you write a client: a reply ends with a line that starts with `ok` or `no:`. 
 - Within a tick, nobody buys while a runner ahead in the line could. The winner of a tie goes to the back, and nothing else moves the line.
 - A runner goes by its lowest-numbered order that can buy, and takes the cheapest lot that fits, or the first of equals.
 
-**A dawn** can't panic or run forever, and comes at the last seal, or when a game's time is checked and is up:
-- The auction gets the morning's lots and line, and each seat's own purse and orders. The public sales, the charges to each purse and the next line are just what it returned.
+**A dawn** can't crash or run forever. It comes at the last seal, or when the server finds that time is up:
+- The auction gets the morning's lots and line, and each seat's own purse and orders. Its results become the public sales, the charges to each purse and the next line.
 - Your account lists the orders that you wrote, and its BOUGHT lines match your public purchases one to one. Each reason that it gives for not buying is true. Which reason it gives, where several are true, is only tested.
 - Your dinner is the best that your basket can make, by the table of menus and your own speciality. No fish is cooked twice, and no menu is served twice.
 - Your score is the sum of your dinners. The leaders are those with the most points, and then the most coins.
 
 **Your market:**
-- Only the host's key starts a game or adds a rival, and no other change that a game offers does either. The host's `start` is accepted whenever two or more are seated and waiting. That the host's `rival` is accepted is only tested.
-- Only `join` gives a new key a seat. Where there's a password, it refuses a missing one, or one that doesn't match the saved hash, and changes nothing. Otherwise it's accepted whenever there's a seat for that name. No change that a game offers alters its password. That just the right word matches, that the hash survives a restart, and that `markets` leaves the market out are only tested.
+- Only the host can start a game or add a rival. The host's `start` is accepted whenever two or more are seated and waiting. That the host's `rival` is accepted is only tested.
+- Once a market is open, `join` is the only way to get a seat. If there's a password, and yours is missing or doesn't match, it's refused and changes nothing. Otherwise it's accepted whenever the game hasn't started, and a seat and that name are free.
+- No command alters a market's password. That just the right word matches, that the password survives a restart, and that `markets` leaves the market out are only tested.
 
 **Your orders:**
-- `buy` adds just that order to your own sheet, `cancel` strikes out just that one, and `change` replaces just that one's limit. `seal` and `pass` seal only your seat, and `leave` gives up only yours, whose sheet the house rewrites if you hadn't sealed it. Apart from bringing the dawn, they change nothing else in the game. The game accepts each whenever its rules allow it, and a refusal changes nothing.
+- `buy` adds just that order to your own sheet, `cancel` strikes out just that one, and `change` replaces just that one's limit.
+- `seal` and `pass` seal only your seat. `leave` gives up only yours, and the house rewrites your sheet if you hadn't sealed it.
+- Apart from bringing the dawn, those commands change nothing else in the game. Each is accepted whenever the game's rules allow it, and a refusal changes nothing.
 - A `seal` or `pass` that names any morning but the one being written changes nothing.
-- No change that a game offers can alter sealed orders before their dawn, or the purse, lots and line that they were sealed for.
+- No command can alter sealed orders before their dawn, or the purse, lots and line that they were sealed for.
 
 **Studying and rehearsing:**
 - `prices`, `study`, `rehearse`, `forecast` and `needed` make no change to the saved games.
 - A rehearsal against a morning gives just the sales that a real dawn would, if your rivals wrote their stand-ins' orders. That it's given the morning you named, that your account and dinner match too, and that `forecast` sums the rehearsals up are only tested.
 - Given a rival's dinners, `study` lists just the two-fish menus, other than your speciality, with which each adds up to its points. Finding those dinners, and all the prices that `study` and `prices` show, are only tested.
-- That a limit named by `needed` would have bought that lot at that tick, and is the lowest when it says so, is only tested, by holding auctions again on everyone's real orders.
+- What `needed` answers is only tested, by holding auctions again on everyone's real orders. The tests allow the rare misjudged ties described under Playing.
 
-**Your secrets.** If two games differ only in their passwords and in other seats' orders, specialities and accounts, you get the same views, news and refusals in both, except that `join` tells you whether its password was needed and right. That covers the views and changes that src/secrecy.stet lists, which include studying, rehearsals, forecasts and `needed`, and says nothing of timing or panics. That a dawn gives away no more than its public sales and dinners is only tested, by comparing whole sessions in games of two to six seats. A rival can still reason from those, and from the rule that no two specialities are the same.
+**Your secrets:**
+- Beyond the public sales and dinners, nothing that a rival is shown of the game depends on your orders, speciality or accounts. That covers news, refusals and the commands in src/secrecy.stet, including studying, rehearsals, forecasts and `needed`. It doesn't cover how long a reply takes, or a crash.
+- None of that depends on the market's password either, except that `join` says whether one was needed and right.
+- That a dawn gives away no more than its public sales and dinners is only tested, by comparing whole sessions in games of two to six seats. A rival can still reason from those, and from the rule that no two specialities are the same.
 
-**Saved games.** No command or deadline can rewrite a past morning, or make a purse differ from its allowances less the public prices of its purchases. Both rules are also checked at every save.
+**Saved games.** No command or deadline can rewrite a past morning, or make a purse differ from its allowances less the public prices of its purchases. Both rules are also checked at every save. When a whole market is removed is only tested.
 
 The proofs take Stet's libraries at their word, including its store, and assume that memory doesn't run out.
 
-The rest is only tested. That includes reading commands and orders from English, that a command reaches the right change or view with its own connection's key and the password or morning that it gave, that a `seal` or `pass` is refused for a morning that you haven't been told of, the wording of every reply, plain rehearsals, the rest of seating, dealing the secrets apart from the lots, noticing deadlines, the house's play, and surviving crashes and crowds.
+The rest is only tested. That includes the wording of every reply, plain rehearsals, the rest of seating, noticing deadlines, the house's play, and surviving crashes and crowds. It also includes refusing a `seal` or `pass` for a morning that you haven't been told of, and dealing the lots so that they give no clue to anyone's secrets.
 
 ## The source
 | In src/ | What it's for |
