@@ -17,3 +17,20 @@
 4. **One stranger can fill an open market.** A single connection sent `join quay e0` to `join quay e4`, and the host's friend got `no: every seat at that market is taken`. The host can't remove anyone.
 5. **One seat can fill the server.** With 1,024 file descriptors, one client resumed its own seat on 703 connections, which never time out. Of four later connections from another address, three got `The server is full`. A player who is shut out still has their deadline.
 6. **A repeated `pass` can waste mornings.** Against the house, `pass` pasted three times sat out all three mornings of a game. `pass 1` is safe, but naming the morning is optional.
+
+## 2027-01-08, of 089bf33
+**No bug found.** This looked where the review above didn't. Its six gaps stand, since the code hasn't changed, and three more are listed below.
+
+### What was tried, on the built server
+- 180,000 random commands about seats and sheets, against a separate model: joining, leaving, changes of host, passwords, old keys, market names used again, and several connections to one seat, across 27 kills. Every answer agreed.
+- 591 games of ten mornings, many with saved-up purses and bunched limits. `prices`, `study` and the sales agreed with a separate model, as did the accounts' purchases, lost ties and "gone before". The specialities and the first line showed no bias by seat.
+- 30,932 answers of `needed` in those games. Every limit that it named bought that lot at that tick. Six answers missed a limit that would have done, each where a rival bought another lot in the tick, and four named one that met a tie. That's gap 1 above.
+- Writes that fail, by a limit on file size, through an order, a seal, a `leave` and a deadline. Each command was refused, and one dawn came once writes worked again.
+- About 1,350 of the largest games at once, which took 116 MB and restarted within three seconds. Eight kills and stops under load, timed for the journal's rewrites, and a new server taking over from a running one. Nothing confirmed was lost.
+- 408 connections that each sent 50 forecasts and other studies at once, in 64 MB. Every reply matched a quiet server's, and a player in another game waited 2.3 seconds at most.
+- README.md's example piped in with CRLF, the server's output piped back into it, a web request, lines after `quit`, paging through 1,997 markets, and near misses such as `if we have no hake`, `if hake, crab and sole` and `at twenty one`, which are refused and not misread.
+
+### Gaps for the owner to decide
+7. **A host who goes away strands the guests.** Ann opens a market, Bo joins, and Ann opens another and sends `quit`. Bo's `start` and `rival` get `no: only the host can do that`. Nothing tells him that she has gone, and by NOTES.md she stays the host until the market is removed, 24 hours after it opened. He can only wait or go elsewhere.
+8. **A few addresses can use up every market.** With 2,000 unstarted markets, opened from about 100 addresses, a newcomer's `open` got `no: there's no room for another market`. At 20 an hour, each kept for 24 hours, five addresses could keep it so. That figure is worked out, and wasn't run.
+9. **A small server fills before 2,000 markets, and then running games can't reach their dawn.** With `STET_MEMORY=64M`, about 1,000 six-seat games on their tenth morning filled it. A `seal` in an older game then got `no: the server couldn't save that; try again`. Nothing was lost, and the seal worked after a restart. README.md doesn't say how much memory a full server needs, which is about 170 MB by the figure above.
