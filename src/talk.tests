@@ -7,6 +7,7 @@ import sim
 import system { FakeDisk, FakeEnv }
 import server/rules
 import server/saved_state
+import ./auction { Lot }
 import ./fates { Fate }
 import ./helpers { key, loaded_dice, midnight, random_conditions, random_sheet, started }
 import ./kitchen
@@ -502,6 +503,46 @@ test "`needed` names no limit where none is sure" {
     var ann = resumed("quay", after_dawn(tied))
     expect say(edit ann, "needed 1").text
       == "What order 1 needed could depend on the others' orders, which stay secret.\nok"
+  }
+}
+
+// Returns ann's connection after a dawn at which she was ahead of bo in the line.
+fn ahead_of_bo(anns_sheet: [Str], bos_sheet: [Str]) -> Session {
+  lots = [
+    Lot { fish: :cod, pace: 4, floor: 6, opening: 25 },
+    Lot { fish: :cod, pace: 4, floor: 4, opening: 19 },
+    Lot { fish: :hake, pace: 2, floor: 4, opening: 19 },
+    Lot { fish: :hake, pace: 3, floor: 5, opening: 19 },
+    Lot { fish: :sole, pace: 1, floor: 6, opening: 20 },
+    Lot { fish: :crab, pace: 4, floor: 6, opening: 20 },
+    Lot { fish: :mussels, pace: 4, floor: 4, opening: 19 },
+    Lot { fish: :mussels, pace: 2, floor: 5, opening: 18 },
+  ]
+  var game = helpers.first_morning(Length {}, anns_sheet, bos_sheet)
+  market.set_board(edit game, lots, [0, 1])
+  resumed("quay", after_dawn(game))
+}
+
+test "`needed` doesn't rule out a lot that a rival may have wanted only after buying another" {
+  bos_sheet = ["sole at 26", each("crab at 26 if we have sole", "crab at 26")]
+  with saved_state.Store = database.open_in("data") {
+    var ann = ahead_of_bo(["crab at 12", "mussels at 3"], bos_sheet)
+    expect say(edit ann, "needed 1").text
+      == "What order 1 needed could depend on the others' orders, which stay secret.\nok"
+    expect say(edit ann, "needed 2").text
+      == "Order 2 needed a limit of 4, to buy lot 7 at tick 60.\nok"
+  }
+}
+
+test "`needed` doesn't name a limit that a rival may have tied with until buying another lot" {
+  bos_sheet = ["cod at 5", "crab at 6 unless we have cod"]
+  with saved_state.Store = database.open_in("data") {
+    var ann = ahead_of_bo(["crab at 5"], bos_sheet[..each(1, 2)])
+    expect say(edit ann, "needed 1").text == """
+      A limit of 7 would have been enough for order 1, to buy lot 6 at tick 52.
+      Whether less would have done could depend on the others' orders, which stay secret.
+      ok
+      """
   }
 }
 
