@@ -1,8 +1,10 @@
-import random
+import random { Rng }
+import ./fish { Fish }
 import ./helpers {
   auction_of, key, loaded_dice, lot, random_auction, random_sheet, runner, started,
 }
 import ./market { Market }
+import ./orders { Condition, Order }
 import ./views
 
 // What the owner in this seat is told, from the same facts that a game keeps.
@@ -120,39 +122,69 @@ test "staying out of a lost tie doesn't give away what a rival would do with the
 
 // ## Against the model
 
-// Checks one order's answer, and returns it.
-fn checked_need(held: Auction, seat: Size, order: Size) -> Need {
+fn check_need(held: Auction, seat: Size, order: Size) {
   need = hindsight_of(held, seat).need_of(order)
   if need.enough is some(named) {
-    sale = replay(held, seat, order, named.limit).sale else panic("the limit buys nothing")
-    expect (sale.lot, sale.tick) == (named.lot, named.tick)
+    tried = replay(held, seat, order, named.limit)
+    sale = tried.sale else panic("the limit buys nothing")
+    expect (sale.lot, sale.tick) == (named.lot, named.tick) and not tried.has_met_tie
   }
+
+  if not need.is_open { expect need.enough == true_need(held, seat, order) }
 
   // The answer is left open only for an order that bought, or met a tie.
   real = replay(held, seat, order, held.runners[seat].orders[order].limit)
   if real.sale is none and not real.has_met_tie { expect not need.is_open }
-
-  // Otherwise it's exact, unless the public sales can't show whether the lower of the two answers
-  // meets a tie, since a rival bought another lot in that tick.
-  exact = true_need(held, seat, order)
-  if not need.is_open and need.enough != exact {
-    lower = [need.enough, exact].filter_map(each => each).sorted_by(each => each.limit)[0]
-    expect held.run().sales.any(sale => {
-      sale.tick == lower.tick and sale.runner != seat and sale.lot != lower.lot
-    })
-  }
-
-  need
 }
 
-test "a limit that's named would have bought that lot at that tick, and is the lowest if it says so" (
+fn check_every_order(held: Auction) {
+  for seat, each_runner in held.runners {
+    for order in 0..each_runner.orders.size { check_need(held, seat, order) }
+  }
+}
+
+test "a limit that's named buys that lot at that tick without a tie, and a firm answer is exact" (
   seed: u32,
 ) {
   var rng = random.new(seed)
-  held = random_auction(edit rng)
-  for seat, each_runner in held.runners {
-    for order in 0..each_runner.orders.size { _ = checked_need(held, seat, order) }
-  }
+  check_every_order(random_auction(edit rng))
+}
+
+// Its lots fall almost in step, and a runner's later orders turn on its first, so a tick often has
+// several sales.
+fn crowded_auction(edit rng: Rng) -> Auction {
+  lots = List.filled_by(rng.between(3, 6), _ => auction.Lot {
+    fish: Fish.all[rng.below(6)],
+    opening: if rng.chance(0.8) { 7 } else { 8 },
+    floor: rng.between(4, 5),
+    pace: if rng.chance(0.8) { 2 } else { 1 },
+  })
+
+  runners = List.filled_by(rng.between(2, 3), _ => {
+    first = Order { fish: lots[rng.below(lots.size)].fish, limit: rng.between(3, 6) }
+    later = List.filled_by(rng.between(1, 2), _ => Order {
+      fish: lots[rng.below(lots.size)].fish,
+      limit: first.limit + rng.between(-1, 1),
+      conditions: [
+        Condition {
+          sense: if rng.chance(0.5) { :needs } else { :forbids },
+          count: 1,
+          fish: first.fish,
+        },
+      ],
+    })
+
+    Runner { purse: rng.between(8, 20), orders: [first] + later }
+  })
+
+  var held = auction_of(lots, runners)
+  rng.shuffle(edit held.line)
+  held
+}
+
+test "named limits and firm answers are right where many lots are sold in one tick" (seed: u32) {
+  var rng = random.new(seed)
+  for _ in 0..10 { check_every_order(crowded_auction(edit rng)) }
 }
 
 // ## Against a real dawn
