@@ -32,7 +32,13 @@ pub data Papers {
 
 // What everyone learns of a morning. It doesn't say which order made a sale, or at what limit.
 pub data PublicSale { tick: Size, lot: Size, price: Price, buyer: Size, was_tie: Bool }
-pub data Morning { lots: List<Lot>, sales: List<PublicSale>, dinners: List<Dinner> }
+
+pub data Morning {
+  lots: List<Lot>,
+  sales: List<PublicSale>,
+  dinners: List<Dinner>,
+  line: List<Size>? = none,  // as the auction opened, or none if an older server saved the morning
+}
 
 pub type Seat {
   pub readonly name: Name,
@@ -415,7 +421,7 @@ fn Market.hold_auction(edit self, now: Moment, edit dice: Dice) {
     dinners.push(@seats[at].settle(held, outcome.sales, at))
   }
 
-  @past.push(Morning { lots: held.lots, sales: publish(outcome.sales), dinners })
+  @past.push(Morning { lots: held.lots, sales: publish(outcome.sales), dinners, line: held.line })
   @line = outcome.line
 
   if @past.size < @length.mornings {

@@ -114,6 +114,7 @@ test "a morning charges the buyers, scores their menus and carries the line over
     == [Dinner { menus: [:calamari], points: 3 }, Dinner { menus: [:fish_pie], points: 14 }]
   expect game.seats.map(seat => seat.purse) == [80 - 7, 80 - 21]
   expect game.papers(key(0)).traces[0].map(entry => entry.fate) == [:lost_tie, :bought(2, 7, 13)]
+  expect game.past[0].line == [1, 0]
   expect game.line == [0, 1] and game.leaders() == [1] and game.books_balance()
 
   game.seats[0].purse += 1

@@ -232,6 +232,7 @@ spec fn has_results(
   auction.is_full_record(held, outcome.sales)
     and after.line == outcome.line
     and morning.lots == held.lots
+    and morning.line == held.line
     and are_published(outcome.sales, morning.sales)
     and after.seats.size == before.seats.size
     and morning.dinners.size == before.seats.size
