@@ -1,8 +1,7 @@
 # Notes
 
 ## Open questions about the spec
-- **May `needed` give away a rival's orders?** It doesn't, because rule 5 outranks its ticket. If I bought the only squid at 15 and a rival wrote `buy squid at 10`, the exact answer, 11, would read me their order. So it goes only by the public sales and my own account, and says when those leave the answer open, as they do for most orders that bought. Exact answers there would mean loosening rules 5 and 11.
-- **Has an order met a tie if it loses one, and then buys another lot?** `needed` takes it that it has, and so passes over that limit.
+None.
 
 ## Rules that must always hold
 1. My runner never spends more than my purse, and never pays more than I wrote.
@@ -18,7 +17,8 @@
 11. Studying, forecasts, rehearsals and `needed` tell me nothing of another's orders or speciality beyond what the public sales and dinners show.
 12. They change nothing: no purse, line, order or later lot.
 13. A rehearsal against a morning gives just the sales that a real dawn would, if my rivals wrote their stand-ins' orders.
-14. A limit that `needed` names would really have bought that lot at that tick.
+14. A limit that `needed` names would really have bought that lot at that tick, without meeting a tie.
+15. An answer from `needed` that doesn't mention the others' orders is exactly right.
 
 ## Other rules that a player would notice
 The server's `rules` and `help` (src/texts.stet) give the game itself. These are the finer points.
@@ -40,8 +40,10 @@ The server's `rules` and `help` (src/texts.stet) give the game itself. These are
 - `rehearse against` and `forecast` work whenever `rehearse` does, and its refusal comes first. So before the start, `forecast` is told that the game hasn't started. After `against`, a word that isn't a number counts as a morning that hasn't been held.
 - A forecast's average always has one decimal, and a half is rounded up.
 - `needed` is for anyone seated, even after sealing or once the game is over. Before the first dawn it's told that the auction hasn't been held, whatever its word. After that, a word that isn't a number counts as an order that I don't have.
-- `needed` follows the public sales only as far as the new limit leaves them standing: until the order would give up a lot that it bought, or, once it would stay out of a tie that it lost, until the line next matters. If the order could still buy after that, the answer is open, and the reply names the lowest limit that's sure, if there is one. It deduces nothing from rivals' purses.
-- `needed` judges ties by the public sales too: the order meets one if, in that very tick, the lot that it would take went to a rival, or on a tie. It hasn't met one that an earlier order of mine wins. Where a rival bought another lot in that tick, their secret orders could have made or spared a tie, and that isn't counted. The limit named would have bought its lot either way.
+- `needed` follows the public sales only as far as the new limit leaves them standing: until the order would give up a lot that it bought, or, once it would stay out of a tie that it lost, until the line next matters. If the order could still buy after that, the answer is open, and the reply names the lowest limit that's sure, if there is one.
+- For `needed`, an order that loses a tie has met one, even if it then buys another lot. It hasn't met one that an earlier order of mine wins.
+- A rival who bought another lot in the tick, after my order's turn, leaves it open whether there'd have been a tie. They don't if they couldn't have paid for my lot, or if the sales show that someone was bidding for it all along. Nor do they if no rival bid for my lot in that tick, and they had passed up that fish at that price, bought nothing since, and won no tie in the tick. `needed` deduces nothing more.
+- A morning that an older server saved has no line. If I won a tie that morning, or a rival did, `needed` may not know that they were ahead of me, and so may leave more answers open.
 - An order that arrives just before a dawn is confirmed with the sheet that it went on. One that arrives just after goes on the new morning's sheet.
 - While a game runs, a `seal` or `pass` that names any morning but the one being written is refused for that first. Otherwise the number makes no difference.
 - A `seal` or `pass` is refused if a morning has begun that this connection hasn't yet been sent the news of.

@@ -36,7 +36,11 @@ To see how far off a price was, send `needed NUMBER`, with an order's number fro
 
     Order 2 needed a limit of 15, to buy lot 12 at tick 14.
 
-It goes only by the public sales and your own account, so that it can't give away anyone's orders. For most orders that bought, and some that lost a tie, those don't show how low you could have gone. Then it says so, and names a limit that's sure to have been enough, if there is one. Rarely, when a rival bought another lot in the same tick, it misjudges a tie and doesn't warn you. Then it may say that no limit would have been enough when one would, or name a limit that meets a tie or isn't the lowest. A limit that it names would still have bought that lot.
+It goes only by the public sales, the line, the purses and your own account, so that it can't give away anyone's orders. Those leave the answer open:
+- for most orders that bought, and some that lost a tie, since they don't show how low you could have gone
+- where a rival bought another lot in the tick in which your order would have bought, and their secret orders could have made or spared a tie
+
+Then it says that the answer could depend on the others' orders, and names a limit that's sure to have been enough, if there is one. Any other answer is exact.
 
 After a dawn you can also study your rivals, and try your orders against them:
 
@@ -85,7 +89,7 @@ The proofs are about what a game does with a command. Reading your line, and pas
 - `prices`, `study`, `rehearse`, `forecast` and `needed` make no change to the saved games.
 - A rehearsal against a morning gives just the sales that a real dawn would, if your rivals wrote their stand-ins' orders. That it's given the morning you named, that your account and dinner match too, and that `forecast` sums the rehearsals up are only tested.
 - Given a rival's dinners, `study` lists just the two-fish menus, other than your speciality, with which each adds up to its points. Finding those dinners, and all the prices that `study` and `prices` show, are only tested.
-- What `needed` answers is only tested, by holding auctions again on everyone's real orders. The tests allow the rare misjudged ties described under Playing.
+- What `needed` answers is only tested, by holding auctions again on everyone's real orders.
 
 **Your secrets:**
 - Beyond the public sales and dinners, nothing that a rival is shown of the game depends on your orders, speciality or accounts. That covers news, refusals and the commands in src/secrecy.stet, including studying, rehearsals, forecasts and `needed`. It doesn't cover how long a reply takes, or a crash.

@@ -8,11 +8,14 @@ import ./orders { Condition, Order }
 import ./views
 
 // What the owner in this seat is told, from the same facts that a game keeps.
-fn hindsight_of(held: Auction, seat: Size) -> Hindsight {
-  sales = held.run().sales
-  morning = Morning { lots: held.lots, sales: market.publish(sales), dinners: [] }
-  coins_left = held.runners[seat].purse - auction.spent(sales, seat)
-  Hindsight(morning, seat, fates.trace_orders(held, sales, seat), coins_left)
+fn hindsight_of(held: Auction, seat: Size, is_line_saved: Bool = true) -> Hindsight {
+  outcome = held.run()
+  sales = outcome.sales
+  line: List<Size>? = if is_line_saved { held.line } else { none }
+  morning = Morning { lots: held.lots, sales: market.publish(sales), dinners: [], line }
+  coins_left =
+    List.filled_by(held.runners.size, at => held.runners[at].purse - auction.spent(sales, at))
+  Hindsight(morning, seat, fates.trace_orders(held, sales, seat), coins_left, outcome.line)
 }
 
 fn first_need(held: Auction) -> Need { hindsight_of(held, 0).need_of(0) }
@@ -27,19 +30,21 @@ fn at_most(limit: Price, at: Size, tick: Size) -> Need {
 
 // ## A model, which holds the auction again on everyone's real orders
 
-data Replay { sale: Sale?, has_met_tie: Bool }
+// `first_bid` is the first sale that the order made or lost.
+data Replay { sale: Sale?, has_met_tie: Bool, first_bid: Sale? }
 
 fn replay(take held: Auction, seat: Size, order: Size, limit: Price) -> Replay {
   held.runners[seat].orders[order].limit = limit
   sales = held.run().sales
   own = sales.first_where(sale => sale.runner == seat and sale.order == order)
-  var has_met_tie = own?.was_tie else false
+  var lost = List<Sale>()
   for at, sale in sales {
     could_take = held.bid(sales[..at], sale.tick, seat, order, sale.lot) is not none
-    if could_take and sale.runner != seat { has_met_tie = true }
+    if could_take and sale.runner != seat { lost.push(sale) }
   }
 
-  Replay { sale: own, has_met_tie }
+  has_met_tie = not lost.is_empty() or own?.was_tie == true
+  Replay { sale: own, has_met_tie, first_bid: lost.first() else own }
 }
 
 // No lot in these tests opens above 20, so no higher limit can make a difference.
@@ -94,8 +99,7 @@ test "a tie that would have been won doesn't give away an order that never bough
   runners = [runner(40, ["cod at 1"]), runner(40, ["hake at 5", secret])]
   held = auction_of([lot(:cod), lot(:hake)], runners)
   expect true_need(held, 0, 0)?.limit == exact
-  expect first_need(held) == exactly(5, 0, 15)
-  expect replay(held, 0, 0, 5).sale?.tick == 15
+  expect first_need(held) == at_most(6, 0, 14)
 }
 
 test "a rival's second purchase in a tick doesn't give away its condition" {
@@ -103,7 +107,7 @@ test "a rival's second purchase in a tick doesn't give away its condition" {
   runners = [runner(40, ["cod at 1"]), runner(40, ["hake at 12", secret])]
   held = auction_of([lot(:cod), lot(:hake)], runners)
   expect true_need(held, 0, 0)?.limit == exact
-  expect first_need(held) == exactly(13, 0, 7)
+  expect first_need(held) == at_most(13, 0, 7)
 }
 
 test "staying out of a lost tie doesn't give away what a rival would do with the next one" {
@@ -120,10 +124,56 @@ test "staying out of a lost tie doesn't give away what a rival would do with the
   expect first_need(held) == at_most(13, 0, 7)
 }
 
+// ## A rival who bought another lot in that tick, but whose orders can't have changed the answer
+
+test "a rival who was ahead had had their turn" {
+  rival = runner(40, ["hake at 5", each("cod at 5 unless hake", "cod at 5 if crab")])
+  held = auction_of([lot(:cod), lot(:hake)], [rival, runner(40, ["cod at 1"])])
+  expect hindsight_of(held, 1, is_line_saved: each(true, false)).need_of(0) == exactly(5, 0, 15)
+}
+
+test "it's the line at that tick that counts, whatever ties come before or after" {
+  (tie, first, need) = each(
+    ("sole at 9", 0, exactly(7, 0, 13)),
+    ("sole at 9", 1, at_most(8, 0, 12)),
+    ("sole at 6", 0, at_most(8, 0, 12)),
+    ("sole at 6", 1, exactly(7, 0, 13)),
+  )
+  lots = [auction.Lot { ..lot(:cod), floor: 7 }, lot(:hake), lot(:sole)]
+  runners = [runner(40, ["cod at 1", tie]), runner(40, ["hake at 7", tie])]
+  expect first_need(Auction { lots, runners, line: [first, 1 - first] }) == need
+}
+
+test "a rival who couldn't pay for the lot couldn't have tied for it" {
+  (purse, need) = each((9, exactly(10, 0, 15)), (10, at_most(11, 0, 14)))
+  lots = [auction.Lot { ..lot(:cod), opening: 25, floor: 10 }, lot(:hake)]
+  held = auction_of(lots, [runner(40, ["cod at 1"]), runner(purse, ["hake at 5"])])
+  expect first_need(held) == need
+}
+
+test "a rival who had let the lot stand at that price wasn't bidding for it" {
+  own = runner(40, ["cod at 1 if sole", "sole at 5"])
+  cod = auction.Lot { ..lot(:cod, pace: 2), opening: 12 }
+  held = auction_of([cod, lot(:sole), lot(:hake)], [own, runner(40, ["hake at 5"])])
+  expect first_need(held) == exactly(5, 0, 15)
+}
+
+test "a rival who had let the same fish go at that price wasn't bidding for it" {
+  own = runner(40, ["cod at 5", "cod at 1"])
+  held = auction_of([lot(:cod), lot(:cod, 2), lot(:hake, 2)], [own, runner(40, ["hake at 5"])])
+  expect hindsight_of(held, 0).need_of(1) == exactly(5, 1, 30)
+}
+
+test "a rival who went for the lot before buying anything else would have tied" {
+  runners = [runner(40, ["cod at 1"]), runner(40, ["cod at 12"]), runner(40, ["hake at 12"])]
+  held = Auction { lots: [lot(:cod), lot(:hake)], runners, line: [0, 2, 1] }
+  expect first_need(held) == exactly(13, 0, 7)
+}
+
 // ## Against the model
 
-fn check_need(held: Auction, seat: Size, order: Size) {
-  need = hindsight_of(held, seat).need_of(order)
+fn check_need(held: Auction, seat: Size, order: Size, is_line_saved: Bool) {
+  need = hindsight_of(held, seat, is_line_saved).need_of(order)
   if need.enough is some(named) {
     tried = replay(held, seat, order, named.limit)
     sale = tried.sale else panic("the limit buys nothing")
@@ -132,22 +182,30 @@ fn check_need(held: Auction, seat: Size, order: Size) {
 
   if not need.is_open { expect need.enough == true_need(held, seat, order) }
 
-  // The answer is left open only for an order that bought, or met a tie.
+  // The answer is left open only for an order that bought or met a tie, or if a lower limit would
+  // have bid in a tick in which a rival bought another lot.
   real = replay(held, seat, order, held.runners[seat].orders[order].limit)
-  if real.sale is none and not real.has_met_tie { expect not need.is_open }
+  if need.is_open and real.first_bid is none {
+    sales = held.run().sales
+    limits = List.filled_by((need.enough?.limit else 21) - 1, at => at + 1)
+    expect limits.filter_map(limit => replay(held, seat, order, limit).first_bid).any(bid => {
+      sales.any(sale => sale.tick == bid.tick and sale.runner != seat and sale.lot != bid.lot)
+    })
+  }
 }
 
-fn check_every_order(held: Auction) {
+fn check_every_order(held: Auction, is_line_saved: Bool) {
   for seat, each_runner in held.runners {
-    for order in 0..each_runner.orders.size { check_need(held, seat, order) }
+    for order in 0..each_runner.orders.size { check_need(held, seat, order, is_line_saved) }
   }
 }
 
 test "a limit that's named buys that lot at that tick without a tie, and a firm answer is exact" (
   seed: u32,
+  is_line_saved: Bool,
 ) {
   var rng = random.new(seed)
-  check_every_order(random_auction(edit rng))
+  check_every_order(random_auction(edit rng), is_line_saved)
 }
 
 // Its lots fall almost in step, and a runner's later orders turn on its first, so a tick often has
@@ -182,9 +240,12 @@ fn crowded_auction(edit rng: Rng) -> Auction {
   held
 }
 
-test "named limits and firm answers are right where many lots are sold in one tick" (seed: u32) {
+test "named limits and firm answers are right where many lots are sold in one tick" (
+  seed: u32,
+  is_line_saved: Bool,
+) {
   var rng = random.new(seed)
-  for _ in 0..10 { check_every_order(crowded_auction(edit rng)) }
+  for _ in 0..10 { check_every_order(crowded_auction(edit rng), is_line_saved) }
 }
 
 // ## Against a real dawn

@@ -224,9 +224,9 @@ pub fn needed(game: Market, key: KeyHash, number: Int) -> Text {
   account = game.papers(key).traces[at]
   if not (1 <= number <= account.size) { fail Refusal.no_such_order }
 
-  seat = game.seat_of(key)
-  coins_left = game.seats[seat].purse - if game.phase is :writing { market.allowance } else { 0 }
-  need_text(Hindsight(game.past[at], seat, account, coins_left), number)
+  gained_since = if game.phase is :writing { market.allowance } else { 0 }
+  coins_left = game.seats.map(seat => seat.purse - gained_since)
+  need_text(Hindsight(game.past[at], game.seat_of(key), account, coins_left, game.line), number)
 }
 
 fn need_text(morning: Hindsight, number: Int) -> Text {
