@@ -568,6 +568,41 @@ test "leaving before the start frees the seat for every connection that held it"
   })
 }
 
+test "a winner who leaves the finished game keeps the win, even after a restart" {
+  with_server(() => {
+    (ann, bo) = start_game("start 1")
+    for fish in ["cod", "hake", "sole"] { _ = send("ann", "buy {fish} at 9") }
+    _ = send("ann", "seal")
+    _ = send("bo", "pass")
+    scores = reply_to("bo", "scores")
+    expect scores.lines()[1].starts_with("  ann  ") and scores.lines()[1].ends_with("wins")
+    expect ask("ann", "leave") == "ok, you have given up your seat"
+    expect reply_to("bo", "scores") == scores
+
+    kill()
+    start([])
+    expect not send("bo again", bo).contains("(house)")
+    expect reply_to("bo again", "scores") == scores
+    expect ask("ann again", ann) == "no: that key opens no seat at that market"
+    expect ask("bo again", "leave") == "ok, you have given up your seat"
+    expect ask("cy", "join quay cy") == "no: there's no market with that name"
+  })
+}
+
+test "an owner who leaves a running game is shown as the house, to its end" {
+  with_server(() => {
+    _ = start_game("start 2")
+    _ = send("ann", "leave")
+    for _ in 0..2 {
+      expect reply_to("bo", "scores").contains("ann (house)")
+      _ = send("bo", "pass")
+    }
+
+    expect ask("bo", "board") == "no: the game is over; see `scores`"
+    expect reply_to("bo", "scores").contains("ann (house)")
+  })
+}
+
 test "a newcomer can follow the rules' first steps" {
   with_server(() => {
     steps = send("ann", "rules").cut_text("send these in turn:").1 else panic("no first steps")
