@@ -84,6 +84,10 @@ pub type Market {
   claim every pub method {
     if has_true_books(old self) { has_true_books(self) }
   }
+  // Once the game is over, nothing changes its result, or who is said to have played.
+  claim every pub method {
+    if old @phase is :over { has_same_result(old self, self) }
+  }
   // There's no other way to do what only the host may.
   claim every pub method except [start] {
     if old @phase is :gathering { @phase is :gathering }

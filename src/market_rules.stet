@@ -25,6 +25,19 @@ pub spec fn keeps_sealed_orders(before: Market, after: Market) -> Bool {
   }
 }
 
+// Whether it's still over, with the same mornings, restaurants and purses, and the same of those
+// restaurants are the house's.
+pub spec fn has_same_result(before: Market, after: Market) -> Bool {
+  after.phase is :over
+    and after.past == before.past
+    and after.line == before.line
+    and after.seats.size == before.seats.size
+    and every at, seat in after.seats {
+      was = before.seats[at]
+      seat.name == was.name and seat.purse == was.purse and seat.is_house() == was.is_house()
+    }
+}
+
 // Whether each purse is its allowances, less the public prices of its purchases.
 pub spec fn has_true_books(game: Market) -> Bool {
   allowances = game.past.size + if game.phase is :writing { 1 } else { 0 }
