@@ -19,6 +19,7 @@ None.
 13. A rehearsal against a morning gives just the sales that a real dawn would, if my rivals wrote their stand-ins' orders.
 14. A limit that `needed` names would really have bought that lot at that tick, without meeting a tie.
 15. An answer from `needed` that doesn't mention the others' orders is exactly right.
+16. Leaving a finished game doesn't change what the others are shown of it.
 
 ## Other rules that a player would notice
 The server's `rules` and `help` (src/texts.stet) give the game itself. These are the finer points.
@@ -53,7 +54,7 @@ The server's `rules` and `help` (src/texts.stet) give the game itself. These are
 - A market's password follows the rule for names, is never shown to anyone, and lasts as long as the market. `resume` doesn't need it. A missing or wrong one is refused before anything about seats, the restaurant's name or the game having started.
 - Guesses at a password are unlimited, though each wrong one closes its connection.
 - The host is the earliest seated player who is still there, never the house. The news of who is seated names the host. Once a game has started, everyone's `start` and `rival` are told that it has.
-- The house plays for an owner who leaves a running game, from the first sheet that they hadn't sealed. It never sees another's orders.
+- The house plays for an owner who leaves a running game, from the first sheet that they hadn't sealed. It never sees another's orders. The restaurant is marked `(house)` from then on, even if that owner had sealed the last morning.
 - A market is removed when its last player leaves, 24 hours after opening if it hasn't started, and 24 hours after its game ends.
 - A key is shown once, even if it's unknown whether its seat was saved, and can't be recovered. Opening or joining another market moves the connection there, and the old seat stays.
 - Any number can be given in digits, or up to 99 as one word, such as `twelve` or `twenty-one`.

@@ -96,7 +96,7 @@ The proofs are about what a game does with a command. Reading your line, and pas
 - None of that depends on the market's password either, except that `join` says whether one was needed and right.
 - That a dawn gives away no more than its public sales and dinners is only tested, by comparing whole sessions in games of two to six seats. A rival can still reason from those, and from the rule that no two specialities are the same.
 
-**Saved games.** No command or deadline can rewrite a past morning, or make a purse differ from its allowances less the public prices of its purchases. Both rules are also checked at every save. When a whole market is removed is only tested.
+**Saved games.** No command or deadline can rewrite a past morning, or make a purse differ from its allowances less the public prices of its purchases. Both rules are also checked at every save. Once a game is over, nothing changes its mornings, names or purses, or which restaurants count as the house's, even if a player leaves. When a whole market is removed is only tested.
 
 The proofs take Stet's libraries at their word, including its store, and assume that memory doesn't run out.
 

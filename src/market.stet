@@ -44,13 +44,17 @@ pub type Seat {
   pub readonly name: Name,
   pub readonly purse: Size = 0,
   pub readonly is_sealed: Bool = false,
-  key: KeyHash?,                                      // none if the house runs this restaurant
+  key: KeyHash?,  // none if it has no owner, or the owner has left
+  left_after_end: Bool = false,
   papers: Papers = Papers { speciality: :fish_pie },  // The real one is dealt at the start.
 }
 
 pub Seat is store.Row
 
-pub fn Seat.is_house(self) -> Bool { @key is none }
+fn Seat.is_vacant(self) -> Bool { @key is none }
+
+// The house never plays for an owner who stayed until the game was over.
+pub fn Seat.is_house(self) -> Bool { @is_vacant() and not @left_after_end }
 
 pub type Phase = gathering | writing | over
 
@@ -152,7 +156,7 @@ pub fn Market.join(edit self, name: Name, key: KeyHash, password: Str? = none) {
 }
 
 // The earliest seated player who is still here. Only a deserted market has none.
-pub fn Market.host(self) -> Size? { @seats.find_where(seat => not seat.is_house()) }
+pub fn Market.host(self) -> Size? { @seats.find_where(seat => not seat.is_vacant()) }
 
 fn Market.check_host(self, key: KeyHash) {
   if @phase is not :gathering { fail Refusal.already_started }
@@ -217,7 +221,7 @@ fn Market.begin_morning(edit self, now: Moment, edit dice: Dice) {
   @lots = boats.land_catch(@seats.size, edit dice.board)
   for edit seat in @seats {
     seat.purse += allowance
-    if seat.is_house() { seat.let_house_write(@lots, edit dice) }
+    if seat.is_vacant() { seat.let_house_write(@lots, edit dice) }
   }
 }
 
@@ -360,7 +364,7 @@ fn Market.finish_writing(edit self, at: Size, now: Moment, edit dice: Dice) {
 
 // ## Leaving
 
-// Once a game has started, the house takes the restaurant over, so that the others needn't wait.
+// While a game runs, the house takes the restaurant over, so that the others needn't wait.
 pub fn Market.leave(edit self, key: KeyHash, now: Moment, edit dice: Dice) {
   claim never panics
   claim if seat_opened_by(old self, key) is some(seat) {
@@ -376,13 +380,14 @@ pub fn Market.leave(edit self, key: KeyHash, now: Moment, edit dice: Dice) {
   }
 
   @seats[at].key = none
+  if @phase is :over { @seats[at].left_after_end = true }
   if @phase is :writing and not @seats[at].is_sealed {
     @seats[at].let_house_write(@lots, edit dice)
     @finish_writing(at, now, edit dice)
   }
 }
 
-pub fn Market.is_deserted(self) -> Bool { @seats.all(seat => seat.is_house()) }
+pub fn Market.is_deserted(self) -> Bool { @seats.all(seat => seat.is_vacant()) }
 
 // ## Dawn
 

@@ -175,7 +175,11 @@ pub spec fn has_left(before: Market, after: Market, at: Int, now: Moment) -> Boo
     return after.seats == before.seats.without(at) and differs_only_in_seats(before, after)
   }
 
-  if before.phase is :over or seat.is_sealed {
+  if before.phase is :over {
+    return differs_only_at(before, after, at, Seat { ..seat, key: none, left_after_end: true })
+  }
+
+  if seat.is_sealed {
     return differs_only_at(before, after, at, Seat { ..seat, key: none })
   }
 
