@@ -1,5 +1,8 @@
 #!/usr/bin/env python3
-"""Crowds a server that has little memory. No connection may be stopped for want of it."""
+"""Crowds a server that has little memory, or few files.
+
+No connection may be stopped for want of memory, and no one address may shut the others out.
+"""
 import contextlib
 import os
 import re
@@ -11,6 +14,7 @@ from concurrent.futures import ThreadPoolExecutor
 
 ADDRESSES, MARKETS_EACH, STALLED_CLIENTS = 100, 20, 300
 PORT = int(os.environ["PORT"])
+FULL = "* The server is full. Try again later.\n"
 
 
 class Client:
@@ -57,8 +61,10 @@ def list_markets(client):
 
 
 @contextlib.contextmanager
-def server_with(memory):
+def server_with(memory, files=None):
     command = [os.environ["PROGRAM"], "--listen", f"127.0.0.1:{PORT}", "--data", f"data-{memory}"]
+    if files:
+        command = ["sh", "-c", f'ulimit -n {files} && exec "$@"', "sh", *command]
     environment = {**os.environ, "STET_MEMORY": memory}
     with open("log", "w") as log:
         server = subprocess.Popen(command, env=environment, stdout=subprocess.PIPE, stderr=log)
@@ -109,9 +115,45 @@ def crowd_one_game():
         assert any(line.startswith("* The game is over") for line in follower.lines)
 
 
+def crowd_from_one_address():
+    """One address resumes its seat on all the connections that it can, and others come back."""
+    games = []
+    for number in range(30):
+        address = f"127.0.1.{number + 1}"
+        player = Client(address)
+        games.append((address, player.ask(f"open quay-{number} ann").split("send: ")[1].strip()))
+        for line in ["rival", "start", "quit"]:
+            player.ask(line)
+
+    held = [Client()]
+    resume = held[0].ask("open pier eve").split("send: ")[1].strip()
+    while (client := Client()).lines.readline().startswith("* Welcome"):
+        client.ask(resume)
+        held.append(client)
+    assert len(held) == 100, len(held)
+    assert Client().lines.read() == FULL
+
+    # Nor do the connections that it's refused take the others' places, though it keeps them open.
+    refused = [Client() for _ in range(1500)]
+    players = [Client(address) for address, _ in games]
+    for player, (_, line) in zip(players, games):
+        assert "welcome back, ann" in player.ask(line)
+    for client in held:
+        client.ask("scores")
+
+    del refused
+    leaver = held.pop()
+    leaver.ask("quit")
+    assert leaver.lines.read() == ""
+    del leaver
+    Client().ask(resume)
+
+
 _, most_files = resource.getrlimit(resource.RLIMIT_NOFILE)
 resource.setrlimit(resource.RLIMIT_NOFILE, (most_files, most_files))
 with server_with("128M"):
     crowd_the_list_of_markets()
 with server_with("64M"):
     crowd_one_game()
+with server_with("256M", files=1024):
+    crowd_from_one_address()
