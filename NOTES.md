@@ -20,6 +20,7 @@ None.
 14. A limit that `needed` names would really have bought that lot at that tick, without meeting a tie.
 15. An answer from `needed` that doesn't mention the others' orders is exactly right.
 16. Leaving a finished game doesn't change what the others are shown of it.
+17. No address is served on more than 100 connections at once.
 
 ## Other rules that a player would notice
 The server's `rules` and `help` (src/texts.stet) give the game itself. These are the finer points.
@@ -62,4 +63,5 @@ The server's `rules` and `help` (src/texts.stet) give the game itself. These are
 - Names have 1 to 16 letters, digits or hyphens, and start with a letter. Case and commas are ignored everywhere, and so is one full stop at the end of a line.
 - `markets` lists 30 at a time, in order of name, and says what to send for the next page.
 - The server holds 2,000 markets, and one address may try to open 20 an hour.
+- An address is one IPv4 address, or one IPv6 /48. All of its connections count toward its 100, seated or not, and one that's refused gets no greeting.
 - A connection is closed after a wrong key or password, a line of over 512 bytes, a first line that starts with no command's name, a save whose outcome is unknown, or five silent minutes without a seat.

@@ -6,7 +6,9 @@ An auction game for two to six restaurants, served over TCP. Each night you writ
     stet build
     tmp/main --listen 127.0.0.1:7000
 
-Games are saved in the folder `data`, or in the one that `--data` names. Connect with any line-by-line client, such as `nc 127.0.0.1 7000`. The connection isn't encrypted, so use a network that you trust, or a tunnel. There's no limit on the seats that one address can hold, or on the connections to one seat.
+Games are saved in the folder `data`, or in the one that `--data` names. Connect with any line-by-line client, such as `nc 127.0.0.1 7000`. The connection isn't encrypted, so use a network that you trust, or a tunnel. There's no limit on the seats that one address can hold.
+
+One address may hold 100 connections at once. Any more are told that the server is full, and closed. Players behind one tunnel have one address, and share that limit.
 
 ## Playing
 Send `rules` to learn the game, and `help` for every command. This plays a morning against the house:
@@ -112,6 +114,7 @@ The rest is only tested. That includes the wording of every reply, plain rehears
 | study, stand_ins, hindsight | What past mornings show, rehearsals against them, and what an order needed |
 | state, timekeeper | The saved markets, and their deadlines |
 | main, talk, protocol, commands | From a connection to a change |
+| door | How many connections each address holds |
 | views, news, texts, refusal | What players read |
 | names | Names, keys and passwords |
 | auction_rules, fate_rules, kitchen_rules, market_rules | The rules that those modules are proved against |

@@ -7,6 +7,7 @@ import system
 import tasks
 import server/listener
 import server/saved_state
+import ./door { Door, Headcount }
 import ./secrecy
 import ./state { database }
 import ./talk
@@ -34,7 +35,7 @@ fn main() {
   system.private_file_modes()  // so that this machine's other users can't read sealed orders
   options = cli.read<Options>("fish-market")
   folder: Path = options.data?.path() else "data"
-  with saved_state.Store = database.open_in(folder, saved_state.Options {}) {
+  with saved_state.Store = database.open_in(folder, saved_state.Options {}), Door = Headcount() {
     database.upkeep().run(() => serve(options.listen))
   }
 }

@@ -3,6 +3,7 @@ import error
 import net
 import server/listener
 import ./commands { Session, UnsureSeat }
+import ./door { Door }
 import ./protocol { Misworded }
 import ./refusal { Refusal }
 import ./state { database }
@@ -23,6 +24,7 @@ pub const options: listener.Options = listener.Options {
 data Reply { text: Text, is_last: Bool = false }
 
 pub fn handle_connection(edit connection: listener.Connection) {
+  _place = Door.enter(connection.source()) else fail listener.EndReason.full
   var session = Session(connection.source()), is_first_line = true
   connection.send("{texts.greeting}\n")
   loop {

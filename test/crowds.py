@@ -37,6 +37,11 @@ class Client:
         raise AssertionError(f"no reply to {line}")
 
 
+def crowd_address(number):
+    """Spreads a crowd over enough addresses that none reaches its limit."""
+    return f"127.0.2.{number // 50 + 1}"
+
+
 def open_markets(number):
     """Opens as many as one address may, each with one free seat and the longest names.
 
@@ -87,7 +92,7 @@ def crowd_the_list_of_markets():
     player.ask(hosts.pop(max(hosts)))
     player.ask("start")
 
-    stalled = [Client() for _ in range(STALLED_CLIENTS)]
+    stalled = [Client(crowd_address(at)) for at in range(STALLED_CLIENTS)]
     for client in stalled:
         client.socket.sendall(b"markets\n" * 3000)
     time.sleep(5)
@@ -104,7 +109,7 @@ def crowd_one_game():
         player.ask(line)
 
     followers = []
-    while (follower := Client()).lines.readline().startswith("* Welcome"):
+    while (follower := Client(crowd_address(len(followers)))).lines.readline().startswith("* Welcome"):
         follower.ask(resume)
         followers.append(follower)
     assert len(followers) >= 300
@@ -131,17 +136,19 @@ def crowd_from_one_address():
         client.ask(resume)
         held.append(client)
     assert len(held) == 100, len(held)
-    assert Client().lines.read() == FULL
 
-    # Nor do the connections that it's refused take the others' places, though it keeps them open.
-    refused = [Client() for _ in range(1500)]
+    # The connections that it's refused don't take the others' places, though it keeps them open.
+    refused = []
+    for _ in range(1500):
+        refused.append(Client())
+        assert refused[-1].lines.read() == FULL
+
     players = [Client(address) for address, _ in games]
     for player, (_, line) in zip(players, games):
         assert "welcome back, ann" in player.ask(line)
     for client in held:
         client.ask("scores")
 
-    del refused
     leaver = held.pop()
     leaver.ask("quit")
     assert leaver.lines.read() == ""
