@@ -247,6 +247,28 @@ test "a password outlasts its host, but not its market" {
   })
 }
 
+const too_many_guesses = "no: too many wrong passwords; try again later"
+
+test "of 60 wrong guesses at once, 20 are tried, and then even the right word is refused" {
+  with_server(() => {
+    ann = sit("ann", "open quay ann password zebra")
+    _ = sit("di", "open pier di")
+    replies = tasks.map_index(60, i => ask("eve-{i}", "join quay eve password guess-{i}"))
+    expect replies.count(reply => reply == "no: that isn't the password") == 20
+    expect replies.count(reply => reply == too_many_guesses) == 40
+    for name in ["eve", "9eve"] {
+      reply = write_bytes(name, "join quay {name} password zebra\n", 1s)
+      expect reply.bytes().ends_with("\n{too_many_guesses}\n") and reply.is_closed()
+    }
+
+    expect ask("phone", ann) == "ok, welcome back, ann"
+    expect ask("phone", "join quay eve") == "no: that market needs a password"
+    expect ask("phone", "join pier eve password zebra").starts_with("ok, you have a seat")
+    wait(3m)
+    expect ask("bo", "join quay bo password zebra").starts_with("ok, you have a seat")
+  })
+}
+
 // ## Playing
 
 // Starts a game between ann and bo, and returns the commands that resume their seats.
