@@ -269,6 +269,31 @@ test "of 60 wrong guesses at once, 20 are tried, and then even the right word is
   })
 }
 
+test "guesses that are sent while the market is still being saved are limited too" {
+  with_server(() => {
+    set_disk_fault(:slow(2s))
+    _ = write_bytes("ann", "open quay ann password zebra\n", 100ms)
+    _ = tasks.map_index(30, i => write_bytes("eve-{i}", "join quay eve password no-{i}\n", 100ms))
+    set_disk_fault(:ok)
+    wait(10s)
+    early = List.filled_by(30, i => listen("eve-{i}"))
+    late = List.filled_by(30, i => ask("late-{i}", "join quay eve password no"))
+    expect (early + late).count(reply => reply.contains("that isn't the password")) == 20
+  })
+}
+
+test "friends with the right word all get in at once, though their address has one guess left" {
+  with_server(() => {
+    _ = sit("ann", "open quay ann password zebra")
+    for i in 0..19 { _ = ask("eve-{i}", "join quay eve password no") }
+    set_disk_fault(:slow(1s))
+    _ = tasks.map_index(5, i => write_bytes("bo-{i}", "join quay bo-{i} password zebra\n", 100ms))
+    set_disk_fault(:ok)
+    wait(10s)
+    for i in 0..5 { expect listen("bo-{i}").starts_with("ok, you have a seat") }
+  })
+}
+
 // ## Playing
 
 // Starts a game between ann and bo, and returns the commands that resume their seats.
