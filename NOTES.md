@@ -21,6 +21,7 @@ None.
 15. An answer from `needed` that doesn't mention the others' orders is exactly right.
 16. Leaving a finished game doesn't change what the others are shown of it.
 17. No address is served on more than 100 connections at once.
+18. An address with no guesses left learns nothing about whether a password is right.
 
 ## Other rules that a player would notice
 The server's `rules` and `help` (src/texts.stet) give the game itself. These are the finer points.
@@ -53,7 +54,7 @@ The server's `rules` and `help` (src/texts.stet) give the game itself. These are
 - Players who are level on points and coins share the win.
 - Anyone can join a market that hasn't started and has no password. It ignores a password in `join`.
 - A market's password follows the rule for names, is never shown to anyone, and lasts as long as the market. `resume` doesn't need it. A missing or wrong one is refused before anything about seats, the restaurant's name or the game having started.
-- Guesses at a password are unlimited, though each wrong one closes its connection.
+- An address earns back one wrong password every three minutes, up to 20. A `join` that's refused for having none left doesn't put that off. A `join` that arrives while a market with a password is still being opened is told that there's no such market.
 - The host is the earliest seated player who is still there, never the house. The news of who is seated names the host. Once a game has started, everyone's `start` and `rival` are told that it has.
 - The house plays for an owner who leaves a running game, from the first sheet that they hadn't sealed. It never sees another's orders. The restaurant is marked `(house)` from then on, even if that owner had sealed the last morning.
 - A market is removed when its last player leaves, 24 hours after opening if it hasn't started, and 24 hours after its game ends.
@@ -64,4 +65,4 @@ The server's `rules` and `help` (src/texts.stet) give the game itself. These are
 - `markets` lists 30 at a time, in order of name, and says what to send for the next page.
 - The server holds 2,000 markets, and one address may try to open 20 an hour.
 - An address is one IPv4 address, or one IPv6 /48. All of its connections count toward its 100, seated or not, and one that's refused gets no greeting.
-- A connection is closed after a wrong key or password, a line of over 512 bytes, a first line that starts with no command's name, a save whose outcome is unknown, or five silent minutes without a seat.
+- A connection is closed after a wrong key or password, a password from an address with no guesses left, a line of over 512 bytes, a first line that starts with no command's name, a save whose outcome is unknown, or five silent minutes without a seat.

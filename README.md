@@ -25,7 +25,9 @@ Send `rules` to learn the game, and `help` for every command. This plays a morni
 
 To play with friends, have them send `join quay NAME` before you `start`. Each player gets a `resume` line, which takes them back to their seat from any connection. Only the host, who is the earliest player still seated, can `start` or add a `rival`.
 
-To keep strangers out, send `open quay ann password WORD`. `markets` never lists that market, and your friends join it with `join quay NAME password WORD`. Choose a word that's hard to guess, and that you use nowhere else. A wrong guess closes the connection, but nothing limits how often someone tries, and the saved hash is a fast one.
+To keep strangers out, send `open quay ann password WORD`. `markets` never lists that market, and your friends join it with `join quay NAME password WORD`. Choose a word that's hard to guess, and that you use nowhere else. The saved hash is a fast one.
+
+A wrong password closes the connection. One address gets 20 of those, across all markets, and earns them back at 20 an hour. While it has none left, any password that it gives to a market that has one is refused, right or wrong. Right and missing passwords use none up, and a restart resets the count. Players behind one tunnel share this limit too.
 
 Once everyone has sealed, or after ten minutes, you're sent the sales and what became of each of your orders. It looks like this:
 
@@ -77,8 +79,8 @@ The proofs are about what a game does with a command. Reading your line, and pas
 
 **Your market:**
 - Only the host can start a game or add a rival. The host's `start` is accepted whenever two or more are seated and waiting. That the host's `rival` is accepted is only tested.
-- Once a market is open, `join` is the only way to get a seat. If there's a password, and yours is missing or doesn't match, it's refused and changes nothing. Otherwise it's accepted whenever the game hasn't started, and a seat and that name are free.
-- No command alters a market's password. That just the right word matches, that the password survives a restart, and that `markets` leaves the market out are only tested.
+- Once a market is open, `join` is the only way to get a seat. If there's a password, and yours is missing or doesn't match, it's refused and changes nothing. Otherwise the game accepts it whenever it hasn't started, and a seat and that name are free.
+- No command alters a market's password. That just the right word matches, that the password survives a restart, that guesses are limited, and that `markets` leaves the market out are only tested.
 
 **Your orders:**
 - `buy` adds just that order to your own sheet, `cancel` strikes out just that one, and `change` replaces just that one's limit.
@@ -95,7 +97,7 @@ The proofs are about what a game does with a command. Reading your line, and pas
 
 **Your secrets:**
 - Beyond the public sales and dinners, nothing that a rival is shown of the game depends on your orders, speciality or accounts. That covers news, refusals and the commands in src/secrecy.stet, including studying, rehearsals, forecasts and `needed`. It doesn't cover how long a reply takes, or a crash.
-- None of that depends on the market's password either, except that `join` says whether one was needed and right.
+- None of that depends on the market's password either, except that `join` says whether one was needed and right. That an address with no guesses left isn't told whether it's right is only tested.
 - That a dawn gives away no more than its public sales and dinners is only tested, by comparing whole sessions in games of two to six seats. A rival can still reason from those, and from the rule that no two specialities are the same.
 
 **Saved games.** No command or deadline can rewrite a past morning, or make a purse differ from its allowances less the public prices of its purchases. Both rules are also checked at every save. Once a game is over, nothing changes its mornings, names or purses, or which restaurants count as the house's, even if a player leaves. When a whole market is removed is only tested.

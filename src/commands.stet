@@ -17,6 +17,9 @@ import ./views
 // Without this, one client could quickly use up the server's room for markets.
 const openings = rate.Rate { name: "openings", n: 20, per: 1h }
 
+// For each address, across all markets.
+const wrong_passwords = rate.Rate { name: "wrong_passwords", n: 20, per: 1h, burst: 20 }
+
 data Seating { market: Name, key: KeyHash, heard: Progress? = none }
 
 // The key is checked again at every use, since a seat or a market can go away.
@@ -154,15 +157,29 @@ fn Session.open(edit self, name: Name, restaurant: Name, password: Name?) -> Tex
 }
 
 fn Session.join(edit self, name: Name, wanted: Str, password: Str?) -> Text {
-  restaurant = Name.of(wanted) else {
-    // A refusal about the password comes before this one too.
-    database.state().check_password(name, password)
-    fail Refusal.bad_name
+  word = @try_password(name, password)
+  restaurant = Name.of(wanted) else fail Refusal.bad_name
+  @sit_down(name, (state, key, _) => state.edit_market(name, game => {
+    // This only fails at a market that has been opened since the word was tried.
+    game.check_password(word) catch _ { fail Refusal.no_such_market }
+    game.join(restaurant, key, word)
+  }))
+}
+
+// Returns the word if it's right, or none if the market needs none. Nothing here waits, so a right
+// word never holds up a guess that another connection could use.
+fn Session.try_password(self, name: Name, given: Str?) -> Text? {
+  game = database.state().market(name) catch _ { return none }
+  if not game.has_password() { return none }
+  word = given else fail Refusal.needs_password
+  receipt = rate.try_charge(wrong_passwords, "{@source}", 1) else fail Refusal.too_many_guesses
+  game.check_password(word) catch reason {
+    rate.commit(take receipt)
+    fail reason
   }
 
-  @sit_down(name, (state, key, _) => {
-    state.edit_market(name, game => game.join(restaurant, key, password))
-  })
+  rate.refund(wrong_passwords, take receipt)
+  word
 }
 
 fn Session.sit_down(

@@ -137,6 +137,8 @@ fn Market.has_room(self) -> Bool { @phase is :gathering and @seats.size < max_se
 
 pub fn Market.is_listed(self) -> Bool { @has_room() and @password is none }
 
+pub fn Market.has_password(self) -> Bool { @password is not none }
+
 // A market without a password ignores one that's given.
 pub fn Market.check_password(self, given: Str?) {
   password = @password else return

@@ -15,6 +15,7 @@ pub table Refusal     | message: Str {
   no_such_market      | "there's no market with that name"
   needs_password      | "that market needs a password"
   wrong_password      | "that isn't the password"
+  too_many_guesses    | "too many wrong passwords; try again later"
   market_full         | "every seat at that market is taken"
   name_taken          | "a restaurant at that market already has that name"
   wrong_key           | "that key opens no seat at that market"

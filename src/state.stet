@@ -68,10 +68,6 @@ pub fn State.market(self, name: Name) -> Market {
   @markets.get(name) else fail Refusal.no_such_market
 }
 
-pub fn State.check_password(self, name: Name, given: Str?) {
-  if @markets.get(name) is some(game) { game.check_password(given) }
-}
-
 pub fn State.edit_market<T: Owned>(
   edit self,
   name: Name,

@@ -56,7 +56,7 @@ fn respond(edit session: Session, line: [u8], is_first_line: Bool) -> Reply {
       Refusal(reason) => {
         // People mistype, so only a first line shows that the client speaks some other protocol.
         is_stranger = is_first_line and reason is :unknown_command
-        is_wrong_guess = reason is :wrong_key | :wrong_password
+        is_wrong_guess = reason is :wrong_key | :wrong_password | :too_many_guesses
         Reply { text: "no: {reason.message}", is_last: is_stranger or is_wrong_guess }
       }
       Misworded(misworded) => Reply { text: "no: the form is `{misworded.form}`" }

@@ -207,8 +207,8 @@ test "a password is asked for first, and whoever gives it is answered as at an o
       if stage is :started { _ = say(edit host, "start") }
     }
 
-    var guest = Session(1)
     for at, (restaurant, guess) in attempts {
+      var guest = Session(u64(at + 1))  // Each has its own address, so none runs out of guesses.
       name = name_for(restaurant, at)
       word = word_for(guess, password)
       ending = word.map(given => " password {given}") else ""
