@@ -173,6 +173,21 @@ test "however its connections come and go, an address is let in just while it ho
 
 // ## The host
 
+const not_started = "no: the game hasn't started; the host can `start` it when everyone is here"
+const not_host = "no: only the host can do that; if they've gone, `leave` and `open` another market"
+
+test "a guest whose host has gone away is told what to do, and she stays the host" {
+  with_server(() => {
+    ann = sit("ann", "open quay ann")
+    _ = sit("bo", "join quay bo")
+    expect ask("ann", "quit") == "ok, goodbye"
+    expect ask("bo", "board") == not_started
+    for line in ["start", "rival"] { expect ask("bo", line) == not_host }
+    _ = send("ann again", ann)
+    expect ask("ann again", "start") == "ok, the game has started"
+  })
+}
+
 test "only the host starts a game or adds a rival" {
   with_server(() => {
     _ = sit("ann", "open quay ann")

@@ -24,6 +24,13 @@ test "an order that could be misread is refused" {
   expect read("cod at 9 if hake and sole and crab and squid and cod") fails :too_many_conditions
 }
 
+test "a misworded condition is shown how to write one, unless it's the fish that's unknown" {
+  ending = each("if we have no hake", "if we don't have hake", "if hake and unless sole", "we have")
+  expect read("cod at 9 {ending}") fails :bad_order
+  expect read("cod at 9 if tuna") fails :unknown_fish
+  expect read("cod at 9 unless we have hake already") == read("cod at 9 unless hake")
+}
+
 test "an order reads back as it's shown" (order: Order) {
   expect read(order.describe().trim_prefix("buy ")) == order
 }
