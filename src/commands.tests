@@ -170,6 +170,34 @@ test "however players come and go, just the earliest can start the game or add a
   }
 }
 
+// The commands that a refusal names, apart from any that it says are the host's.
+fn advice_in(refusal: Str) -> List<Text> {
+  var names = List<Text>()
+  for at, part in refusal.replace("the host can `", "`host's ").split('`').list() {
+    if at % 2 == 1 and not part.starts_with("host's") { names.push(part) }
+  }
+
+  names
+}
+
+test "a guest is never told to do what only the host can, or just to wait for her" (
+  commands: List<Command>,
+) {
+  with saved_state.Store = database.open_in("data") {
+    _ = seated_at_quay()
+    var guest = Session(1)
+    _ = guest.run(:resume("quay", "key-1"))
+    _ = guest.take_news()
+    for command in commands.filter(each => not takes_a_seat(each) and each is not :leave) {
+      text = reply(edit guest, command)
+      if not text.starts_with("no:") { continue }
+      advice = advice_in(text)
+      expect not advice.has("start") and not advice.has("rival")
+      if text.contains("only the host") { expect advice.has("leave") }
+    }
+  }
+}
+
 // ## Secrets
 
 fn transcript(name: Name, game: Market, commands: [Command]) -> List<Text> {

@@ -31,6 +31,31 @@ test "a misworded condition is shown how to write one, unless it's the fish that
   expect read("cod at 9 unless we have hake already") == read("cod at 9 unless hake")
 }
 
+type Word = when | unless | no | never | dont | we | have | already | hake
+
+table Word.spelling(self) -> Str {
+  :when  => "if"
+  :never => "not"
+  :dont  => "don't"
+  else   => @name
+}
+
+test "a misplaced `if` or a negative isn't taken for a fish, and no condition is silently dropped" (
+  words: List<Word>,
+) {
+  for start in ["", "if ", "unless two ", "if hake and ", "unless hake or "] {
+    for count in 1..=words.size {
+      ending = start + words[..count].map(word => word.spelling()).join(" ")
+      order = read("cod at 9 {ending}") catch reason {
+        expect reason is not :unknown_fish
+        continue
+      }
+
+      expect order.conditions.size == max(ending.count("hake"), 1)
+    }
+  }
+}
+
 test "an order reads back as it's shown" (order: Order) {
   expect read(order.describe().trim_prefix("buy ")) == order
 }
