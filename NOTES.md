@@ -55,7 +55,7 @@ The server's `rules` and `help` (src/texts.stet) give the game itself. These are
 - Anyone can join a market that hasn't started and has no password. It ignores a password in `join`.
 - A market's password follows the rule for names, is never shown to anyone, and lasts as long as the market. `resume` doesn't need it. A missing or wrong one is refused before anything about seats, the restaurant's name or the game having started.
 - An address earns back one wrong password every three minutes, up to 20. A `join` that's refused for having none left doesn't put that off. A `join` that arrives while a market with a password is still being opened is told that there's no such market.
-- The host is the earliest seated player who is still there, never the house. The news of who is seated names the host. Once a game has started, everyone's `start` and `rival` are told that it has.
+- The host is the earliest seated player who is still there, never the house. A host who goes away without `leave` stays the host. The news of who is seated names the host. Once a game has started, everyone's `start` and `rival` are told that it has.
 - The house plays for an owner who leaves a running game, from the first sheet that they hadn't sealed. It never sees another's orders. The restaurant is marked `(house)` from then on, even if that owner had sealed the last morning.
 - A market is removed when its last player leaves, 24 hours after opening if it hasn't started, and 24 hours after its game ends.
 - A key is shown once, even if it's unknown whether its seat was saved, and can't be recovered. Opening or joining another market moves the connection there, and the old seat stays.

@@ -192,7 +192,7 @@ test "only the host starts a game or adds a rival" {
   with_server(() => {
     _ = sit("ann", "open quay ann")
     _ = sit("bo", "join quay bo")
-    for line in ["start", "rival"] { expect ask("bo", line) == "no: only the host can do that" }
+    for line in ["start", "rival"] { expect ask("bo", line) == not_host }
     expect reply_to("bo", "markets").ends_with("quay    ann, bo\nok")
     expect ask("ann", "start") == "ok, the game has started"
     for line in ["start", "rival"] {
@@ -211,7 +211,7 @@ test "when the host leaves, the earliest player takes over, and never the house"
       expect listen(name).ends_with("marcel (house), bo, cy. The host is bo, who can `start`.\n")
     }
 
-    expect ask("cy", "start") == "no: only the host can do that"
+    expect ask("cy", "start") == not_host
     expect ask("bo", "start") == "ok, the game has started"
     expect reply_to("bo", "scores").count("  40  ") == 3
   })
@@ -334,7 +334,7 @@ test "nothing can be played before the start, and no speciality is shown" {
     _ = sit("ann", "open quay ann")
     expect not send("ann", "menus").contains("your speciality")
     for line in ["board", "buy cod at 9", "cancel 1", "orders", "rehearse", "seal", "pass"] {
-      expect ask("ann", line) == "no: the game hasn't started; `start` it when everyone is here"
+      expect ask("ann", line) == not_started
     }
   })
 }

@@ -21,10 +21,10 @@ pub table Refusal     | message: Str {
   wrong_key           | "that key opens no seat at that market"
   not_seated          | "`open`, `join` or `resume` a market first"
   bad_length          | "a game has 1 to 10 mornings, with 1 to 60 minutes to write for each"
-  not_host            | "only the host can do that"
+  not_host            | "only the host can do that; if they've gone, `leave` and `open` another market"
   too_few_seats       | "a game needs two restaurants; wait for someone, or add a `rival`"
   already_started     | "that game has already started"
-  not_started         | "the game hasn't started; `start` it when everyone is here"
+  not_started         | "the game hasn't started; the host can `start` it when everyone is here"
   too_many_orders     | "a runner can carry eight orders; `cancel` one first"
   no_such_order       | "you have no order with that number"
   sealed              | "your orders are sealed, and the runner has left"
