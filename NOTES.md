@@ -33,6 +33,7 @@ The server's `rules` and `help` (src/texts.stet) give the game itself. These are
 - If an owner never seals, dawn comes at the deadline anyway, and the runner follows what is written so far.
 - A speciality shows once it's served, and no two are the same. Working one out is fair play, so `rules` tells everyone both things.
 - An order has a limit of 1 to 99 and up to four conditions, which all have to hold. `if a or b` and `unless a and b` are refused.
+- An order is shown how to write one if `no`, `not`, `don't`, `if` or `unless` stands in place of a condition's fish, or if nothing follows its price but `we`, `already` or `have`. Any other word in place of a fish is told which fish there are.
 - Of equally cheap lots, a runner takes the lowest-numbered.
 - Canceling an order renumbers the later ones. Sealing is final, and an empty sheet needs `pass`.
 - `change` keeps an order's number, fish and conditions. A bad price is refused first, and otherwise it's refused just when `cancel` would be, in the same words.

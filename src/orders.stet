@@ -50,7 +50,7 @@ pub fn parse(words: [Str]) -> Order {
   Order {
     fish: parse_fish(fish),
     limit: parse_price(price),
-    conditions: parse_conditions(words[3..].filter(word => word is not "we" | "already" | "have")),
+    conditions: parse_conditions(words[3..]),
   }
 }
 
@@ -59,7 +59,10 @@ pub fn parse_price(word: Str) -> Price {
 }
 
 fn parse_conditions(words: [Str]) -> List<Condition> {
-  var conditions = List<Condition>(), rest = words
+  meant = words.filter(word => word is not "we" | "already" | "have")
+  if meant.is_empty() and not words.is_empty() { fail Refusal.bad_order }
+
+  var conditions = List<Condition>(), rest = meant[..]
   while not rest.is_empty() {
     if conditions.size >= max_conditions { fail Refusal.too_many_conditions }
     sense = parse_sense(rest[0], conditions.last()?.sense)
@@ -71,8 +74,10 @@ fn parse_conditions(words: [Str]) -> List<Condition> {
       rest = rest[1..]
     }
 
-    fish = parse_fish(rest.first() else fail Refusal.bad_order)
-    conditions.push(Condition { sense, count, fish })
+    // These are a slip in the wording, and not in the name of a fish.
+    name = rest.first() else fail Refusal.bad_order
+    if name is "no" | "not" | "don't" | "don’t" | "if" | "unless" { fail Refusal.bad_order }
+    conditions.push(Condition { sense, count, fish: parse_fish(name) })
     rest = rest[1..]
   }
 

@@ -14,7 +14,7 @@ test "an order that could be misread is refused" {
     each("", "cod", "cod 12", "cod at 9 hake", "cod at 9 if", "cod at 9 and hake")
   ) fails :bad_order
   expect read("cod at twenty one") fails :bad_order
-  expect read("cod at 9 if we don't have hake") fails :unknown_fish
+  expect read("cod at 9 if we {each("don't", "don’t")} have hake") fails :bad_order
   expect read("eel at 9") fails :unknown_fish
   expect read(
     "cod at {each("0", "zero", "100", "-3", "1.5", "99999999999999999999")}"
