@@ -382,8 +382,12 @@ pub fn Market.leave(edit self, key: KeyHash, now: Moment, edit dice: Dice) {
   }
 
   @seats[at].key = none
-  if @phase is :over { @seats[at].left_after_end = true }
-  if @phase is :writing and not @seats[at].is_sealed {
+  if @phase is :over {
+    @seats[at].left_after_end = true
+    return
+  }
+
+  if not @seats[at].is_sealed {
     @seats[at].let_house_write(@lots, edit dice)
     @finish_writing(at, now, edit dice)
   }

@@ -54,7 +54,7 @@ pub fn no_view_tells_a_secret(a: Market, b: Market, key: KeyHash, view: View) ->
   proved require differ_only_in_secrets(a, b, key)
   claim result
 
-  if view is :rehearsal_against(_) | :forecast {
+  if view is :rehearsal_against(_) | :forecast | :needed(_) {
     prove a.seats.map(seat => seat.name) == b.seats.map(seat => seat.name)
     prove a.seats.map(seat => seat.purse) == b.seats.map(seat => seat.purse)
   }
@@ -64,6 +64,7 @@ pub fn no_view_tells_a_secret(a: Market, b: Market, key: KeyHash, view: View) ->
     is_same =
       answer(() => views.needed(a, key, number)) == answer(() => views.needed(b, key, number))
     prove is_same
+    return is_same
   }
 
   answer(() => text_of(view, a, key)) == answer(() => text_of(view, b, key))

@@ -225,7 +225,7 @@ pub fn needed(game: Market, key: KeyHash, number: Int) -> Text {
   if not (1 <= number <= account.size) { fail Refusal.no_such_order }
 
   gained_since = if game.phase is :writing { market.allowance } else { 0 }
-  coins_left = game.seats.map(seat => seat.purse - gained_since)
+  coins_left = game.seats.map(seat => seat.purse).map(purse => purse - gained_since)
   need_text(Hindsight(game.past[at], game.seat_of(key), account, coins_left, game.line), number)
 }
 
