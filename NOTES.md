@@ -64,6 +64,6 @@ The server's `rules` and `help` (src/texts.stet) give the game itself. These are
 - A line that starts with a command's name, but has words missing or extra, is shown that command's form. After `seal` or `pass`, a word that isn't a number counts as extra.
 - Names have 1 to 16 letters, digits or hyphens, and start with a letter. Case and commas are ignored everywhere, and so is one full stop at the end of a line.
 - `markets` lists 30 at a time, in order of name, and says what to send for the next page.
-- The server holds 2,000 markets, and one address may try to open 20 an hour.
+- An `open` counts toward its address's 20 an hour even if the market's name is taken, or the server has no room.
 - An address is one IPv4 address, or one IPv6 /48. All of its connections count toward its 100, seated or not, and one that's refused gets no greeting.
 - A connection is closed after a wrong key or password, a password from an address with no guesses left, a line of over 512 bytes, a first line that starts with no command's name, a save whose outcome is unknown, or five silent minutes without a seat.

@@ -10,6 +10,10 @@ Games are saved in the folder `data`, or in the one that `--data` names. Connect
 
 One address may hold 100 connections at once. Any more are told that the server is full, and closed. Players behind one tunnel have one address, and share that limit.
 
+The server holds up to 2,000 markets. That many of the largest games, with six seats, ten mornings and full sheets, take about 185 MB. Give it at least 256 MB, since it stops saving before its memory is full, and 80 KB more for each connection. `STET_MEMORY=512M` sets its limit, which is otherwise the machine's or the container's.
+
+A few addresses can still use up every market. Each may open 20 an hour, and one that never starts is kept for 24 hours, so five addresses could fill the server in a day.
+
 ## Playing
 Send `rules` to learn the game, and `help` for every command. This plays a morning against the house:
 
