@@ -27,13 +27,13 @@ Send `rules` to learn the game, and `help` for every command. This plays a morni
     rehearse
     seal
 
-To play with friends, have them send `join quay NAME` before you `start`. Each player gets a `resume` line, which takes them back to their seat from any connection. Only the host, who is the earliest player still seated, can `start` or add a `rival`.
+To play with friends, have them send `join quay NAME` before you `start`. Each player gets a `resume` line, which takes them back to their seat from any connection. Only the host, who is the earliest player still seated, can `start` or add a `rival`. A host who goes away without `leave` stays the host.
 
 To keep strangers out, send `open quay ann password WORD`. `markets` never lists that market, and your friends join it with `join quay NAME password WORD`. Choose a word that's hard to guess, and that you use nowhere else. The saved hash is a fast one.
 
-A wrong password closes the connection. One address gets 20 of those, across all markets, and earns them back at 20 an hour. While it has none left, any password that it gives to a market that has one is refused, right or wrong. Right and missing passwords use none up, and a restart resets the count. Players behind one tunnel share this limit too.
+A wrong password closes the connection. One address gets 20 of those, across all markets, and earns one back every three minutes, up to 20. While it has none left, any password that it gives to a market that has one is refused, right or wrong. Right and missing passwords use none up, and a restart resets the count. Players behind one tunnel share this limit too.
 
-Once everyone has sealed, or after ten minutes, you're sent the sales and what became of each of your orders. It looks like this:
+Sealing is final, and an empty sheet needs `pass`. If you never seal, your runner follows what you have written by the deadline. Once everyone has sealed, or after ten minutes, you're sent the sales and what became of each of your orders. It looks like this:
 
     * Your runner's account of morning 1:
     *   1. buy hake at 13: BOUGHT lot 3 for 13 at tick 14
