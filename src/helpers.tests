@@ -66,6 +66,10 @@ pub fn random_sheet(edit rng: Rng) -> List<Order> {
   })
 }
 
+// ## Games
+
+pub type Seats = Int where 2 <= it <= 6
+
 pub const midnight = Moment.epoch()
 
 pub fn key(seat: Int) -> KeyHash { names.hash_key("key-{seat}") }
@@ -87,37 +91,72 @@ pub fn started(seats: Int, seed: Int) -> Market {
   game
 }
 
-fn write_all(edit game: Market, seat: Int, sheet: [Str]) {
-  for text in sheet { game.write(key(seat), order(text)) }
+pub fn write_random_sheets(edit game: Market, edit rng: Rng) {
+  for seat in 0..game.seats.size {
+    for order in random_sheet(edit rng) { game.write(key(seat), order) }
+  }
 }
 
-fn mixed_catch() -> List<Lot> {
-  [
-    Lot { fish: :cod, pace: 2, floor: 5, opening: 20 },
-    Lot { fish: :hake, pace: 1, floor: 6, opening: 22 },
-    Lot { fish: :hake, pace: 3, floor: 4, opening: 18 },
-    Lot { fish: :sole, pace: 2, floor: 7, opening: 19 },
-    Lot { fish: :squid, pace: 1, floor: 5, opening: 18 },
-    Lot { fish: :crab, pace: 4, floor: 8, opening: 20 },
-    Lot { fish: :mussels, pace: 2, floor: 4, opening: 24 },
-    Lot { fish: :mussels, pace: 3, floor: 6, opening: 21 },
-  ]
+// The game once this morning's deadline has come.
+pub fn after_dawn(take game: Market) -> Market {
+  var dice = loaded_dice(1)
+  game.keep_time(game.due, edit dice)
+  game
 }
 
-// One game between ann, in seat 0, and bo, after one or two mornings. After two, the line is bo
-// and then ann, and she has written three orders.
-pub fn ann_and_bo(mornings_held: Int) -> Market {
-  var dice = loaded_dice(1), game = Market("ann", key(0), midnight)
+// ## Games between ann, in seat 0, and bo
+
+pub fn gathered() -> Market {
+  var game = Market("ann", key(0), midnight)
   game.join("bo", key(1))
-  game.start(key(0), Length {}, midnight, edit dice)
+  game
+}
+
+const mixed_catch: List<Lot> = [
+  Lot { fish: :cod, pace: 2, floor: 5, opening: 20 },
+  Lot { fish: :hake, pace: 1, floor: 6, opening: 22 },
+  Lot { fish: :hake, pace: 3, floor: 4, opening: 18 },
+  Lot { fish: :sole, pace: 2, floor: 7, opening: 19 },
+  Lot { fish: :squid, pace: 1, floor: 5, opening: 18 },
+  Lot { fish: :crab, pace: 4, floor: 8, opening: 20 },
+  Lot { fish: :mussels, pace: 2, floor: 4, opening: 24 },
+  Lot { fish: :mussels, pace: 3, floor: 6, opening: 21 },
+]
+
+// Lands these lots, puts bo ahead in the line, and writes both sheets.
+fn set_morning(edit game: Market, lots: [Lot], anns_sheet: [Str], bos_sheet: [Str]) {
+  market.set_board(edit game, lots, [1, 0])
+  for text in anns_sheet { game.write(key(0), order(text)) }
+  for text in bos_sheet { game.write(key(1), order(text)) }
+}
+
+// Both have written for the first morning, and bo is ahead in the line.
+pub fn first_morning(
+  length: Length,
+  anns_sheet: [Str],
+  bos_sheet: [Str],
+  lots: [Lot] = mixed_catch,
+) -> Market {
+  var dice = loaded_dice(1), game = gathered()
+  game.start(key(0), length, midnight, edit dice)
   market.set_speciality(edit game, 0, :goujons)
   market.set_speciality(edit game, 1, :bisque)
+  set_morning(edit game, lots, anns_sheet, bos_sheet)
+  game
+}
 
+// One game, after one or two mornings. After two, the line is bo and then ann, and she has written
+// three orders.
+pub fn ann_and_bo(mornings_held: Int) -> Market {
   first_catch: List<Fish> = [:cod, :cod, :hake, :hake, :sole, :squid, :squid, :crab]
-  market.set_board(edit game, first_catch.map(fish => lot(fish)), [1, 0])
-  write_all(edit game, 0, ["cod at 12", "sole at 9", "squid at 7"])
-  write_all(edit game, 1, ["cod at 11", "hake at 14"])
-  game.keep_time(game.due, edit dice)
+  var game = after_dawn(
+    first_morning(
+      Length {},
+      ["cod at 12", "sole at 9", "squid at 7"],
+      ["cod at 11", "hake at 14"],
+      first_catch.map(fish => lot(fish)),
+    )
+  )
   if mornings_held == 1 { return game }
 
   second_catch = [
@@ -130,24 +169,14 @@ pub fn ann_and_bo(mornings_held: Int) -> Market {
     lot(:mussels, 2),
     lot(:mussels, 2),
   ]
-  market.set_board(edit game, second_catch, [1, 0])
-  write_all(edit game, 0, ["cod at 15", "hake at 8", "squid at 6"])
-  write_all(edit game, 1, ["hake at 10", "squid at 13", "crab at 12", "mussels at 10"])
-  game.keep_time(game.due, edit dice)
+  set_morning(
+    edit game,
+    second_catch,
+    ["cod at 15", "hake at 8", "squid at 6"],
+    ["hake at 10", "squid at 13", "crab at 12", "mussels at 10"],
+  )
 
-  market.set_board(edit game, mixed_catch(), [1, 0])
-  write_all(edit game, 0, ["cod at 11", "sole at 10 if we have cod", "squid at 12"])
-  game
-}
-
-// A game between ann, in seat 0, and bo, who is ahead in the line. Both have written for its first
-// morning.
-pub fn first_morning(length: Length, anns_sheet: [Str], bos_sheet: [Str]) -> Market {
-  var dice = loaded_dice(1), game = Market("ann", key(0), midnight)
-  game.join("bo", key(1))
-  game.start(key(0), length, midnight, edit dice)
-  market.set_board(edit game, mixed_catch(), [1, 0])
-  write_all(edit game, 0, anns_sheet)
-  write_all(edit game, 1, bos_sheet)
+  game = after_dawn(game)
+  set_morning(edit game, mixed_catch, ["cod at 11", "sole at 10 if we have cod", "squid at 12"], [])
   game
 }

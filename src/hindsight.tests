@@ -1,7 +1,7 @@
 import random { Rng }
 import ./fish { Fish }
 import ./helpers {
-  auction_of, key, loaded_dice, lot, random_auction, random_sheet, runner, started,
+  after_dawn, auction_of, key, lot, random_auction, runner, Seats, started, write_random_sheets,
 }
 import ./market { Market }
 import ./orders { Condition, Order }
@@ -250,14 +250,6 @@ test "named limits and firm answers are right where many lots are sold in one ti
 
 // ## Against a real dawn
 
-type Seats = Int where 2 <= it <= 6
-
-fn after_dawn(take game: Market) -> Market {
-  var dice = loaded_dice(1)
-  game.keep_time(game.due, edit dice)
-  game
-}
-
 test "on any morning of a game, changing an order to the limit that's named buys as it says" (
   seats: Seats,
   seed: u32,
@@ -265,10 +257,7 @@ test "on any morning of a game, changing an order to the limit that's named buys
   owner = key(seed % seats)
   var game = started(seats, seed), rng = random.new(seed)
   while game.phase is :writing {
-    for seat in 0..seats {
-      for order in random_sheet(edit rng) { game.write(key(seat), order) }
-    }
-
+    write_random_sheets(edit game, edit rng)
     number = rng.between(1, game.papers(owner).orders.size)
     var changed = copy game
     game = after_dawn(game)

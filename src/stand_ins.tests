@@ -1,5 +1,7 @@
 import random
-import ./helpers { ann_and_bo, key, loaded_dice, random_sheet, started }
+import ./helpers {
+  after_dawn, ann_and_bo, key, loaded_dice, random_sheet, Seats, started, write_random_sheets,
+}
 import ./views
 
 test "a stand-in can take a lot that a plain rehearsal promises" {
@@ -51,16 +53,11 @@ test "each morning has its own stand-ins, and one that hasn't been held has none
 
 // ## Against a real dawn
 
-type Seats = Int where 2 <= it <= 6
-
 // Plays two mornings on drawn sheets. On the third, only the owner in this seat has written.
 fn third_morning(seats: Seats, owner: Int, seed: Int) -> Market {
   var game = started(seats, seed), rng = random.new(seed), dice = loaded_dice(seed + 1)
   for _ in 0..2 {
-    for seat in 0..seats {
-      for order in random_sheet(edit rng) { game.write(key(seat), order) }
-    }
-
+    write_random_sheets(edit game, edit rng)
     game.keep_time(game.due, edit dice)
   }
 
@@ -77,9 +74,7 @@ fn real_dawn(take game: Market, owner: Int, morning: Int) -> Market {
     if seat != owner { game.write(key(seat), helpers.order("{fish} at {price}")) }
   }
 
-  var dice = loaded_dice(1)
-  game.keep_time(game.due, edit dice)
-  game
+  after_dawn(game)
 }
 
 test "a rehearsal gives the sales, account and dinner of a real dawn on the stand-ins' orders" (

@@ -1,4 +1,4 @@
-import ./helpers { key, loaded_dice, midnight, started }
+import ./helpers { after_dawn, key, loaded_dice, midnight, started }
 
 fn state_with(game: Market) -> State {
   var state = State {}
@@ -12,20 +12,16 @@ fn rule_broken_by(before: Market, after: Market) -> Text? {
   tx.broken_rule.map(rule => "{rule.text()}")
 }
 
-fn after_one_dawn(seed: Int) -> Market {
-  var dice = loaded_dice(seed), game = started(2, seed)
-  game.keep_time(midnight + 10m, edit dice)
-  game
-}
-
 test "a dawn can be saved, but can't be taken back or replaced" {
-  expect rule_broken_by(started(2, 1), after_one_dawn(1)) is none
-  expect rule_broken_by(after_one_dawn(1), started(2, 1)) == "a morning's result never changes"
-  expect rule_broken_by(after_one_dawn(1), after_one_dawn(2)) == "a morning's result never changes"
+  expect rule_broken_by(started(2, 1), after_dawn(started(2, 1))) is none
+  expect rule_broken_by(after_dawn(started(2, 1)), started(2, 1))
+    == "a morning's result never changes"
+  expect rule_broken_by(after_dawn(started(2, 1)), after_dawn(started(2, 2)))
+    == "a morning's result never changes"
 }
 
 test "a game can be saved only if its books balance" {
-  var game = each(started(2, 1), after_one_dawn(1))
+  var game = each(started(2, 1), after_dawn(started(2, 1)))
   expect rule_broken_by(started(2, 1), game) is none
   market.lose_a_coin(edit game, each(0, 1))
   expect rule_broken_by(started(2, 1), game) == "each purse is its allowances less its purchases"

@@ -10,7 +10,9 @@ import server/rules
 import server/saved_state
 import ./auction { Lot }
 import ./fates { Fate }
-import ./helpers { key, loaded_dice, midnight, random_conditions, random_sheet, started }
+import ./helpers {
+  after_dawn, key, loaded_dice, midnight, random_conditions, random_sheet, started,
+}
 import ./kitchen
 import ./market { Length, Market }
 import ./names { Name }
@@ -64,12 +66,6 @@ fn with_sheets(seed: Int, sheets: [List<Order>]) -> Market {
     for order in sheet { game.write(key(seat), order) }
   }
 
-  game
-}
-
-fn after_dawn(take game: Market) -> Market {
-  var dice = loaded_dice(1)
-  game.keep_time(midnight + 10m, edit dice)
   game
 }
 
