@@ -2,11 +2,13 @@
 // its next command. Where commands are generated, they can be any that the protocol has.
 import random
 import system { FakeDisk, FakeEnv }
-import server/saved_state
 import ./auction { Lot }
-import ./helpers { ann_and_bo, key, loaded_dice, midnight, order, started }
+import ./helpers { ann_and_bo, gathered, key, midnight, order, started }
 import ./market { Length }
 import ./orders { Order }
+import ./sessions {
+  carry_out, meanwhile, open_market, reach_deadline, resume_seat, resumed, takes_a_seat,
+}
 
 // Gives the same numbers each time, apart from the one at position `altered`.
 shared type RiggedRandom { altered: Int = -1, drawn: Int = 0 }
@@ -27,47 +29,21 @@ RiggedRandom is Random {
 
 with Env = FakeEnv {}, Random = RiggedRandom {}, Fs, Disk, FileInfo, FileControl = FakeDisk()
 
-// Changes the market as another connection or the deadline would.
-fn meanwhile(make_edit: pure fn(edit Market, edit Dice) fails Refusal uses nothing) {
-  database.change(rules.no_caller(), (state, tx) => {
-    tx.skip_proof()
-    var dice = loaded_dice(1)
-    state.edit_market("quay", game => make_edit(edit game, edit dice))
-  })
-}
-
-fn open_market(name: Name, game: Market) {
-  database.change(rules.no_caller(), (state, tx) => {
-    tx.skip_proof()
-    state.open(name, game)
-  })
-}
-
-// Returns the connection of the first of two owners at a market that hasn't started.
-fn seated_at_quay() -> Session {
-  open_market("quay", Market("ann", key(0), midnight))
-  meanwhile((game, _) => game.join("bo", key(1)))
-  var session = Session(0)
-  _ = session.run(:resume("quay", "key-0"))
-  _ = session.take_news()
-  session
-}
-
 test "nobody's sheet is sealed on a morning that they haven't been told of" (
   commands: List<Command>,
   has_heard_of_start: Bool,
   has_written: Bool,
 ) {
   with saved_state.Store = database.open_in("data") {
-    var session = seated_at_quay()
-    meanwhile((game, dice) => game.start(key(0), Length {}, midnight, edit dice))
+    var session = resumed("quay", gathered())
+    meanwhile("quay", (game, dice) => game.start(key(0), Length {}, midnight, edit dice))
     if has_heard_of_start {
       _ = session.take_news()
-      meanwhile((game, dice) => game.keep_time(game.due, edit dice))
+      reach_deadline("quay")
     }
 
     if has_written {
-      meanwhile((game, _) => game.write(key(0), order("cod at 9")))
+      meanwhile("quay", (game, _) => game.write(key(0), order("cod at 9")))
     }
 
     for command in commands {
@@ -83,8 +59,8 @@ test "nobody's sheet is sealed on a morning that they haven't been told of" (
 
 test "an owner who has just left can't read the scores" {
   with saved_state.Store = database.open_in("data") {
-    var session = seated_at_quay()
-    meanwhile((game, dice) => game.leave(key(0), midnight, edit dice))
+    var session = resumed("quay", gathered())
+    meanwhile("quay", (game, dice) => game.leave(key(0), midnight, edit dice))
     expect session.run(:scores) fails Refusal.not_seated
   }
 }
@@ -93,30 +69,17 @@ type Loss = left_before_start | left_during_game | market_removed | market_repla
 
 fn lose_seat(loss: Loss) {
   if loss is :left_during_game {
-    meanwhile((game, dice) => game.start(key(0), Length {}, midnight, edit dice))
+    meanwhile("quay", (game, dice) => game.start(key(0), Length {}, midnight, edit dice))
   }
 
-  meanwhile((game, dice) => game.leave(key(0), midnight, edit dice))
-  if loss is :left_during_game {
-    meanwhile((game, dice) => game.keep_time(game.due, edit dice))
-  }
+  meanwhile("quay", (game, dice) => game.leave(key(0), midnight, edit dice))
+  if loss is :left_during_game { reach_deadline("quay") }
 
   if loss is :market_removed | :market_replaced {
-    meanwhile((game, dice) => game.leave(key(1), midnight, edit dice))
+    meanwhile("quay", (game, dice) => game.leave(key(1), midnight, edit dice))
   }
 
   if loss is :market_replaced { open_market("quay", Market("cy", key(2), midnight)) }
-}
-
-fn takes_a_seat(command: Command) -> Bool {
-  command is :open(_, _, _) | :join(_, _, _) | :resume(_, _)
-}
-
-fn reply(edit session: Session, command: Command) -> Text {
-  session.run(command) catch e {
-    Refusal(reason) = e else panic("the disk works")
-    "no: {reason.message}"
-  }
 }
 
 test "a connection whose seat has gone is answered as if it had never had one" (
@@ -124,10 +87,10 @@ test "a connection whose seat has gone is answered as if it had never had one" (
   commands: List<Command>,
 ) {
   with saved_state.Store = database.open_in("data") {
-    var former = seated_at_quay(), stranger = Session(0)
+    var former = resumed("quay", gathered()), stranger = Session(0)
     lose_seat(loss)
     for command in commands.filter(each => not takes_a_seat(each)) {
-      expect reply(edit former, command) == reply(edit stranger, command)
+      expect carry_out(edit former, command) == carry_out(edit stranger, command)
     }
   }
 }
@@ -155,7 +118,7 @@ test "however players come and go, just the earliest can start the game or add a
       }
 
       before = database.state().market("quay")
-      is_done = not reply(edit sessions[player], command).starts_with("no:")
+      is_done = not carry_out(edit sessions[player], command).starts_with("no:")
       after = database.state().market("quay") catch _ { return }
       is_host = arrivals[0] == player
       seats = before.seats.size
@@ -184,12 +147,10 @@ test "a guest is never told to do what only the host can, or just to wait for he
   commands: List<Command>,
 ) {
   with saved_state.Store = database.open_in("data") {
-    _ = seated_at_quay()
-    var guest = Session(1)
-    _ = guest.run(:resume("quay", "key-1"))
-    _ = guest.take_news()
+    open_market("quay", gathered())
+    var guest = resume_seat("quay", 1)
     for command in commands.filter(each => not takes_a_seat(each) and each is not :leave) {
-      text = reply(edit guest, command)
+      text = carry_out(edit guest, command)
       if not text.starts_with("no:") { continue }
       advice = advice_in(text)
       expect not advice.has("start") and not advice.has("rival")
@@ -207,7 +168,7 @@ fn transcript(name: Name, game: Market, commands: [Command]) -> List<Text> {
   _ = session.run(:resume(name, "key-0"))
   var heard: List<Text> = [session.take_news()]
   for command in commands.filter(each => not takes_a_seat(each)) {
-    heard.push(reply(edit session, command) + session.take_news())
+    heard.push(carry_out(edit session, command) + session.take_news())
   }
 
   heard
@@ -245,9 +206,7 @@ test "studying changes nothing, and draws no number that could decide a later lo
   game = ann_and_bo(2)
   command: Command = each(:prices, :study("bo"), :rehearse(1), :rehearse(2), :forecast, :needed(1))
   with saved_state.Store = database.open_in("data") {
-    open_market("quay", game)
-    var session = Session(0)
-    _ = session.run(:resume("quay", "key-0"))
+    var session = resumed("quay", game)
     drawn = Random.drawn
     expect session.run(command).ends_with("\nok")
     expect database.state().market("quay") == game and Random.drawn == drawn
@@ -258,7 +217,7 @@ test "studying changes nothing, and draws no number that could decide a later lo
 
 test "no reply grows with the number of markets" (commands: List<Command>) {
   with saved_state.Store = database.open_in("data") {
-    var session = seated_at_quay()
+    var session = resumed("quay", gathered())
     database.change(rules.no_caller(), (state, tx) => {
       tx.skip_proof()
       for number in 0..200 {
@@ -268,7 +227,7 @@ test "no reply grows with the number of markets" (commands: List<Command>) {
       }
     })
 
-    for command in commands { expect reply(edit session, command).size <= 4_096 }
+    for command in commands { expect carry_out(edit session, command).size <= 4_096 }
   }
 }
 

@@ -21,7 +21,7 @@ pub const options: listener.Options = listener.Options {
   http: true,
 }
 
-data Reply { text: Text, is_last: Bool = false }
+pub data Reply { text: Text, is_last: Bool = false }
 
 pub fn handle_connection(edit connection: listener.Connection) {
   _place = Door.enter(connection.source()) else fail listener.EndReason.full
@@ -47,7 +47,7 @@ pub fn handle_connection(edit connection: listener.Connection) {
   }
 }
 
-fn respond(edit session: Session, line: [u8], is_first_line: Bool) -> Reply {
+pub fn respond(edit session: Session, line: [u8], is_first_line: Bool) -> Reply {
   {
     command = protocol.parse(line)
     Reply { text: session.run(command), is_last: command is :quit }

@@ -1,26 +1,25 @@
 // These tests play the same lines from the first seat of two games that differ in a rival's
 // secrets, and compare all that's sent back. They cover what secrecy.stet doesn't: the commands
 // themselves, and what a dawn makes of the secrets.
-import clock { FakeRandom }
 import random { Rng }
 import sim
-import system { FakeDisk, FakeEnv }
 import tasks
-import server/rules
 import server/saved_state
 import ./auction { Lot }
 import ./fates { Fate }
 import ./helpers {
-  after_dawn, key, loaded_dice, midnight, random_conditions, random_sheet, started,
+  after_dawn, ann_and_bo, first_morning, key, loaded_dice, midnight, random_conditions,
+  random_sheet, started,
 }
 import ./kitchen
 import ./market { Length, Market }
 import ./names { Name }
 import ./orders { Order }
 import ./protocol { Command }
+import ./sessions { open_market, owner_who_is, reach_deadline, reset_dice, resumed, say, Situation }
 import ./views
 
-with Env = FakeEnv {}, Random = FakeRandom(), Fs, Disk, FileInfo, FileControl = FakeDisk()
+with sessions
 
 // Every command that reads or changes a game, both where it works and where it's refused.
 const script = """
@@ -33,13 +32,6 @@ const script = """
   seal 9; seal; seal 1; seal; buy cod at 9; cancel 1; scores; leave; orders; resume MARKET key-0
   """
 
-fn open_market(name: Name, game: Market) {
-  database.change(rules.no_caller(), (state, tx) => {
-    tx.skip_proof()
-    state.open(name, game)
-  })
-}
-
 fn transcript(name: Name, game: Market) -> Text {
   open_market(name, game)
   var session = Session(0), text = ""
@@ -47,7 +39,7 @@ fn transcript(name: Name, game: Market) -> Text {
       .replace("MARKET", name)
       .replace("\n", ";")
       .split(';') {
-    Random.seed = 1
+    reset_dice()
     reply = respond(edit session, line, false)
     text.add("{reply.text} {reply.is_last}\n{session.take_news()}")
   }
@@ -169,8 +161,6 @@ type Stage = waiting | full | started
 type Restaurant = fresh | taken | not_a_name
 type Guess = nothing | right | longer | shorter | not_a_name | other(Name)
 
-fn say(edit session: Session, line: Str) -> Reply { respond(edit session, line, false) }
-
 fn name_for(restaurant: Restaurant, number: Int) -> Text {
   match restaurant {
     :fresh => "guest-{number}"
@@ -278,24 +268,8 @@ test "each address has 20 wrong guesses, earns back 20 an hour, and without any 
 type Number = Int where -1 <= it <= 4
 type Event = write | deadline | hear_news | seal(Number) | pass(Number)
 
-fn resumed(name: Name, game: Market) -> Session {
-  open_market(name, game)
-  var session = Session(0)
-  _ = say(edit session, "resume {name} key-0")
-  _ = session.take_news()
-  session
-}
-
-fn reach_deadline(name: Name) {
-  database.change(rules.no_caller(), (state, tx) => {
-    tx.skip_proof()
-    var dice = loaded_dice(1)
-    state.edit_market(name, game => game.keep_time(game.due, edit dice))
-  })
-}
-
 fn take_turn(edit session: Session, name: Name, event: Event, ending: Str) -> Text {
-  Random.seed = 1
+  reset_dice()
   match event {
     :write => say(edit session, "buy cod at 12").text
     :deadline => {
@@ -336,24 +310,6 @@ test "naming another morning changes nothing, and otherwise the number makes no 
 }
 
 // ## Changing a price
-
-type Situation = unseated | gathering | writing | sealed | over
-
-// Returns the first owner's connection. If the game is running, she has written two orders.
-fn owner_who_is(situation: Situation) -> Session {
-  if situation is :unseated { return Session(0) }
-  var session = resumed(
-    "quay",
-    if situation is :gathering { Market("ann", key(0), midnight) } else { started(2, 1) },
-  )
-  for line in ["buy cod at 9", "buy hake at 9"] { _ = say(edit session, line) }
-  if situation is :sealed { _ = say(edit session, "seal") }
-  if situation is :over {
-    for _ in 0..3 { reach_deadline("quay") }
-  }
-
-  session
-}
 
 test "`change` refuses a bad price first, and otherwise just what `cancel` does" {
   with saved_state.Store = database.open_in("data") {
@@ -398,7 +354,7 @@ test "a rehearsal against rivals works when a plain one does, and is otherwise r
 
 test "a rehearsal's tie doesn't move the line, and sealing doesn't change the rehearsal" {
   with saved_state.Store = database.open_in("data") {
-    var ann = resumed("quay", helpers.ann_and_bo(2))
+    var ann = resumed("quay", ann_and_bo(2))
     first = say(edit ann, "rehearse against 1").text
     expect first.contains("bo (won a tie)")
     expect say(edit ann, "board").text.contains("with purses: bo (50), ann (63).")
@@ -410,7 +366,7 @@ test "a rehearsal's tie doesn't move the line, and sealing doesn't change the re
 
 test "a forecast sums up every past morning, whatever a rival has sealed today" {
   with saved_state.Store = database.open_in("data") {
-    var ann = resumed("quay", helpers.ann_and_bo(2)), bo = Session(0)
+    var ann = resumed("quay", ann_and_bo(2)), bo = Session(0)
     summary = """
       against morning 1: 3 points, spending 12
       against morning 2: 14 points, spending 21
@@ -431,7 +387,7 @@ test "a forecast sums up every past morning, whatever a rival has sealed today" 
 
 test "a forecast follows a change of price" {
   with saved_state.Store = database.open_in("data") {
-    var ann = resumed("quay", helpers.ann_and_bo(2))
+    var ann = resumed("quay", ann_and_bo(2))
     expect say(edit ann, "change one at twelve").text
       == "  1. buy cod at 12\n  2. buy sole at 10 if we have cod\n  3. buy squid at 12\nok"
     expect say(edit ann, "forecast").text == """
@@ -460,7 +416,7 @@ fn six_orders_against(bos_extra: [Str]) -> Market {
     "mussels at 3 unless we have squid",
   ]
   bos_sheet: List<Str> = ["cod at 12", "hake at 14", "hake at 10"]
-  helpers.first_morning(Length { mornings: 2 }, anns_sheet, bos_sheet + bos_extra)
+  first_morning(Length { mornings: 2 }, anns_sheet, bos_sheet + bos_extra)
 }
 
 const second_need = "Order 2 needed a limit of 11, to buy lot 3 at tick 21.\nok"
@@ -523,7 +479,7 @@ test "`needed` is about the last morning held, whatever is written since, and af
 
 test "`needed` goes by that morning's purse, whether or not the game is over" {
   sheet = ["squid at 18", "hake at 18", "crab at 9", "mussels at 2"]
-  game = helpers.first_morning(Length { mornings: each(1, 2) }, sheet, [])
+  game = first_morning(Length { mornings: each(1, 2) }, sheet, [])
   with saved_state.Store = database.open_in("data") {
     var ann = resumed("quay", after_dawn(game))
     expect say(edit ann, "needed 3").text == "No limit would have been enough for order 3.\nok"
@@ -545,7 +501,7 @@ test "`needed` doesn't tell an order that bought what a rival would have paid" {
 }
 
 test "`needed` names no limit where none is sure" {
-  tied = helpers.first_morning(Length {}, ["hake at 22"], ["hake at 22"])
+  tied = first_morning(Length {}, ["hake at 22"], ["hake at 22"])
   with saved_state.Store = database.open_in("data") {
     var ann = resumed("quay", after_dawn(tied))
     expect say(edit ann, "needed 1").text
@@ -565,7 +521,7 @@ fn ahead_of_bo(anns_sheet: [Str], bos_sheet: [Str]) -> Session {
     Lot { fish: :mussels, pace: 4, floor: 4, opening: 19 },
     Lot { fish: :mussels, pace: 2, floor: 5, opening: 18 },
   ]
-  var game = helpers.first_morning(Length {}, anns_sheet, bos_sheet)
+  var game = first_morning(Length {}, anns_sheet, bos_sheet)
   market.set_board(edit game, lots, [0, 1])
   resumed("quay", after_dawn(game))
 }
