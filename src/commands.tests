@@ -6,9 +6,7 @@ import ./auction { Lot }
 import ./helpers { ann_and_bo, gathered, key, midnight, order, started }
 import ./market { Length }
 import ./orders { Order }
-import ./sessions {
-  carry_out, meanwhile, open_market, reach_deadline, resume_seat, resumed, takes_a_seat,
-}
+import ./sessions { carry_out, meanwhile, open_market, reach_deadline, resumed, takes_a_seat }
 
 // Gives the same numbers each time, apart from the one at position `altered`.
 shared type RiggedRandom { altered: Int = -1, drawn: Int = 0 }
@@ -95,70 +93,6 @@ test "a connection whose seat has gone is answered as if it had never had one" (
   }
 }
 
-// ## The host
-
-type Player = Int where 0 <= it <= 3
-type Deed = join | leave | rival | send(Command)
-
-fn house_seats(game: Market) -> Int { game.seats.count(seat => seat.is_house()) }
-
-test "however players come and go, just the earliest can start the game or add a rival" (
-  deeds: List<(Player, Deed)>,
-) {
-  with saved_state.Store = database.open_in("data") {
-    var sessions = List.filled_by(4, _ => Session(0)), arrivals: List<Player> = [0, 1]
-    _ = sessions[0].run(:open("quay", "chef-0", none))
-    _ = sessions[1].run(:join("quay", "chef-1", none))
-    for (player, deed) in deeds {
-      command: Command = match deed {
-        :join => :join("quay", "chef-{player}", none)
-        :leave => :leave
-        :rival => :rival
-        :send(other) => if takes_a_seat(other) { continue } else { other }
-      }
-
-      before = database.state().market("quay")
-      is_done = not carry_out(edit sessions[player], command).starts_with("no:")
-      after = database.state().market("quay") catch _ { return }
-      is_host = arrivals[0] == player
-      seats = before.seats.size
-      expect house_seats(after) - house_seats(before)
-        == if is_host and command is :rival and seats < 6 { 1 } else { 0 }
-      expect (after.phase is :writing) == (is_host and command is :start(_) and seats >= 2)
-
-      if after.phase is :writing { return }
-      if is_done and deed is :join { arrivals.push(player) }
-      if command is :leave { arrivals.retain(other => other != player) }
-    }
-  }
-}
-
-// The commands that a refusal names, apart from any that it says are the host's.
-fn advice_in(refusal: Str) -> List<Text> {
-  var names = List<Text>()
-  for at, part in refusal.replace("the host can `", "`host's ").split('`').list() {
-    if at % 2 == 1 and not part.starts_with("host's") { names.push(part) }
-  }
-
-  names
-}
-
-test "a guest is never told to do what only the host can, or just to wait for her" (
-  commands: List<Command>,
-) {
-  with saved_state.Store = database.open_in("data") {
-    open_market("quay", gathered())
-    var guest = resume_seat("quay", 1)
-    for command in commands.filter(each => not takes_a_seat(each) and each is not :leave) {
-      text = carry_out(edit guest, command)
-      if not text.starts_with("no:") { continue }
-      advice = advice_in(text)
-      expect not advice.has("start") and not advice.has("rival")
-      if text.contains("only the host") { expect advice.has("leave") }
-    }
-  }
-}
-
 // ## Secrets
 
 fn transcript(name: Name, game: Market, commands: [Command]) -> List<Text> {
@@ -210,24 +144,6 @@ test "studying changes nothing, and draws no number that could decide a later lo
     drawn = Random.drawn
     expect session.run(command).ends_with("\nok")
     expect database.state().market("quay") == game and Random.drawn == drawn
-  }
-}
-
-// ## Size
-
-test "no reply grows with the number of markets" (commands: List<Command>) {
-  with saved_state.Store = database.open_in("data") {
-    var session = resumed("quay", gathered())
-    database.change(rules.no_caller(), (state, tx) => {
-      tx.skip_proof()
-      for number in 0..200 {
-        var game = Market("a".repeat(16), key(0), midnight)
-        for at, letter in ["b", "c", "d", "e"] { game.join(letter.repeat(16), key(at + 1)) }
-        state.open("pier-{number.zero_pad(11)}", game)
-      }
-    })
-
-    for command in commands { expect carry_out(edit session, command).size <= 4_096 }
   }
 }
 

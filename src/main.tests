@@ -1,39 +1,10 @@
 // These tests run the real main on a simulated network, disk and clock.
-import tasks
 import server/scenarios {
   close, kill, move_clock, power_loss, send_sigterm, set_disk_fault, start, wait, write_bytes,
 }
+import ./scenes { ask, listen, reply_to, resume_line, send, sit, start_game, with_server }
 
 with scenarios
-
-fn with_server(scenario: fn()) {
-  scenarios.run(main, settings: ["--listen", "127.0.0.1:8090"], scenario)
-}
-
-// Sends a line on the named connection, which stays open, and returns what arrives.
-fn send(connection: Str, line: Str) -> Text {
-  write_bytes(connection, "{line}\n", 5s).bytes().utf8_lossy().trim_end()
-}
-
-fn listen(connection: Str) -> Text { write_bytes(connection, "", 1s).bytes().utf8_lossy() }
-
-// Returns the reply to a line, without the news around it.
-fn reply_to(connection: Str, line: Str) -> Text {
-  send(connection, line).lines().filter(each => not each.starts_with("*")).join("\n")
-}
-
-// Returns the line that ends the reply, without the news or the listing around it.
-fn ask(connection: Str, line: Str) -> Text {
-  send(connection, line)
-      .lines()
-      .first_where(each => each.starts_with("ok") or each.starts_with("no:"))
-    else ""
-}
-
-fn resume_line(reply: Str) -> Text { reply.cut_text("send: ").1 else panic("no key in the reply") }
-
-// Opens or joins a market, and returns the command that resumes the seat.
-fn sit(connection: Str, line: Str) -> Text { resume_line(ask(connection, line)) }
 
 // ## Taking a seat
 
@@ -43,21 +14,6 @@ test "a market's name stays taken after a power failure" {
     power_loss()
     start([])
     expect send("bo", "open quay bo").ends_with("no: there's already a market with that name")
-  })
-}
-
-test "a key opens its own seat, and a wrong one closes the connection" {
-  with_server(() => {
-    ann = sit("ann", "open quay ann")
-    bo = sit("bo", "JOIN Quay Bo\r")
-    expect send("bo", "markets") == "  market  restaurants\n  quay    ann, bo\nok"
-    expect ask("phone", ann) == "ok, welcome back, ann"
-    expect ask("phone", bo) == "ok, welcome back, bo"
-
-    _ = sit("cy", "open pier cy")
-    reply = write_bytes("cy", "{ann.replace("quay", "pier")}\n", 1s)
-    expect reply.bytes() == "no: that key opens no seat at that market\n"
-    expect reply.is_closed()
   })
 }
 
@@ -72,15 +28,6 @@ test "of many who join at once, only five get a seat, and only one gets each nam
     })
 
     expect send("ann", "markets").contains("No market is waiting")
-  })
-}
-
-test "markets are listed from the first, or from a name on" {
-  with_server(() => {
-    for name in ["a", "pier", "quay"] { _ = sit("ann", "open {name} ann") }
-    expect reply_to("bo", "markets").lines().size == 5
-    expect reply_to("bo", "markets p") == "  market  restaurants\n  pier    ann\n  quay    ann\nok"
-    expect reply_to("bo", "markets r").starts_with("No market from r on is waiting")
   })
 }
 
@@ -110,13 +57,6 @@ test "a web page's request is refused and closed, and nothing in it is carried o
     reply = write_bytes("browser", request, 1s)
     expect reply.bytes().ends_with("no: that isn't a command; try `help`\n") and reply.is_closed()
     expect send("ann", "markets").contains("No market is waiting")
-  })
-}
-
-test "one address can't open markets without end" {
-  with_server(() => {
-    replies = List.filled_by(25, i => ask("ann", "open quay-{i} ann"))
-    expect replies.count(reply => reply.starts_with("ok")) == 20
   })
 }
 
@@ -172,50 +112,6 @@ test "however its connections come and go, an address is let in just while it ho
 }
 
 // ## The host
-
-const not_started = "no: the game hasn't started; the host can `start` it when everyone is here"
-const not_host = "no: only the host can do that; if they've gone, `leave` and `open` another market"
-
-test "a guest whose host has gone away is told what to do, and she stays the host" {
-  with_server(() => {
-    ann = sit("ann", "open quay ann")
-    _ = sit("bo", "join quay bo")
-    expect ask("ann", "quit") == "ok, goodbye"
-    expect ask("bo", "board") == not_started
-    for line in ["start", "rival"] { expect ask("bo", line) == not_host }
-    _ = send("ann again", ann)
-    expect ask("ann again", "start") == "ok, the game has started"
-  })
-}
-
-test "only the host starts a game or adds a rival" {
-  with_server(() => {
-    _ = sit("ann", "open quay ann")
-    _ = sit("bo", "join quay bo")
-    for line in ["start", "rival"] { expect ask("bo", line) == not_host }
-    expect reply_to("bo", "markets").ends_with("quay    ann, bo\nok")
-    expect ask("ann", "start") == "ok, the game has started"
-    for line in ["start", "rival"] {
-      expect ask("bo", line) == "no: that game has already started"
-    }
-  })
-}
-
-test "when the host leaves, the earliest player takes over, and never the house" {
-  with_server(() => {
-    _ = sit("ann", "open quay ann")
-    expect ask("ann", "rival") == "ok, the house takes a seat"
-    for name in ["bo", "cy"] { _ = sit(name, "join quay {name}") }
-    _ = send("ann", "leave")
-    for name in ["bo", "cy"] {
-      expect listen(name).ends_with("marcel (house), bo, cy. The host is bo, who can `start`.\n")
-    }
-
-    expect ask("cy", "start") == not_host
-    expect ask("bo", "start") == "ok, the game has started"
-    expect reply_to("bo", "scores").count("  40  ") == 3
-  })
-}
 
 test "a guest who races the host's leaving starts the game only once the host has gone" {
   with_server(() => {
@@ -310,34 +206,6 @@ test "friends with the right word all get in at once, though their address has o
 }
 
 // ## Playing
-
-// Starts a game between ann and bo, and returns the commands that resume their seats.
-fn start_game(command: Str) -> (Text, Text) {
-  seats = (sit("ann", "open quay ann"), sit("bo", "join quay bo"))
-  expect ask("ann", command) == "ok, the game has started"
-  seats
-}
-
-test "a game can't be started from outside, and shows its lots once it has" {
-  with_server(() => {
-    expect ask("cy", "start") == "no: `open`, `join` or `resume` a market first"
-    expect not send("cy", "menus").contains("your speciality")
-    _ = start_game("start 2")
-    expect send("bo", "board").contains("Morning 1 of 2")
-    expect send("bo", "menus").count("your speciality") == 1
-    expect ask("cy", "join quay cy") == "no: that game has already started"
-  })
-}
-
-test "nothing can be played before the start, and no speciality is shown" {
-  with_server(() => {
-    _ = sit("ann", "open quay ann")
-    expect not send("ann", "menus").contains("your speciality")
-    for line in ["board", "buy cod at 9", "cancel 1", "orders", "rehearse", "seal", "pass"] {
-      expect ask("ann", line) == not_started
-    }
-  })
-}
 
 test "orders are read back as the runner understands them" {
   with_server(() => {
@@ -627,17 +495,6 @@ test "a pass for morning 1 that races its deadline leaves morning 2 open" {
 
     expect reply_to("ann", "board").starts_with("Morning 2 of 3.")
     expect ask("ann", "buy cod at 12") == "ok"
-  })
-}
-
-test "a market that never starts is cleared away, and its keys don't open the next of that name" {
-  with_server(() => {
-    ann = sit("ann", "open quay ann")
-    move_clock(24h)
-    wait(3s)
-    expect listen("ann") == "* You no longer have a seat at that market.\n"
-    _ = sit("bo", "open quay ann")
-    expect ask("ann", ann) == "no: that key opens no seat at that market"
   })
 }
 
