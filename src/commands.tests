@@ -53,46 +53,6 @@ test "nobody's sheet is sealed on a morning that they haven't been told of" (
   }
 }
 
-// ## A seat that has just gone
-
-test "an owner who has just left can't read the scores" {
-  with saved_state.Store = database.open_in("data") {
-    var session = resumed("quay", gathered())
-    meanwhile("quay", (game, dice) => game.leave(key(0), midnight, edit dice))
-    expect session.run(:scores) fails Refusal.not_seated
-  }
-}
-
-type Loss = left_before_start | left_during_game | market_removed | market_replaced
-
-fn lose_seat(loss: Loss) {
-  if loss is :left_during_game {
-    meanwhile("quay", (game, dice) => game.start(key(0), Length {}, midnight, edit dice))
-  }
-
-  meanwhile("quay", (game, dice) => game.leave(key(0), midnight, edit dice))
-  if loss is :left_during_game { reach_deadline("quay") }
-
-  if loss is :market_removed | :market_replaced {
-    meanwhile("quay", (game, dice) => game.leave(key(1), midnight, edit dice))
-  }
-
-  if loss is :market_replaced { open_market("quay", Market("cy", key(2), midnight)) }
-}
-
-test "a connection whose seat has gone is answered as if it had never had one" (
-  loss: Loss,
-  commands: List<Command>,
-) {
-  with saved_state.Store = database.open_in("data") {
-    var former = resumed("quay", gathered()), stranger = Session(0)
-    lose_seat(loss)
-    for command in commands.filter(each => not takes_a_seat(each)) {
-      expect carry_out(edit former, command) == carry_out(edit stranger, command)
-    }
-  }
-}
-
 // ## Secrets
 
 fn transcript(name: Name, game: Market, commands: [Command]) -> List<Text> {

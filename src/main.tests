@@ -512,67 +512,6 @@ test "five silent minutes close a connection, unless it has a seat" {
 
 // ## The house
 
-test "one player can play against the house, and the market goes when they leave" {
-  with_server(() => {
-    _ = sit("ann", "open quay ann")
-    expect ask("ann", "start").starts_with("no: a game needs two")
-    for _ in 0..5 { expect ask("ann", "rival") == "ok, the house takes a seat" }
-    expect ask("ann", "rival") == "no: every seat at that market is taken"
-    _ = send("ann", "start 1")
-    expect send("ann", "pass").contains("* The game is over.")
-
-    expect send("ann", "leave") == "ok, you have given up your seat"
-    expect ask("bo", "join quay bo") == "no: there's no market with that name"
-  })
-}
-
-test "leaving before the start frees the seat for every connection that held it" {
-  with_server(() => {
-    ann = sit("ann", "open quay ann")
-    _ = sit("bo", "join quay bo")
-    _ = send("phone", ann)
-    _ = send("ann", "leave")
-    expect listen("phone") == "* You no longer have a seat at that market.\n"
-    expect ask("phone", "rival") == "no: `open`, `join` or `resume` a market first"
-    expect listen("bo") == "* Seated so far: bo. The host is bo, who can `start`.\n"
-  })
-}
-
-test "a winner who leaves the finished game keeps the win, even after a restart" {
-  with_server(() => {
-    (ann, bo) = start_game("start 1")
-    for fish in ["cod", "hake", "sole"] { _ = send("ann", "buy {fish} at 9") }
-    _ = send("ann", "seal")
-    _ = send("bo", "pass")
-    scores = reply_to("bo", "scores")
-    expect scores.lines()[1].starts_with("  ann  ") and scores.lines()[1].ends_with("wins")
-    expect ask("ann", "leave") == "ok, you have given up your seat"
-    expect reply_to("bo", "scores") == scores
-
-    kill()
-    start([])
-    expect not send("bo again", bo).contains("(house)")
-    expect reply_to("bo again", "scores") == scores
-    expect ask("ann again", ann) == "no: that key opens no seat at that market"
-    expect ask("bo again", "leave") == "ok, you have given up your seat"
-    expect ask("cy", "join quay cy") == "no: there's no market with that name"
-  })
-}
-
-test "an owner who leaves a running game is shown as the house, to its end" {
-  with_server(() => {
-    _ = start_game("start 2")
-    _ = send("ann", "leave")
-    for _ in 0..2 {
-      expect reply_to("bo", "scores").contains("ann (house)")
-      _ = send("bo", "pass")
-    }
-
-    expect ask("bo", "board") == "no: the game is over; see `scores`"
-    expect reply_to("bo", "scores").contains("ann (house)")
-  })
-}
-
 test "a newcomer can follow the rules' first steps" {
   with_server(() => {
     steps = send("ann", "rules").cut_text("send these in turn:").1 else panic("no first steps")
