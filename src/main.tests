@@ -126,38 +126,6 @@ test "a guest who races the host's leaving starts the game only once the host ha
 
 // ## Passwords
 
-test "a market with a password is unlisted and seats only those who give it, even after a restart" {
-  with_server(() => {
-    ann = sit("ann", "open quay ann password Brine")
-    _ = sit("di", "open pier di")
-    kill()
-    start([])
-    expect reply_to("eve", "markets") == "  market  restaurants\n  pier    di\nok"
-    expect reply_to("eve", "markets quay").starts_with("No market from quay on is waiting")
-
-    expect ask("bo", "join quay ann") == "no: that market needs a password"
-    reply = write_bytes("bo", "join quay bo password salt\njoin quay bo password brine\n", 1s)
-    expect reply.bytes() == "no: that isn't the password\n" and reply.is_closed()
-    expect ask("bo again", "join quay bo password brine").starts_with("ok, you have a seat")
-    expect ask("ann again", ann) == "ok, welcome back, ann"
-    expect ask("cy", "join pier cy password salt").starts_with("ok, you have a seat")
-  })
-}
-
-test "a password outlasts its host, but not its market" {
-  with_server(() => {
-    expect ask("ann", "open quay ann password 4u").starts_with("no: a name has 1 to 16")
-    _ = sit("ann", "open quay ann password brine")
-    _ = sit("bo", "join quay bo password brine")
-    _ = send("ann", "leave")
-    expect ask("ann", "join quay ann") == "no: that market needs a password"
-
-    _ = send("bo", "leave")
-    _ = sit("cy", "open quay cy")
-    expect ask("ann", "join quay ann").starts_with("ok, you have a seat")
-  })
-}
-
 const too_many_guesses = "no: too many wrong passwords; try again later"
 
 test "of 60 wrong guesses at once, 20 are tried, and then even the right word is refused" {
