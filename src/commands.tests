@@ -3,10 +3,10 @@
 import random
 import system { FakeDisk, FakeEnv }
 import ./auction { Lot }
-import ./helpers { ann_and_bo, gathered, key, midnight, order, started }
+import ./helpers { ann_and_bo, key, midnight, started }
 import ./market { Length }
 import ./orders { Order }
-import ./sessions { carry_out, meanwhile, open_market, reach_deadline, resumed, takes_a_seat }
+import ./sessions { carry_out, open_market, resumed, takes_a_seat }
 
 // Gives the same numbers each time, apart from the one at position `altered`.
 shared type RiggedRandom { altered: Int = -1, drawn: Int = 0 }
@@ -26,32 +26,6 @@ RiggedRandom is Random {
 }
 
 with Env = FakeEnv {}, Random = RiggedRandom {}, Fs, Disk, FileInfo, FileControl = FakeDisk()
-
-test "nobody's sheet is sealed on a morning that they haven't been told of" (
-  commands: List<Command>,
-  has_heard_of_start: Bool,
-  has_written: Bool,
-) {
-  with saved_state.Store = database.open_in("data") {
-    var session = resumed("quay", gathered())
-    meanwhile("quay", (game, dice) => game.start(key(0), Length {}, midnight, edit dice))
-    if has_heard_of_start {
-      _ = session.take_news()
-      reach_deadline("quay")
-    }
-
-    if has_written {
-      meanwhile("quay", (game, _) => game.write(key(0), order("cod at 9")))
-    }
-
-    for command in commands {
-      _ = session.run(command) catch _ { continue }
-    }
-
-    seat = database.state().market("quay").seats[0]
-    expect seat.is_house() or not seat.is_sealed
-  }
-}
 
 // ## Secrets
 

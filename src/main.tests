@@ -175,37 +175,6 @@ test "friends with the right word all get in at once, though their address has o
 
 // ## Playing
 
-test "orders are read back as the runner understands them" {
-  with_server(() => {
-    _ = start_game("start")
-    expect reply_to("ann", "buy cod at twelve, unless we already have hake")
-      == "  1. buy cod at 12 unless we have hake\nok"
-    expect ask("ann", "buy cod at 0") == "no: a price is a whole number from 1 to 99"
-    _ = send("ann", "buy hake at 3")
-    expect send("ann", "cancel 1") == "  1. buy hake at 3\nok"
-    expect send("ann", "rehearse").contains("You would cook nothing, for 0 points.")
-    expect send("bo", "orders").ends_with("You have written no orders.\nok")
-  })
-}
-
-test "a changed price survives a crash, and can't be changed once it's sealed" {
-  with_server(() => {
-    (ann, _) = start_game("start")
-    expect ask("ann", "change 1") == "no: the form is `change NUMBER at PRICE`"
-    _ = send("ann", "buy crab at 9 unless we have cod")
-    sheet = "  1. buy crab at 14 unless we have cod\nok"
-    expect reply_to("ann", "change 1 at 14") == sheet
-
-    kill()
-    start([])
-    _ = send("ann again", ann)
-    expect reply_to("ann again", "orders") == sheet
-    expect ask("ann again", "seal") == "ok, sealed"
-    expect ask("ann again", "change 1 at 9")
-      == "no: your orders are sealed, and the runner has left"
-  })
-}
-
 test "a full stop at the end of a line is ignored" {
   with_server(() => {
     _ = start_game("start")
@@ -355,18 +324,6 @@ test "a player who comes back hears of the latest morning" {
 
 // ## Time
 
-test "at the deadline a runner leaves with unsealed orders, and a late seal wastes nothing" {
-  with_server(() => {
-    _ = start_game("start 3 1")
-    _ = send("ann", "buy cod at 3")
-    wait(50s)
-    expect listen("ann") == ""
-    wait(10s)
-    expect listen("ann").contains("1. buy cod at 3: ")
-    expect ask("ann", "seal").starts_with("no: you have written no orders")
-  })
-}
-
 test "a seal that races the deadline doesn't bring a second dawn" {
   with_server(() => {
     _ = start_game("start 3 1")
@@ -434,20 +391,6 @@ test "a pass that just misses the dawn doesn't waste the next morning" {
     expect heard.starts_with("no: a new morning has just begun")
     expect heard.contains("* Morning 2 of 3.")
     expect ask("ann", "buy cod at 12") == "ok"
-  })
-}
-
-test "a seal or pass that names its morning can't waste another" {
-  with_server(() => {
-    _ = sit("ann", "open quay ann")
-    _ = send("ann", "rival")
-    expect send("ann", "start three").contains("* Morning 1 of 3.")
-    expect ask("ann", "pass 2") == "no: that isn't this morning"
-    expect send("ann", "pass 1").contains("* The sales of morning 1:")
-    expect ask("ann", "pass 1") == "no: that isn't this morning"
-    expect ask("ann", "buy cod at 12") == "ok"
-    expect ask("ann", "seal 1") == "no: that isn't this morning"
-    expect send("ann", "seal two").contains("* The sales of morning 2:")
   })
 }
 

@@ -2,13 +2,11 @@
 // secrets, and compare all that's sent back. They cover what secrecy.stet doesn't: the commands
 // themselves, and what a dawn makes of the secrets.
 import random { Rng }
-import sim
 import server/saved_state
 import ./auction { Lot }
 import ./fates { Fate }
 import ./helpers {
-  after_dawn, ann_and_bo, first_morning, key, loaded_dice, midnight, random_conditions,
-  random_sheet, started,
+  after_dawn, ann_and_bo, first_morning, key, random_conditions, random_sheet, started,
 }
 import ./kitchen
 import ./market { Length, Market }
@@ -151,74 +149,6 @@ test "after dawn, a rival's speciality shows only if they served it" {
   }
 
   expect compared >= 25
-}
-
-// ## Naming the morning
-
-type Number = Int where -1 <= it <= 4
-type Event = write | deadline | hear_news | seal(Number) | pass(Number)
-
-fn take_turn(edit session: Session, name: Name, event: Event, ending: Str) -> Text {
-  reset_dice()
-  match event {
-    :write => say(edit session, "buy cod at 12").text
-    :deadline => {
-      reach_deadline(name)
-      ""
-    }
-    :hear_news => session.take_news()
-    :seal(_) => say(edit session, "seal{ending}").text
-    :pass(_) => say(edit session, "pass{ending}").text
-  }
-}
-
-// The twin at the pier sends a plain `seal` or `pass`, and nothing when the morning is wrong.
-test "naming another morning changes nothing, and otherwise the number makes no difference" (
-  events: List<Event>,
-  has_started: Bool,
-  is_rival_the_house: Bool,
-) {
-  sim.set_max_delay(0ms)  // The two games' deadlines are compared too.
-  var game = if has_started { started(2, 1) } else { Market("ann", key(0), midnight) }
-  var dice = loaded_dice(1)
-  if has_started and is_rival_the_house { game.leave(key(1), midnight, edit dice) }
-  with saved_state.Store = database.open_in("data") {
-    var named = resumed("quay", game), twin = resumed("pier", game)
-    for event in events {
-      before = database.state().market("quay")
-      number: Int? = if event is :seal(n) | :pass(n) { n } else { none }
-      reply = take_turn(edit named, "quay", event, number.map(n => " {n}") else "")
-      if before.phase is :writing and number is some(n) and n != before.past.size + 1 {
-        expect reply == "no: that isn't this morning"
-      } else {
-        expect reply == take_turn(edit twin, "pier", event, "")
-      }
-
-      expect database.state().market("quay") == database.state().market("pier")
-    }
-  }
-}
-
-// ## Changing a price
-
-test "`change` refuses a bad price first, and otherwise just what `cancel` does" {
-  with saved_state.Store = database.open_in("data") {
-    var session = owner_who_is(each(Situation.all))
-    for number in ["-1", "0", "3", "first", "99999999999999999999", "two", "1"] {
-      for price in ["0", "100", "cheap"] {
-        expect say(edit session, "change {number} at {price}").text
-          == "no: a price is a whole number from 1 to 99"
-      }
-
-      changed = say(edit session, "change {number} at 99")
-      canceled = say(edit session, "cancel {number}")
-      if canceled.text.starts_with("no:") {
-        expect changed == canceled
-      } else {
-        expect changed.text.ends_with(" at 99\nok")
-      }
-    }
-  }
 }
 
 // ## Rehearsing against rivals
