@@ -1,7 +1,11 @@
 import random
+import server/saved_state
+import ./commands { Session }
 import ./helpers {
   after_dawn, ann_and_bo, key, loaded_dice, random_sheet, Seats, started, write_random_sheets,
 }
+import ./sessions { owner_who_is, resumed, say, Situation }
+import ./state { database }
 import ./views
 
 test "a stand-in can take a lot that a plain rehearsal promises" {
@@ -98,4 +102,79 @@ test "the house sends a stand-in too, and not the orders that it has written for
   before = views.rehearsal_against(game, key(0), 2)
   game.leave(key(1), game.due, edit dice)
   expect views.rehearsal_against(game, key(0), 2) == before
+}
+
+// ## The commands
+
+test "a rehearsal against rivals works when a plain one does, and is otherwise refused alike"
+    with sessions {
+  situation = each(Situation.all)
+  with saved_state.Store = database.open_in("data") {
+    var session = owner_who_is(situation)
+    plain = say(edit session, "rehearse").text
+    expect plain.starts_with("no:") == (situation is not :writing | :sealed)
+    expect say(edit session, "forecast").text
+      == if plain.starts_with("no:") { plain } else { "no: there are no sales to study yet" }
+    for morning in ["1", "0", "nine", "yesterday"] {
+      expect say(edit session, "rehearse against {morning}").text
+        == if plain.starts_with("no:") {
+          plain
+        } else {
+          "no: that morning's auction hasn't been held"
+        }
+    }
+  }
+}
+
+test "a rehearsal's tie doesn't move the line, and sealing doesn't change the rehearsal"
+    with sessions {
+  with saved_state.Store = database.open_in("data") {
+    var ann = resumed("quay", ann_and_bo(2))
+    first = say(edit ann, "rehearse against 1").text
+    expect first.contains("bo (won a tie)")
+    expect say(edit ann, "board").text.contains("with purses: bo (50), ann (63).")
+    expect say(edit ann, "rehearse against two").text.ends_with("goujons, for 14 points.\nok")
+    expect say(edit ann, "seal").text == "ok, sealed"
+    expect say(edit ann, "rehearse against one").text == first
+  }
+}
+
+test "a forecast sums up every past morning, whatever a rival has sealed today" with sessions {
+  with saved_state.Store = database.open_in("data") {
+    var ann = resumed("quay", ann_and_bo(2)), bo = Session(0)
+    summary = """
+      against morning 1: 3 points, spending 12
+      against morning 2: 14 points, spending 21
+        1. buy cod at 11: bought in 1 of 2
+        2. buy sole at 10 if we have cod: bought in 1 of 2
+        3. buy squid at 12: bought in 1 of 2
+      You would average 8.5 points.
+      ok
+      """
+    expect say(edit ann, "forecast").text == summary
+
+    for line in ["resume quay key-1", "buy cod at 20"] { _ = say(edit bo, line) }
+    _ = bo.take_news()
+    expect say(edit bo, "seal").text == "ok, sealed"
+    expect say(edit ann, "forecast").text == summary
+  }
+}
+
+test "a forecast follows a change of price" with sessions {
+  with saved_state.Store = database.open_in("data") {
+    var ann = resumed("quay", ann_and_bo(2))
+    expect say(edit ann, "change one at twelve").text
+      == "  1. buy cod at 12\n  2. buy sole at 10 if we have cod\n  3. buy squid at 12\nok"
+    expect say(edit ann, "forecast").text == """
+      against morning 1: 17 points, spending 34
+      against morning 2: 14 points, spending 22
+        1. buy cod at 12: bought in 2 of 2
+        2. buy sole at 10 if we have cod: bought in 2 of 2
+        3. buy squid at 12: bought in 1 of 2
+      You would average 15.5 points.
+      ok
+      """
+    expect say(edit ann, "change 4 at 9").text == "no: you have no order with that number"
+    expect say(edit ann, "change 4 at 100").text == "no: a price is a whole number from 1 to 99"
+  }
 }

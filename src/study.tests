@@ -1,5 +1,7 @@
+import server/scenarios
 import ./helpers { ann_and_bo, key, loaded_dice, midnight }
 import ./market { Length, Market }
+import ./scenes { ask, reply_to, send, sit, start_game, with_server }
 import ./views
 
 // ## Prices
@@ -81,4 +83,56 @@ test "however a game goes, a rival's true speciality is never ruled out" (seed: 
       expect views.dossier(game, key(0), game.seats[at].name).contains(papers.speciality.title)
     }
   }
+}
+
+// ## When there's something to study
+
+test "there's nothing to study before the first dawn" with scenarios {
+  with_server(() => {
+    _ = sit("cy", "open pier cy")
+    _ = start_game("start")
+    for line in ["prices", "study nobody", "study ann", "study 9"] {
+      for name in ["cy", "ann"] {
+        expect ask(name, line) == "no: there are no sales to study yet"
+      }
+    }
+  })
+}
+
+test "a game in which everyone passes can be studied, even once it's over" with scenarios {
+  with_server(() => {
+    _ = start_game("start 2")
+    for name in ["ann", "bo"] { _ = send(name, "pass") }
+    expect reply_to("ann", "forecast")
+      == "against morning 1: 0 points, spending 0\nYou would average 0.0 points.\nok"
+
+    for name in ["ann", "bo"] { _ = send(name, "pass") }
+    for line in ["forecast", "rehearse against 1"] {
+      expect ask("ann", line) == "no: the game is over; see `scores`"
+    }
+
+    rows = reply_to("ann", "prices").lines()[1..7].map(row => row.words().map(word => "{word}"))
+    expect rows.sum(row => row[1].to_int() else panic("a count")) == 16
+    expect rows.all(row => row[2..].join(" ") == "0 - - -")
+
+    menus = reply_to("ann", "menus").lines().map(line => "{line}")
+    others =
+      menus.filter(line => line.ends_with(" 9")).map(line => "{line.trim().cut_text("  ").0}")
+    expect others.size == 5
+    expect reply_to("ann", "study Bo").ends_with("could be: {others.join(", ")}.\nok")
+    for name in ["cy", "9"] {
+      expect ask("ann", "study {name}") == "no: nobody here has that name"
+    }
+  })
+}
+
+test "a restaurant can be studied after its owner leaves, and its name can't pass for `ok`"
+    with scenarios {
+  with_server(() => {
+    _ = sit("ann", "open quay ann")
+    _ = sit("bo", "join quay okra")
+    _ = send("ann", "start\npass")
+    _ = send("bo", "leave")
+    expect ask("ann", "study okra") == "ok"
+  })
 }
