@@ -1,10 +1,18 @@
 import random { Rng }
+import server/saved_state
+import server/scenarios { kill, start }
+import ./auction { Lot }
+import ./commands { Session }
 import ./fish { Fish }
 import ./helpers {
-  after_dawn, auction_of, key, lot, random_auction, runner, Seats, started, write_random_sheets,
+  after_dawn, auction_of, first_morning, key, lot, random_auction, runner, Seats, started,
+  write_random_sheets,
 }
-import ./market { Market }
+import ./market { Length, Market }
 import ./orders { Condition, Order }
+import ./scenes { ask, reply_to, send, start_game, with_server }
+import ./sessions { owner_who_is, reach_deadline, resumed, say, Situation }
+import ./state { database }
 import ./views
 
 // What the owner in this seat is told, from the same facts that a game keeps.
@@ -266,5 +274,174 @@ test "on any morning of a game, changing an order to the limit that's named buys
     changed.change_limit(owner, number, limit)
     fate = after_dawn(changed).papers(owner).traces[game.past.size - 1][number - 1].fate
     expect fate is :bought(at, _, tick) and reply.contains("to buy lot {at + 1} at tick {tick}.")
+  }
+}
+
+// ## The `needed` command
+
+fn six_orders_against(bos_extra: [Str]) -> Market {
+  anns_sheet = [
+    "cod at 12",
+    "hake at 9",
+    "crab at 5",
+    "sole at 10 if we have cod",
+    "squid at 15",
+    "mussels at 3 unless we have squid",
+  ]
+  bos_sheet: List<Str> = ["cod at 12", "hake at 14", "hake at 10"]
+  first_morning(Length { mornings: 2 }, anns_sheet, bos_sheet + bos_extra)
+}
+
+const second_need = "Order 2 needed a limit of 11, to buy lot 3 at tick 21.\nok"
+const no_such_order = "no: you have no order with that number"
+
+test "`needed` has no morning to go by until the first dawn" with sessions {
+  situation = each(Situation.gathering, :writing, :sealed)
+  with saved_state.Store = database.open_in("data") {
+    var ann = owner_who_is(situation)
+    for word in ["1", "0", "nine", "first"] {
+      expect say(edit ann, "needed {word}").text == "no: that morning's auction hasn't been held"
+    }
+  }
+}
+
+test "`needed` names the lowest limit that buys without a tie, or says that there's none"
+    with sessions {
+  with saved_state.Store = database.open_in("data") {
+    var ann = resumed("quay", six_orders_against([]))
+    expect say(edit ann, "needed 1").text == "no: that morning's auction hasn't been held"
+    reach_deadline("quay")
+    for (line, reply) in [
+      ("needed 1", "Order 1 needed a limit of 13, to buy lot 1 at tick 14.\nok"),
+      ("needed two", "Order 2 needed a limit of 11, to buy lot 3 at tick 21.\nok"),
+      ("needed 3", "Order 3 needed a limit of 8, to buy lot 6 at tick 48.\nok"),
+      ("needed 4", "No limit would have been enough for order 4.\nok"),
+      ("needed 6", "Order 6 needed a limit of 21, to buy lot 8 at tick 0.\nok"),
+      ("needed", "no: the form is `needed NUMBER`"),
+    ] {
+      expect say(edit ann, line).text == reply
+    }
+
+    for word in ["7", "0", "-1", "first", "99999999999999999999"] {
+      expect say(edit ann, "needed {word}").text == no_such_order
+    }
+  }
+}
+
+test "`needed` is about the last morning held, whatever is written since, and after a restart"
+    with sessions {
+  with saved_state.Store = database.open_in("data") {
+    var ann = resumed("quay", after_dawn(six_orders_against([])))
+    _ = say(edit ann, "buy crab at 1")
+    expect say(edit ann, "seal").text == "ok, sealed"
+    expect say(edit ann, "needed 2").text == second_need
+  }
+
+  with saved_state.Store = database.open_in("data") {
+    var ann = Session(0), bo = Session(0)
+    _ = say(edit ann, "resume quay key-0")
+    expect say(edit ann, "needed 2").text == second_need
+
+    _ = say(edit bo, "resume quay key-1")
+    _ = bo.take_news()
+    expect say(edit bo, "needed 1").text
+      == "Order 1 needed a limit of 13, to buy lot 1 at tick 14.\nok"
+    expect say(edit bo, "pass").text == "ok, your runner stays in bed"
+    expect database.state().market("quay").phase is :over
+    expect say(edit ann, "needed 2").text == no_such_order
+  }
+}
+
+test "what an order needed is the same after a seal and a crash, until the next dawn"
+    with scenarios {
+  with_server(() => {
+    (ann, bo) = start_game("start 2")
+    _ = send("ann", "buy cod at 1\nbuy hake at 1\nseal")
+    _ = send("bo", "pass")
+    expect ask("ann", "needed 2") == "ok"
+    answer = reply_to("ann", "needed 2")
+    _ = send("ann", "buy crab at 1\nseal")
+
+    kill()
+    start([])
+    _ = send("ann again", ann)
+    expect reply_to("ann again", "needed two") == answer
+    _ = send("bo again", bo)
+    expect send("bo again", "pass").contains("* The game is over.")
+    expect ask("ann again", "needed 2") == "no: you have no order with that number"
+  })
+}
+
+test "`needed` goes by that morning's purse, whether or not the game is over" with sessions {
+  sheet = ["squid at 18", "hake at 18", "crab at 9", "mussels at 2"]
+  game = first_morning(Length { mornings: each(1, 2) }, sheet, [])
+  with saved_state.Store = database.open_in("data") {
+    var ann = resumed("quay", after_dawn(game))
+    expect say(edit ann, "needed 3").text == "No limit would have been enough for order 3.\nok"
+    expect say(edit ann, "needed 4").text
+      == "Order 4 needed a limit of 4, to buy lot 7 at tick 40.\nok"
+  }
+}
+
+test "`needed` doesn't tell an order that bought what a rival would have paid" with sessions {
+  game = six_orders_against([each("squid at 14", "squid at 10", "squid at 1")])
+  with saved_state.Store = database.open_in("data") {
+    var ann = resumed("quay", after_dawn(game))
+    expect say(edit ann, "needed 5").text == """
+      A limit of 15 would have been enough for order 5, to buy lot 5 at tick 3.
+      Whether less would have done could depend on the others' orders, which stay secret.
+      ok
+      """
+  }
+}
+
+test "`needed` names no limit where none is sure" with sessions {
+  tied = first_morning(Length {}, ["hake at 22"], ["hake at 22"])
+  with saved_state.Store = database.open_in("data") {
+    var ann = resumed("quay", after_dawn(tied))
+    expect say(edit ann, "needed 1").text
+      == "What order 1 needed could depend on the others' orders, which stay secret.\nok"
+  }
+}
+
+// Returns ann's connection after a dawn at which she was ahead of bo in the line.
+fn ahead_of_bo(anns_sheet: [Str], bos_sheet: [Str]) -> Session {
+  lots = [
+    Lot { fish: :cod, pace: 4, floor: 6, opening: 25 },
+    Lot { fish: :cod, pace: 4, floor: 4, opening: 19 },
+    Lot { fish: :hake, pace: 2, floor: 4, opening: 19 },
+    Lot { fish: :hake, pace: 3, floor: 5, opening: 19 },
+    Lot { fish: :sole, pace: 1, floor: 6, opening: 20 },
+    Lot { fish: :crab, pace: 4, floor: 6, opening: 20 },
+    Lot { fish: :mussels, pace: 4, floor: 4, opening: 19 },
+    Lot { fish: :mussels, pace: 2, floor: 5, opening: 18 },
+  ]
+  var game = first_morning(Length {}, anns_sheet, bos_sheet)
+  market.set_board(edit game, lots, [0, 1])
+  resumed("quay", after_dawn(game))
+}
+
+test "`needed` doesn't rule out a lot that a rival may have wanted only after buying another"
+    with sessions {
+  bos_sheet = ["sole at 26", each("crab at 26 if we have sole", "crab at 26")]
+  with saved_state.Store = database.open_in("data") {
+    var ann = ahead_of_bo(["crab at 12", "mussels at 3"], bos_sheet)
+    expect say(edit ann, "needed 1").text
+      == "What order 1 needed could depend on the others' orders, which stay secret.\nok"
+    expect say(edit ann, "needed 2").text
+      == "Order 2 needed a limit of 4, to buy lot 7 at tick 60.\nok"
+  }
+}
+
+test "`needed` doesn't name a limit that a rival may have tied with until buying another lot"
+    with sessions {
+  bos_sheet = ["cod at 5", "crab at 6 unless we have cod"]
+  with saved_state.Store = database.open_in("data") {
+    var ann = ahead_of_bo(["crab at 5"], bos_sheet[..each(1, 2)])
+    expect say(edit ann, "needed 1").text == """
+      A limit of 7 would have been enough for order 1, to buy lot 6 at tick 52.
+      Whether less would have done could depend on the others' orders, which stay secret.
+      ok
+      """
   }
 }

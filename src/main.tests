@@ -216,27 +216,6 @@ test "when everyone seals at once, one auction is held" {
   })
 }
 
-// ## Studying
-
-test "what an order needed is the same after a seal and a crash, until the next dawn" {
-  with_server(() => {
-    (ann, bo) = start_game("start 2")
-    _ = send("ann", "buy cod at 1\nbuy hake at 1\nseal")
-    _ = send("bo", "pass")
-    expect ask("ann", "needed 2") == "ok"
-    answer = reply_to("ann", "needed 2")
-    _ = send("ann", "buy crab at 1\nseal")
-
-    kill()
-    start([])
-    _ = send("ann again", ann)
-    expect reply_to("ann again", "needed two") == answer
-    _ = send("bo again", bo)
-    expect send("bo again", "pass").contains("* The game is over.")
-    expect ask("ann again", "needed 2") == "no: you have no order with that number"
-  })
-}
-
 // ## News
 
 test "players hear of each arrival, seal and dawn without asking" {
