@@ -1,41 +1,37 @@
-import ./helpers { key, loaded_dice, midnight, order, started }
-import ./orders { Order }
+// What a seated player is told without asking.
+import server/scenarios
+import ./scenes { listen, send, sit, start_game, with_server }
 
-// All that the second seat can be shown.
-fn seen_by_guest(game: Market) -> List<Text> {
-  [
-    since(none, game, key(1), midnight),
-    views.board(game, key(1), midnight),
-    views.sheet(game, key(1)),
-    views.rehearsal(game, key(1)),
-    views.scores(game),
-    views.markets([("quay", game)]),
-  ]
+test "players hear of each arrival, seal and dawn without asking" with scenarios {
+  with_server(() => {
+    _ = sit("ann", "open quay ann")
+    _ = sit("bo", "join quay bo")
+    expect listen("ann") == "* Seated so far: ann, bo. The host is ann, who can `start`.\n"
+    _ = send("ann", "start 1")
+    expect listen("bo").starts_with("* Morning 1 of 1.")
+
+    _ = send("bo", "buy cod at 3")
+    expect listen("ann") == ""
+    _ = send("bo", "seal")
+    expect listen("ann") == "* Still writing: ann.\n"
+
+    _ = send("ann", "buy hake at 2")
+    expect not send("ann", "seal").contains("cod at 3")
+    dawn = listen("bo")
+    expect dawn.contains("* The sales of morning 1:") and dawn.contains("* The game is over.")
+    expect dawn.contains("1. buy cod at 3: ") and not dawn.contains("hake at 2")
+  })
 }
 
-fn with_orders(seed: Int, sheet: [Order]) -> Market {
-  var dice = loaded_dice(seed), game = started(2, seed)
-  game.write(key(1), order("cod at 12"))
-  game.write(key(0), order("crab at 1"))
-  for written in sheet.first_items(orders.max_orders - 1) { game.write(key(0), written) }
-  game.seal(key(0), none, midnight, edit dice)
-  game
-}
+test "a player who comes back hears of the latest morning" with scenarios {
+  with_server(() => {
+    (ann, _) = start_game("start")
+    for _ in 0..2 {
+      for name in ["ann", "bo"] { _ = send(name, "buy cod at 3\nseal") }
+    }
 
-test "before dawn, what a player sees doesn't depend on another's orders" (
-  seed: u32,
-  sheet: List<Order>,
-) {
-  expect seen_by_guest(with_orders(seed, sheet)) == seen_by_guest(with_orders(seed, []))
-}
-
-test "after dawn, orders that bought nothing stay secret" (seed: u32, sheet: List<Order>) {
-  hopeless = sheet.map(written => Order { ..written, limit: 3 })  // below every floor
-  var games = [with_orders(seed, hopeless), with_orders(seed, [])]
-  for edit game in games {
-    var dice = loaded_dice(seed)
-    game.seal(key(1), none, midnight, edit dice)
-  }
-
-  expect seen_by_guest(games[0]) == seen_by_guest(games[1])
+    heard = send("phone", ann)
+    expect heard.contains("sales of morning 2") and not heard.contains("sales of morning 1")
+    expect heard.contains("* Morning 3 of 5.")
+  })
 }

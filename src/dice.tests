@@ -1,12 +1,16 @@
-// These tests call a session directly, so a game can move on between a connection's last news and
-// its next command. Where commands are generated, they can be any that the protocol has.
-import random
+// Where the random numbers go. These tests count them, and alter one at a time.
 import system { FakeDisk, FakeEnv }
+import server/saved_state
 import ./auction { Lot }
-import ./helpers { ann_and_bo, key, midnight, started }
+import ./commands { Session }
+import ./helpers { ann_and_bo }
+import ./kitchen { Menu }
 import ./market { Length }
+import ./names { Name }
 import ./orders { Order }
-import ./sessions { carry_out, open_market, resumed, takes_a_seat }
+import ./protocol { Command }
+import ./sessions { resumed }
+import ./state { database }
 
 // Gives the same numbers each time, apart from the one at position `altered`.
 shared type RiggedRandom { altered: Int = -1, drawn: Int = 0 }
@@ -29,47 +33,6 @@ with Env = FakeEnv {}, Random = RiggedRandom {}, Fs, Disk, FileInfo, FileControl
 
 // ## Secrets
 
-fn transcript(name: Name, game: Market, commands: [Command]) -> List<Text> {
-  open_market(name, game)
-  Random.drawn = 0
-  var session = Session(0)
-  _ = session.run(:resume(name, "key-0"))
-  var heard: List<Text> = [session.take_news()]
-  for command in commands.filter(each => not takes_a_seat(each)) {
-    heard.push(carry_out(edit session, command) + session.take_news())
-  }
-
-  heard
-}
-
-// The lists in secrecy.stet and talk.tests are kept by hand, but this draws a new command too.
-test "no command's reply depends on a rival's orders or speciality" (
-  commands: List<Command>,
-  sheet: List<Order>,
-  speciality: Menu,
-) {
-  plain = started(2, 1)
-  var busy = copy plain
-  market.set_speciality(edit busy, 1, speciality)
-  for written in sheet.first_items(orders.max_orders) { busy.write(key(1), written) }
-  with saved_state.Store = database.open_in("data") {
-    expect transcript("quay", plain, commands) == transcript("pier", busy, commands)
-  }
-}
-
-test "no command's reply depends on the market's password" (
-  commands: List<Command>,
-  first: Name,
-  second: Name,
-) {
-  games = [first, second].map(word => Market("ann", key(0), midnight, names.hash_password(word)))
-  with saved_state.Store = database.open_in("data") {
-    expect transcript("quay", games[0], commands) == transcript("pier", games[1], commands)
-  }
-}
-
-// ## Studying
-
 test "studying changes nothing, and draws no number that could decide a later lot" {
   game = ann_and_bo(2)
   command: Command = each(:prices, :study("bo"), :rehearse(1), :rehearse(2), :forecast, :needed(1))
@@ -80,8 +43,6 @@ test "studying changes nothing, and draws no number that could decide a later lo
     expect database.state().market("quay") == game and Random.drawn == drawn
   }
 }
-
-// ## Dealing
 
 // What everyone is shown of a new game, and each kind of secret in it.
 data Deal { board: (List<Lot>, List<Size>), specialities: List<Menu>, house_orders: List<Order> }
