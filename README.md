@@ -125,3 +125,24 @@ The rest is only tested. That includes the wording of every reply, plain rehears
 | names | Names, keys and passwords |
 | auction_rules, fate_rules, kitchen_rules, market_rules | The rules that those modules are proved against |
 | secrecy | The proof that nobody is shown another's secrets |
+
+## The tests
+`stet prove --thorough` checks the proofs, and `stet test --thorough --scripts` runs every test. A module's own rules are tested beside it, in the .tests file of the same name. Each feature's commands are tested in one file:
+
+| In src/ | What it tests |
+|-|-|
+| seating.tests | `markets`, `open`, `join` and `resume`, and the host's `rival` and `start` |
+| passwords.tests | Passwords, and the limit on guesses |
+| sheets.tests | `buy`, `orders`, `cancel` and `change` |
+| sealing.tests | `seal`, `pass` and the deadline |
+| leaving.tests | `leave`, and the house taking over |
+| study.tests | `prices` and `study` |
+| stand_ins.tests | `rehearse` and `forecast` |
+| hindsight.tests | `needed` |
+| news.tests, texts.tests | The news, and `rules` |
+| protocol.tests | How a line may be worded |
+| talk.tests, door.tests | When a connection is closed, or isn't let in |
+| secrecy.tests, dice.tests | That neither a reply nor the random numbers give a secret away |
+| main.tests | Races and failures, whatever the feature |
+
+The tests share three files of helpers. helpers.tests sets up auctions and games, sessions.tests (with sessions.fakes) sends commands without a network, and scenes.tests runs the whole server on a simulated network, disk and clock. The scripts in test/ run the built server with crowds and with the largest games.

@@ -1,4 +1,5 @@
-// These tests run the real main on a simulated network, disk and clock.
+// Races and failures, in the real main on a simulated network, disk and clock. A command's plain
+// replies are tested with its feature, as README.md lists.
 import server/scenarios {
   close, kill, move_clock, power_loss, send_sigterm, set_disk_fault, start, wait, write_bytes,
 }
@@ -6,16 +7,7 @@ import ./scenes { ask, listen, reply_to, resume_line, send, sit, start_game, wit
 
 with scenarios
 
-// ## Taking a seat
-
-test "a market's name stays taken after a power failure" {
-  with_server(() => {
-    expect send("ann", "open quay ann").contains("ok, you have a seat")
-    power_loss()
-    start([])
-    expect send("bo", "open quay bo").ends_with("no: there's already a market with that name")
-  })
-}
+// ## Races for a seat
 
 test "of many who join at once, only five get a seat, and only one gets each name" {
   with_server(() => {
@@ -31,88 +23,6 @@ test "of many who join at once, only five get a seat, and only one gets each nam
   })
 }
 
-test "a stranger's first line closes the connection, but a player's typo doesn't" {
-  with_server(() => {
-    reply = write_bytes("stranger", "EHLO\nopen quay ann\n", 1s)
-    expect reply.is_closed()
-    expect ask("ann", "join quay ann") == "no: there's no market with that name"
-    expect ask("ann", "opn quay ann") == "no: that isn't a command; try `help`"
-    expect ask("ann", "\nquit") == "ok, goodbye"
-  })
-}
-
-test "a command with a word missing is shown its form, even as a first line" {
-  with_server(() => {
-    for (line, form) in [("join quay", "join MARKET NAME"), ("cancel", "cancel NUMBER")] {
-      reply = ask("ann", line)
-      expect reply.starts_with("no:") and reply.contains(form)
-      expect ask("ann", "help") == "ok"
-    }
-  })
-}
-
-test "a web page's request is refused and closed, and nothing in it is carried out" {
-  with_server(() => {
-    request = each("GET / HTTP/1.1\n", "POST / HTTP/1.1\r\nHost: a\r\n\r\nopen quay mal\n")
-    reply = write_bytes("browser", request, 1s)
-    expect reply.bytes().ends_with("no: that isn't a command; try `help`\n") and reply.is_closed()
-    expect send("ann", "markets").contains("No market is waiting")
-  })
-}
-
-// ## Connections
-
-const full = "* The server is full. Try again later.\n"
-
-type Ending = quit | hang_up | wrong_key | too_long
-type Traffic = connect | resume | end(Ending)
-
-fn end_connection(name: Str, ending: Ending) {
-  match ending {
-    :quit => _ = send(name, "quit")
-    :hang_up => {}
-    :wrong_key => _ = send(name, "resume quay 1")
-    :too_long => _ = send(name, "a".repeat(600))
-  }
-
-  close(name)
-  wait(100ms)
-}
-
-// All of a scene's connections come from one address. test/crowds.py has several.
-test "however its connections come and go, an address is let in just while it holds under 100" (
-  steps: List<Traffic>,
-) {
-  with_server(() => {
-    ann = sit("ann", "open quay ann")
-    var held = List<Text>()
-    greetings = tasks.map_index(104, at => listen("early-{at}"))
-    for at, greeting in greetings {
-      if greeting != full { held.push("early-{at}") }
-    }
-
-    expect held.size == 99
-    for at, step in steps {
-      if step is :end(ending) {
-        end_connection(held.pop() else return, ending)
-        continue
-      }
-
-      reply = write_bytes("late-{at}", if step is :resume { "{ann}\n" } else { "" }, 1s)
-      if held.size == 99 {
-        expect reply.bytes() == full and reply.is_closed()
-      } else {
-        expect reply.bytes().starts_with("* Welcome") and not reply.is_closed()
-        held.push("late-{at}")
-      }
-    }
-
-    expect ask("ann", "scores") == "ok"
-  })
-}
-
-// ## The host
-
 test "a guest who races the host's leaving starts the game only once the host has gone" {
   with_server(() => {
     _ = sit("ann", "open quay ann")
@@ -124,7 +34,7 @@ test "a guest who races the host's leaving starts the game only once the host ha
   })
 }
 
-// ## Passwords
+// ## Races between guesses at a password
 
 const too_many_guesses = "no: too many wrong passwords; try again later"
 
@@ -173,38 +83,7 @@ test "friends with the right word all get in at once, though their address has o
   })
 }
 
-// ## Playing
-
-test "a full stop at the end of a line is ignored" {
-  with_server(() => {
-    _ = start_game("start")
-    sheet = "  1. buy cod at 12 unless we have hake\nok"
-    expect reply_to("ann", "buy cod at twelve unless we already have hake.") == sheet
-    for price in ["12.5", "12.."] {
-      expect ask("ann", "buy cod at {price}") == "no: a price is a whole number from 1 to 99"
-    }
-
-    expect reply_to("ann", "orders") == sheet
-    expect ask("ann", "seal.") == "ok, sealed"
-    expect ask("cy", ".\r\nhelp.\r") == "ok"  // A full stop by itself is a blank line.
-  })
-}
-
-test "an order or a morning can be numbered in words" {
-  with_server(() => {
-    _ = start_game("start")
-    for order in ["cod at 12", "hake at 11", "sole at 10"] { _ = send("ann", "buy {order}") }
-    expect reply_to("ann", "cancel two") == "  1. buy cod at 12\n  2. buy sole at 10\nok"
-    expect ask("ann", "cancel three") == "no: you have no order with that number"
-
-    _ = send("bo", "pass")
-    _ = send("ann", "seal")
-    for view in ["sales", "basket"] {
-      expect ask("ann", "{view} one") == "ok"
-      expect reply_to("ann", "{view} one") == reply_to("ann", "{view} 1")
-    }
-  })
-}
+// ## Races with the dawn
 
 test "when everyone seals at once, one auction is held" {
   with_server(() => {
@@ -215,8 +94,6 @@ test "when everyone seals at once, one auction is held" {
     expect send("ann", "board").contains("Morning 2 of 5")
   })
 }
-
-// ## Time
 
 test "a seal that races the deadline doesn't bring a second dawn" {
   with_server(() => {
@@ -303,45 +180,16 @@ test "a pass for morning 1 that races its deadline leaves morning 2 open" {
   })
 }
 
-test "five silent minutes close a connection, unless it has a seat" {
-  with_server(() => {
-    _ = sit("ann", "open quay ann")
-    expect ask("bo", "help") == "ok"
-    wait(290s)
-    expect listen("bo") == ""
-    wait(20s)
-    expect listen("bo") == "* You've been quiet for a while. Goodbye.\n"
-    expect ask("ann", "scores") == "ok"
-  })
-}
-
-// ## The house
-
-test "a newcomer can follow the rules' first steps" {
-  with_server(() => {
-    steps = send("ann", "rules").cut_text("send these in turn:").1 else panic("no first steps")
-    for at, step in steps.split('`').list() {
-      if at % 2 == 1 { expect ask("ann", step).starts_with("ok") }
-    }
-
-    expect ask("ann", "board") == "ok"
-  })
-}
-
-test "the rules say how a speciality can be worked out" {
-  with_server(() => {
-    rules = send("ann", "rules")
-    expect rules.contains("A speciality shows once it's served, and no two are the same")
-  })
-}
-
-test "the rules point to `study` and `forecast`, with a warning" {
-  with_server(() => {
-    expect send("ann", "rules").contains(each("`study`", "`forecast`", "may not do the same again"))
-  })
-}
-
 // ## Failures
+
+test "a market's name stays taken after a power failure" {
+  with_server(() => {
+    expect send("ann", "open quay ann").contains("ok, you have a seat")
+    power_loss()
+    start([])
+    expect send("bo", "open quay bo").ends_with("no: there's already a market with that name")
+  })
+}
 
 // This runs many times, with a crash, a power loss, a full disk or a failed sync at each step.
 test "whatever fails, confirmed orders are kept, and a dawn happens once or not at all" {

@@ -1,31 +1,34 @@
-import server/saved_state
-import ./protocol { Command }
-import ./sessions
+// When a connection is closed.
+import server/scenarios { wait, write_bytes }
+import ./scenes { ask, listen, send, sit, with_server }
 
-with sessions
+test "a stranger's first line closes the connection, but a player's typo doesn't" with scenarios {
+  with_server(() => {
+    reply = write_bytes("stranger", "EHLO\nopen quay ann\n", 1s)
+    expect reply.is_closed()
+    expect ask("ann", "join quay ann") == "no: there's no market with that name"
+    expect ask("ann", "opn quay ann") == "no: that isn't a command; try `help`"
+    expect ask("ann", "\nquit") == "ok, goodbye"
+  })
+}
 
-// ## Missing and extra words
+test "a web page's request is refused and closed, and nothing in it is carried out" with scenarios {
+  with_server(() => {
+    request = each("GET / HTTP/1.1\n", "POST / HTTP/1.1\r\nHost: a\r\n\r\nopen quay mal\n")
+    reply = write_bytes("browser", request, 1s)
+    expect reply.bytes().ends_with("no: that isn't a command; try `help`\n") and reply.is_closed()
+    expect send("ann", "markets").contains("No market is waiting")
+  })
+}
 
-type Word = quay | two | password | cod | at
-
-// The name comes from a generated command, so a new one is covered too.
-test "a line that starts with a command's name is answered, or shown the form that `help` gives" (
-  command: Command,
-  words: List<Word>,
-) {
-  name = "{command}".cut('(').0
-  with saved_state.Store = database.open_in("data") {
-    var session = Session(0)
-    for count in 0..=words.size {
-      line = "{name} {words[..count].map(word => word.name).join(" ")}"
-      reply = respond(edit session, line, true)
-      expect not reply.text.contains("isn't a command")
-      expect reply.is_last == (line == "quit " or reply.text.contains("that key opens no seat"))
-    }
-
-    too_long = respond(edit session, "{name} a b c d e", true)
-    form = too_long.text.cut_text("the form is `").1?.trim_suffix("`") else ""
-    expect too_long.text.starts_with("no: ") and not too_long.is_last
-    expect form.cut(' ').0 == name and texts.help.contains(form)
-  }
+test "five silent minutes close a connection, unless it has a seat" with scenarios {
+  with_server(() => {
+    _ = sit("ann", "open quay ann")
+    expect ask("bo", "help") == "ok"
+    wait(290s)
+    expect listen("bo") == ""
+    wait(20s)
+    expect listen("bo") == "* You've been quiet for a while. Goodbye.\n"
+    expect ask("ann", "scores") == "ok"
+  })
 }
