@@ -4,37 +4,15 @@
 No connection may be stopped for want of memory, and no one address may shut the others out.
 """
 import contextlib
-import os
 import re
 import resource
-import socket
-import subprocess
 import time
 from concurrent.futures import ThreadPoolExecutor
 
+from client import Client, start_server
+
 ADDRESSES, MARKETS_EACH, STALLED_CLIENTS = 100, 20, 300
-PORT = int(os.environ["PORT"])
 FULL = "* The server is full. Try again later.\n"
-
-
-class Client:
-    def __init__(self, address="127.0.0.1"):
-        self.socket = socket.socket()
-        self.socket.settimeout(60)
-        self.socket.setsockopt(socket.SOL_SOCKET, socket.SO_RCVBUF, 4096)
-        self.socket.bind((address, 0))
-        self.socket.connect(("127.0.0.1", PORT))
-        self.lines = self.socket.makefile()
-
-    def ask(self, line):
-        self.socket.sendall(f"{line}\n".encode())
-        reply = ""
-        for each in self.lines:
-            assert not each.startswith("no:"), (line, each)
-            reply += each
-            if each.startswith("ok"):
-                return reply
-        raise AssertionError(f"no reply to {line}")
 
 
 def crowd_address(number):
@@ -50,7 +28,7 @@ def open_markets(number):
     client, hosts = Client(f"127.0.1.{number + 1}"), []
     for at in range(MARKETS_EACH):
         name = f"quay-{number}-{at}".ljust(16, "x")
-        hosts.append((name, client.ask(f"open {name} {'a' * 16}").split("send: ")[1].strip()))
+        hosts.append((name, client.sit(f"open {name} {'a' * 16}")))
         for letter in "bcde":
             client.ask(f"join {name} {letter * 16}")
     return hosts
@@ -67,15 +45,10 @@ def list_markets(client):
 
 @contextlib.contextmanager
 def server_with(memory, files=None):
-    command = [os.environ["PROGRAM"], "--listen", f"127.0.0.1:{PORT}", "--data", f"data-{memory}"]
-    if files:
-        command = ["sh", "-c", f'ulimit -n {files} && exec "$@"', "sh", *command]
-    environment = {**os.environ, "STET_MEMORY": memory}
     with open("log", "w") as log:
-        server = subprocess.Popen(command, env=environment, stdout=subprocess.PIPE, stderr=log)
+        server = start_server(f"data-{memory}", memory, files, log)
 
     try:
-        assert server.stdout.readline().startswith(b"listening")
         yield
         assert "task stopped" not in open("log").read(), "a connection ran out of memory"
     finally:
@@ -104,7 +77,7 @@ def crowd_the_list_of_markets():
 def crowd_one_game():
     """Every connection that the server will take follows the largest game to its end."""
     player = Client()
-    resume = player.ask("open quay ann").split("send: ")[1].strip()
+    resume = player.sit("open quay ann")
     for line in ["rival"] * 5 + ["start 10"] + ["pass"] * 8:
         player.ask(line)
 
@@ -126,12 +99,12 @@ def crowd_from_one_address():
     for number in range(30):
         address = f"127.0.1.{number + 1}"
         player = Client(address)
-        games.append((address, player.ask(f"open quay-{number} ann").split("send: ")[1].strip()))
+        games.append((address, player.sit(f"open quay-{number} ann")))
         for line in ["rival", "start", "quit"]:
             player.ask(line)
 
     held = [Client()]
-    resume = held[0].ask("open pier eve").split("send: ")[1].strip()
+    resume = held[0].sit("open pier eve")
     while (client := Client()).lines.readline().startswith("* Welcome"):
         client.ask(resume)
         held.append(client)

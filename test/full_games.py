@@ -4,47 +4,31 @@
 Each sale is audited from what the players are sent, against the orders that they wrote. So
 are `prices`, `study` and `needed`, against those sales, and `forecast`, against the rehearsals.
 """
-import os
 import random
 import re
-import socket
 import statistics
-import subprocess
 from concurrent.futures import ThreadPoolExecutor
+
+from client import Client, start_server
 
 MARKETS, SEATS, MORNINGS, ORDERS, CONDITIONS = 10, 6, 10, 8, 4
 FIRST_HALF, SECOND_HALF = range(MORNINGS // 2), range(MORNINGS // 2, MORNINGS)
 FISH = ["cod", "hake", "sole", "squid", "crab", "mussels"]
-PORT = int(os.environ["PORT"])
-
-
-def start_server():
-    command = [os.environ["PROGRAM"], "--listen", f"127.0.0.1:{PORT}", "--data", "data"]
-    server = subprocess.Popen(command, stdout=subprocess.PIPE)
-    assert server.stdout.readline().startswith(b"listening")
-    return server
 
 
 class Player:
     def __init__(self, verb, market, name):
         self.name, self.purse = name, 0
         self.paid = {fish: [] for fish in FISH}
-        self.connect()
-        self.resume = self.ask(f"{verb} {market} {name}").split("send: ")[1].strip()
-
-    def connect(self):
-        self.stream = socket.create_connection(("127.0.0.1", PORT), timeout=60).makefile("rw")
+        self.client = Client()
+        self.resume = self.client.sit(f"{verb} {market} {name}")
 
     def ask(self, line):
-        print(line, file=self.stream, flush=True)
-        reply = ""
-        for each in self.stream:
-            assert not each.startswith("no:"), (line, each)
-            if not each.startswith("*"):
-                reply += each
-            if each.startswith("ok"):
-                return reply
-        raise AssertionError(f"no reply to {line}")
+        return self.client.ask(line)
+
+    def come_back(self):
+        self.client = Client()
+        self.ask(self.resume)
 
     def write_orders(self, rng):
         self.purse += 40
@@ -136,7 +120,7 @@ def play(players, mornings, seed):
         players[morning % SEATS].check_needs()
 
 
-server = start_server()
+server = start_server("data")
 try:
     with ThreadPoolExecutor(MARKETS) as pool:
         games = list(pool.map(gather, range(MARKETS)))
@@ -144,11 +128,10 @@ try:
 
         server.kill()
         server.wait()
-        server = start_server()
+        server = start_server("data")
         for players in games:
             for player in players:
-                player.connect()
-                player.ask(player.resume)
+                player.come_back()
         list(pool.map(lambda at: play(games[at], SECOND_HALF, MARKETS + at), range(MARKETS)))
 
     for players in games:
@@ -159,10 +142,10 @@ try:
             assert re.search(rf"{player.name} +\d+ +{player.purse}\b", scores), scores
 
     # The longest line is read, and one byte more is refused.
-    player = games[0][0]
-    player.ask("help".ljust(512))
-    print("help".ljust(513), file=player.stream, flush=True)
-    assert player.stream.read() == "no: that line is too long\n"
+    client = games[0][0].client
+    client.ask("help".ljust(512))
+    client.send("help".ljust(513))
+    assert client.lines.read() == "no: that line is too long\n"
 
     server.terminate()
     assert server.wait(10) == 0
