@@ -139,6 +139,7 @@ The rest is only tested. That includes the wording of every reply, plain rehears
 | study.tests | `prices` and `study` |
 | stand_ins.tests | `rehearse` and `forecast` |
 | hindsight.tests | `needed` |
+| views.tests | `board`, `basket` and `scores` |
 | news.tests, texts.tests | The news, and `rules` |
 | protocol.tests | How a line may be worded |
 | talk.tests, door.tests | When a connection is closed, or isn't let in |

@@ -71,6 +71,18 @@ test "guesses that are sent while the market is still being saved are limited to
   })
 }
 
+test "a join that arrives while a market with a password is being saved finds no market" {
+  with_server(() => {
+    set_disk_fault(:slow(2s))
+    _ = write_bytes("ann", "open quay ann password zebra\n", 100ms)
+    _ = write_bytes("bo", "join quay bo{each("", " password no", " password zebra")}\n", 100ms)
+    set_disk_fault(:ok)
+    wait(10s)
+    expect listen("bo") == "no: there's no market with that name\n"
+    expect ask("bo", "join quay bo password zebra").starts_with("ok, you have a seat")
+  })
+}
+
 test "friends with the right word all get in at once, though their address has one guess left" {
   with_server(() => {
     _ = sit("ann", "open quay ann password zebra")

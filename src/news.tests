@@ -35,3 +35,15 @@ test "a player who comes back hears of the latest morning" with scenarios {
     expect heard.contains("* Morning 3 of 5.")
   })
 }
+
+test "a player who comes back is sent the board, and then who is still writing" with scenarios {
+  with_server(() => {
+    (ann, _) = start_game("start 1")
+    _ = send("bo", "pass")
+    news = send("phone", ann).cut_text("ok, welcome back, ann\n").1 else panic("she has a seat")
+    expect news.starts_with("* Morning 1 of 1. The boats have landed:\n")
+    expect news.lines().all(line => line.starts_with("* "))
+    expect news.lines().reversed()[1].starts_with("* Dawn comes when everyone has sealed")
+    expect news.ends_with("\n* Still writing: ann.")
+  })
+}

@@ -7,7 +7,7 @@ import ./helpers { gathered, key, midnight }
 import ./market { Market }
 import ./protocol { Command }
 import ./scenes { ask, listen, not_started, reply_to, send, sit, start_game, with_server }
-import ./sessions { carry_out, open_market, resume_seat, resumed, takes_a_seat }
+import ./sessions { carry_out, open_market, resume_seat, resumed, say, takes_a_seat }
 import ./state { database }
 
 // ## Taking a seat
@@ -31,6 +31,37 @@ test "one address can't open markets without end" with scenarios {
   with_server(() => {
     replies = List.filled_by(25, i => ask("ann", "open quay-{i} ann"))
     expect replies.count(reply => reply.starts_with("ok")) == 20
+  })
+}
+
+fn open_31_markets() {
+  for number in 1..=31 {
+    open_market("m{number.zero_pad(2)}", Market("ann", key(0), midnight))
+  }
+}
+
+test "an `open` that's refused counts toward the limit, which doesn't stop a `join`" with sessions {
+  with saved_state.Store = database.open_in("data") {
+    open_31_markets()
+    var eve = Session(1)
+    for _ in 0..20 {
+      expect say(edit eve, "open m01 eve").text == "no: there's already a market with that name"
+    }
+
+    expect say(edit eve, "open fresh eve").text
+      == "no: you've opened a lot of markets; try again later"
+    expect say(edit eve, "join m01 eve").text.starts_with("ok, you have a seat")
+  }
+}
+
+test "opening another market moves the connection there, and keeps the old seat" with scenarios {
+  with_server(() => {
+    ann = sit("ann", "open quay ann")
+    _ = sit("ann", "open pier marcel")
+    expect ask("ann", "rival") == "ok, the house takes a seat"
+    expect reply_to("ann", "markets")
+      == "  market  restaurants\n  pier    marcel, odile (house)\n  quay    ann\nok"
+    expect ask("ann", ann) == "ok, welcome back, ann"
   })
 }
 
@@ -76,6 +107,23 @@ test "markets are listed from the first, or from a name on" with scenarios {
     expect reply_to("bo", "markets p") == "  market  restaurants\n  pier    ann\n  quay    ann\nok"
     expect reply_to("bo", "markets r").starts_with("No market from r on is waiting")
   })
+}
+
+// The lines that follow the heading, when these markets are listed.
+fn rows_for(first: Int, last: Int) -> Text {
+  List.filled_by(last - first + 1, at => "  m{(first + at).zero_pad(2)}     ann\n").join("")
+}
+
+test "markets are listed 30 at a time, with what to send for more if there are any" with sessions {
+  with saved_state.Store = database.open_in("data") {
+    open_31_markets()
+    var eve = Session(1)
+    heading = "  market  restaurants\n"
+    expect say(edit eve, "markets").text
+      == "{heading}{rows_for(1, 30)}For more, send: markets m31\nok"
+    expect say(edit eve, "markets m31").text == "{heading}{rows_for(31, 31)}ok"
+    expect say(edit eve, "markets m02").text == "{heading}{rows_for(2, 31)}ok"
+  }
 }
 
 test "no reply grows with the number of markets" (commands: List<Command>) with sessions {

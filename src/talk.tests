@@ -32,3 +32,17 @@ test "five silent minutes close a connection, unless it has a seat" with scenari
     expect ask("ann", "scores") == "ok"
   })
 }
+
+test "five minutes partway through a line close even a seated connection" with scenarios {
+  with_server(() => {
+    ann = sit("ann", "open quay ann")
+    _ = sit("bo", "open pier bo")
+    _ = write_bytes("ann", "sco", 1s)
+    wait(290s)
+    expect listen("ann") == ""
+    reply = write_bytes("ann", "", 20s)
+    expect reply.bytes() == "* You've been quiet for a while. Goodbye.\n" and reply.is_closed()
+    expect ask("ann again", ann) == "ok, welcome back, ann"
+    expect ask("bo", "scores") == "ok"
+  })
+}
