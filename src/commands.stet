@@ -156,30 +156,37 @@ fn Session.open(edit self, name: Name, restaurant: Name, password: Name?) -> Tex
   @sit_down(name, (state, key, now) => state.open(name, Market(restaurant, key, now, hash)))
 }
 
+// The password is checked twice. `try_password` counts the guess, which has to be done outside the
+// change, and `Market.join` guards the seat, inside it.
 fn Session.join(edit self, name: Name, wanted: Str, password: Str?) -> Text {
   word = @try_password(name, password)
   restaurant = Name.of(wanted) else fail Refusal.bad_name
   @sit_down(name, (state, key, _) => state.edit_market(name, game => {
-    // This only fails at a market that has been opened since the word was tried.
-    game.check_password(word) catch _ { fail Refusal.no_such_market }
-    game.join(restaurant, key, word)
+    game.join(restaurant, key, word) catch :needs_password | :wrong_password {
+      // Only a race gets here: this market was opened between the two checks. No guess at its
+      // password was counted, so the reply mustn't say that one was wrong.
+      fail Refusal.no_such_market
+    }
   }))
 }
 
-// Returns the word if it's right, or none if the market needs none. Nothing here waits, so a right
-// word never holds up a guess that another connection could use.
+// Returns the word if it's right, or none if there's no password to guess at. Nothing here waits,
+// so a right word never holds up a guess that another connection could use.
 fn Session.try_password(self, name: Name, given: Str?) -> Text? {
   game = database.state().market(name) catch _ { return none }
-  if not game.has_password() { return none }
-  word = given else fail Refusal.needs_password
+  if not game.has_password() or given is none {
+    game.check_password(none)  // A missing password is refused without using up a guess.
+    return none
+  }
+
   receipt = rate.try_charge(wrong_passwords, "{@source}", 1) else fail Refusal.too_many_guesses
-  game.check_password(word) catch reason {
+  game.check_password(given) catch reason {
     rate.commit(take receipt)
     fail reason
   }
 
   rate.refund(wrong_passwords, take receipt)
-  word
+  given
 }
 
 fn Session.sit_down(

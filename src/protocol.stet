@@ -12,6 +12,8 @@ pub type Command =
   | quit
   | markets(first: Name?)
   | open(market: Name, restaurant: Name, password: Name?)
+  // These stay as text, since a bad name is only refused once the password has passed, and a
+  // password that isn't a name is just a wrong one.
   | join(market: Name, restaurant: Text, password: Text?)
   | resume(market: Name, key: Text)
   | rival
