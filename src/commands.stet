@@ -97,10 +97,10 @@ pub fn Session.run(edit self, command: Command) -> Text {
       "ok, your runner stays in bed"
     }
     :sales(morning) => "{@show((game, _) => views.sales(game, morning))}ok"
-    :basket(morning) => "{@show((game, key) => views.basket(game, key, morning))}ok"
+    :basket(morning) => "{@show((game, key) => views.account(game, key, morning))}ok"
     :needed(number) => "{@show((game, key) => views.needed(game, key, number))}ok"
     :prices => "{@show((game, _) => views.prices(game))}ok"
-    :study(restaurant) => "{@show((game, key) => views.dossier(game, key, restaurant))}ok"
+    :study(restaurant) => "{@show((game, key) => views.study_of(game, key, restaurant))}ok"
     :scores => "{@show((game, _) => views.scores(game))}ok"
   }
 }

@@ -1,4 +1,4 @@
-// What each line of a runner's account has to mean, for `trace_orders` to be proved against.
+// What each line of a runner's account has to mean, for `account_of` to be proved against.
 part of fates
 
 // Whether the account has each of the runner's orders in turn, and says what became of it.

@@ -17,12 +17,13 @@ pub type Fate =
   | lost_tie
   | bought_by_other_order(order: Size)
 
+// A runner's account has one of these for each order.
 pub data Entry { order: Order, fate: Fate }
 
 // How a lot left the market. `sales_before` counts the sales that had been made by then.
 data Exit { lot: Size, tick: Int, sales_before: Size, price: Price, sale: Sale? }
 
-pub fn trace_orders(held: Auction, sales: [Sale], runner: Size) -> List<Entry> {
+pub fn account_of(held: Auction, sales: [Sale], runner: Size) -> List<Entry> {
   proved require runner < held.runners.size and auction.is_full_record(held, sales)
   claim never panics
   claim is_true_account(held, sales, runner, result)

@@ -2,7 +2,7 @@ import random
 import ./helpers { auction_of, lot, random_auction, runner }
 
 fn fates_of(held: Auction, who: Size) -> List<Fate> {
-  trace_orders(held, held.run().sales, who).map(entry => entry.fate)
+  account_of(held, held.run().sales, who).map(entry => entry.fate)
 }
 
 test "each way for an order to end is told apart" {
@@ -36,20 +36,20 @@ test "an order that's enabled after its lot has gone was held back" {
   expect fates_of(held, 0)[0] is :held_back(_)
 }
 
-test "every order has a fate, and every sale is in its buyer's trace once" {
+test "every order has a fate, and every sale is in its buyer's account once" {
   var rng = random.new(2)
   for _ in 0..1_000 {
     held = random_auction(edit rng)
     sales = held.run().sales
     for who in 0..held.runners.size {
-      traced = fates_of(held, who)
+      own_fates = fates_of(held, who)
       own = sales.filter(sale => sale.runner == who)
-      expect traced.count(fate => fate is :bought(_, _, _)) == own.size
+      expect own_fates.count(fate => fate is :bought(_, _, _)) == own.size
       for sale in own {
-        expect traced[sale.order] == :bought(sale.lot, sale.price, sale.tick)
+        expect own_fates[sale.order] == :bought(sale.lot, sale.price, sale.tick)
       }
 
-      if traced.has(:lost_tie) {
+      if own_fates.has(:lost_tie) {
         expect sales.any(sale => sale.was_tie and sale.runner != who)
       }
     }

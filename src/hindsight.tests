@@ -23,7 +23,7 @@ fn hindsight_of(held: Auction, seat: Size, is_line_saved: Bool = true) -> Hindsi
   morning = Morning { lots: held.lots, sales: market.publish(sales), dinners: [], line }
   coins_left =
     List.filled_by(held.runners.size, at => held.runners[at].purse - auction.spent(sales, at))
-  Hindsight(morning, seat, fates.trace_orders(held, sales, seat), coins_left, outcome.line)
+  Hindsight(morning, seat, fates.account_of(held, sales, seat), coins_left, outcome.line)
 }
 
 fn first_need(held: Auction) -> Need { hindsight_of(held, 0).need_of(0) }
@@ -272,7 +272,7 @@ test "on any morning of a game, changing an order to the limit that's named buys
     reply = views.needed(game, owner, number)
     limit = reply.cut_text("limit of ").1?.replace(",", "").words().first()?.to_int() else continue
     changed.change_limit(owner, number, limit)
-    fate = after_dawn(changed).papers(owner).traces[game.past.size - 1][number - 1].fate
+    fate = after_dawn(changed).papers(owner).accounts[game.past.size - 1][number - 1].fate
     expect fate is :bought(at, _, tick) and reply.contains("to buy lot {at + 1} at tick {tick}.")
   }
 }

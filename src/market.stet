@@ -27,8 +27,11 @@ pub data Length { mornings: Mornings = 5, minutes: Minutes = 10 }
 pub data Papers {
   speciality: Menu,
   orders: List<Order> = [],
-  traces: List<List<Entry>> = [],  // what became of the orders, on each past morning
+  accounts: List<List<Entry>> = [],  // what became of the orders, on each past morning
 }
+
+// Saved games keep the name that the field first had.
+pub Papers is store.Row { accounts as "traces" }
 
 // What everyone learns of a morning. It doesn't say which order made a sale, or at what limit.
 pub data PublicSale { tick: Size, lot: Size, price: Price, buyer: Size, was_tie: Bool }
@@ -78,7 +81,7 @@ pub type Market {
     every at in 0..@seats.size { @line.has(at) } and every at in @line { at < @seats.size }
   }
   claim every seat in @seats {
-    seat.papers.traces.size == @past.size
+    seat.papers.accounts.size == @past.size
       and seat.purse <= allowance * (@past.size + if @phase is :writing { 1 } else { 0 })
   }
   // Whatever anyone does, sealed orders reach the dawn unchanged.
@@ -317,7 +320,7 @@ pub fn Market.rehearse(self, key: KeyHash) -> List<Entry> {
 
   @check_writing()
   alone = Auction { lots: @lots, runners: [@seats[@seat_of(key)].runner()], line: [0] }
-  fates.trace_orders(alone, alone.run().sales, 0)
+  fates.account_of(alone, alone.run().sales, 0)
 }
 
 // An empty sheet needs a `pass`, or a seal that just missed the dawn would waste the next morning.
@@ -465,7 +468,7 @@ fn Seat.settle(edit self, held: Auction, sales: [Sale], runner: Size) -> Dinner 
   claim is_settled(old self, self, result, held, sales, runner)
 
   @purse -= auction.spent(sales, runner)
-  @papers.traces.push(fates.trace_orders(held, sales, runner))
+  @papers.accounts.push(fates.account_of(held, sales, runner))
   @papers.orders.clear()
   @is_sealed = false
   Dinner(auction.basket(sales, runner), @papers.speciality)

@@ -113,7 +113,7 @@ test "a morning charges the buyers, scores their menus and carries the line over
   expect game.past[0].dinners
     == [Dinner { menus: [:calamari], points: 3 }, Dinner { menus: [:fish_pie], points: 14 }]
   expect game.seats.map(seat => seat.purse) == [80 - 7, 80 - 21]
-  expect game.papers(key(0)).traces[0].map(entry => entry.fate) == [:lost_tie, :bought(2, 7, 13)]
+  expect game.papers(key(0)).accounts[0].map(entry => entry.fate) == [:lost_tie, :bought(2, 7, 13)]
   expect game.past[0].line == [1, 0]
   expect game.line == [0, 1] and game.leaders() == [1] and game.books_balance()
 
@@ -145,7 +145,7 @@ test "the public sales name no order, and an owner's account names each of their
       guest-1 served fish pie, for 14 points
 
     """
-  expect views.basket(game, key(0), 1) == """
+  expect views.account(game, key(0), 1) == """
     Your runner's account of morning 1:
       1. buy cod at 12: lost a tie
       2. buy squid at 7: BOUGHT lot 3 for 7 at tick 13

@@ -19,7 +19,7 @@ pub spec fn keeps_sealed_orders(before: Market, after: Market) -> Bool {
         and after.seats[at].papers == seat.papers
     } else {
       after.past.size == before.past.size + 1
-        and after.seats[at].papers.traces.last() is some(account)
+        and after.seats[at].papers.accounts.last() is some(account)
         and account.map(entry => entry.order) == seat.papers.orders
     }
   }
@@ -281,13 +281,13 @@ spec fn is_settled(
   sales: [Sale],
   runner: Int,
 ) -> Bool {
-  account = after.papers.traces.last() else return false
+  account = after.papers.accounts.last() else return false
   basket = sales.filter(sale => sale.runner == runner).map(sale => sale.fish)
   speciality = before.papers.speciality
   after.name == before.name
     and after.key == before.key
     and after.papers.speciality == speciality
-    and after.papers.traces == before.papers.traces + [account]
+    and after.papers.accounts == before.papers.accounts + [account]
     and fates.is_true_account(held, sales, runner, account)
     and kitchen.is_best_dinner(basket, speciality, dinner.menus)
     and dinner.points == kitchen.worth(dinner.menus, speciality)
@@ -308,7 +308,7 @@ spec fn has_woken(before: Seat, after: Seat) -> Bool {
 spec fn is_same_restaurant(before: Seat, after: Seat) -> Bool {
   after.name == before.name
     and after.papers.speciality == before.papers.speciality
-    and after.papers.traces == before.papers.traces
+    and after.papers.accounts == before.papers.accounts
 }
 
 // ## Stand-ins
@@ -379,13 +379,13 @@ pub proof fn every_purchase_can_be_traced(before: Market, after: Market, now: Mo
   require is_dawn(before, after, now) and seat < before.seats.size
   claim can_trace(
     before.seats[seat].papers.orders,
-    after.seats[seat].papers.traces[before.past.size],
+    after.seats[seat].papers.accounts[before.past.size],
     after.past[before.past.size],
     seat,
   )
 
   sheet = before.seats[seat].papers.orders
-  account = after.seats[seat].papers.traces[before.past.size]
+  account = after.seats[seat].papers.accounts[before.past.size]
   morning = after.past[before.past.size]
   prove every held: Auction {
     if is_auction_of(before, held) and has_results(before, after, held, held.run()) {

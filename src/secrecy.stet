@@ -19,10 +19,10 @@ pub type View =
   | rehearsal_against(morning: Int)
   | forecast
   | sales(morning: Int?)
-  | basket(morning: Int?)
+  | account(morning: Int?)
   | needed(number: Int)
   | prices
-  | dossier(restaurant: Text)
+  | study(restaurant: Text)
   | scores
 
 type Answer = shown(Text) | refused(Refusal)
@@ -41,10 +41,10 @@ fn text_of(view: View, game: Market, key: KeyHash) -> Text {
     :rehearsal_against(morning) => views.rehearsal_against(game, key, morning)
     :forecast => views.forecast(game, key)
     :sales(morning) => views.sales(game, morning)
-    :basket(morning) => views.basket(game, key, morning)
+    :account(morning) => views.account(game, key, morning)
     :needed(number) => views.needed(game, key, number)
     :prices => views.prices(game)
-    :dossier(restaurant) => views.dossier(game, key, restaurant)
+    :study(restaurant) => views.study_of(game, key, restaurant)
     :scores => views.scores(game)
   }
 }

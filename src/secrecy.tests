@@ -119,7 +119,7 @@ test "after dawn, a rival's orders show only in the public sales" {
       (a, b) = (after_dawn(with_sheets(round, sheets)), after_dawn(with_sheets(round, others)))
       if public_facts(a) != public_facts(b) { continue }
       expect_alike(round, a, b)
-      varied.push(a.papers(key(rival)).traces[0][at].fate)
+      varied.push(a.papers(key(rival)).accounts[0][at].fate)
     }
   }
 

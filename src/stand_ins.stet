@@ -40,7 +40,7 @@ pub fn Stage.rehearse_against(self, morning: Morning) -> Rehearsal {
   sales = held.run().sales
   Rehearsal {
     sales: market.publish(sales),
-    account: fates.trace_orders(held, sales, @seat),
+    account: fates.account_of(held, sales, @seat),
     dinner: Dinner(auction.basket(sales, @seat), @speciality),
     spent: auction.spent(sales, @seat),
   }

@@ -91,7 +91,7 @@ test "a rehearsal gives the sales, account and dinner of a real dawn on the stan
     rehearsal = Stage(game, key(owner)).rehearse_against(morning)
     real = real_dawn(game, owner, at + 1)
     expect rehearsal.sales == real.past[2].sales
-    expect rehearsal.account == real.papers(key(owner)).traces[2]
+    expect rehearsal.account == real.papers(key(owner)).accounts[2]
     expect rehearsal.dinner == real.past[2].dinners[owner]
     expect rehearsal.spent == game.seats[owner].purse - real.seats[owner].purse
   }

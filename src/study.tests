@@ -45,9 +45,9 @@ test "`prices` has a row for each fish, over all past mornings" {
 // ## One restaurant
 
 test "`study` shows what a restaurant has paid, and narrows its speciality down" {
-  expect views.dossier(ann_and_bo(1), key(0), "bo")
+  expect views.study_of(ann_and_bo(1), key(0), "bo")
     .ends_with("could be: fritto misto, laksa, bisque, sole normande.\n")
-  expect views.dossier(ann_and_bo(2), key(0), "bo") == """
+  expect views.study_of(ann_and_bo(2), key(0), "bo") == """
     What bo has paid, oldest first:
       cod      11
       hake     14, 10
@@ -62,8 +62,8 @@ test "`study` shows what a restaurant has paid, and narrows its speciality down"
 
 test "studying my own restaurant lists just my speciality" {
   game = ann_and_bo(each(1, 2))
-  expect views.dossier(game, key(0), "ann").ends_with("could be: goujons.\n")
-  expect views.dossier(game, key(1), "bo").ends_with("could be: bisque.\n")
+  expect views.study_of(game, key(0), "ann").ends_with("could be: goujons.\n")
+  expect views.study_of(game, key(1), "bo").ends_with("could be: bisque.\n")
 }
 
 test "a speciality isn't ruled out because it would have made a better dinner" {
@@ -80,7 +80,7 @@ test "however a game goes, a rival's true speciality is never ruled out" (seed: 
   for _ in 0..3 {
     game.pass(key(0), none, midnight, edit dice)
     for at, papers in market.all_papers(game) {
-      expect views.dossier(game, key(0), game.seats[at].name).contains(papers.speciality.title)
+      expect views.study_of(game, key(0), game.seats[at].name).contains(papers.speciality.title)
     }
   }
 }

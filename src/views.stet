@@ -4,7 +4,7 @@ import unicode { Align }
 import ./auction { Lot }
 import ./fates { Entry }
 import ./fish { Fish }
-import ./hindsight { Hindsight }
+import ./hindsight { Hindsight, Need }
 import ./kitchen { Dinner, Menu }
 import ./market { Market, Morning, Phase, PublicSale, Seat }
 import ./names { KeyHash, Name }
@@ -116,10 +116,10 @@ fn fate_text(entry: Entry) -> Text {
   }
 }
 
-fn trace_text(entries: [Entry]) -> Text {
-  if entries.is_empty() { return "  no orders\n" }
+fn fate_lines(account: [Entry]) -> Text {
+  if account.is_empty() { return "  no orders\n" }
   var text = ""
-  for at, entry in entries {
+  for at, entry in account {
     text.add("  {at + 1}. {entry.order.describe()}: {fate_text(entry)}\n")
   }
 
@@ -132,12 +132,12 @@ fn dinner_text(dinner: Dinner) -> Text {
 }
 
 pub fn rehearsal(game: Market, key: KeyHash) -> Text {
-  entries = game.rehearse(key)
-  basket = entries.filter(entry => entry.fate is :bought(_, _, _)).map(entry => entry.order.fish)
+  account = game.rehearse(key)
+  basket = account.filter(entry => entry.fate is :bought(_, _, _)).map(entry => entry.order.fish)
   dinner = Dinner(basket, game.papers(key).speciality)
   """
     If no other runner came:
-    {trace_text(entries)}You would cook {dinner_text(dinner)}.
+    {fate_lines(account)}You would cook {dinner_text(dinner)}.
 
     """
 }
@@ -182,23 +182,23 @@ fn sales_text(at: Size, morning: Morning, restaurants: [Name]) -> Text {
   text
 }
 
-pub fn basket(game: Market, key: KeyHash, number: Int?) -> Text {
+pub fn account(game: Market, key: KeyHash, number: Int?) -> Text {
   at = find_morning(game, number)
-  basket_text(at, game.papers(key).traces[at], game.past[at].dinners[game.seat_of(key)])
+  account_text(at, game.papers(key).accounts[at], game.past[at].dinners[game.seat_of(key)])
 }
 
-fn basket_text(at: Size, entries: [Entry], dinner: Dinner) -> Text {
+fn account_text(at: Size, account: [Entry], dinner: Dinner) -> Text {
   """
     Your runner's account of morning {at + 1}:
-    {trace_text(entries)}You served {dinner_text(dinner)}.
+    {fate_lines(account)}You served {dinner_text(dinner)}.
 
     """
 }
 
-// The sales and this owner's basket, for each morning from position `first` on.
+// The sales and this owner's account, for each morning from position `first` on.
 pub fn mornings_from(game: Market, key: KeyHash, first: Size) -> Text {
   restaurants = game.seats.map(seat => seat.name)
-  mornings_text(first, game.past, restaurants, game.seat_of(key), game.papers(key).traces)
+  mornings_text(first, game.past, restaurants, game.seat_of(key), game.papers(key).accounts)
 }
 
 fn mornings_text(
@@ -206,12 +206,12 @@ fn mornings_text(
   past: [Morning],
   restaurants: [Name],
   seat: Size,
-  traces: [List<Entry>],
+  accounts: [List<Entry>],
 ) -> Text {
   var text = ""
   for at in first..past.size {
     text.add("{sales_text(at, past[at], restaurants)}\n")
-    text.add("{basket_text(at, traces[at], past[at].dinners[seat])}\n")
+    text.add("{account_text(at, accounts[at], past[at].dinners[seat])}\n")
   }
 
   text
@@ -221,16 +221,16 @@ fn mornings_text(
 
 pub fn needed(game: Market, key: KeyHash, number: Int) -> Text {
   at = find_morning(game, none)
-  account = game.papers(key).traces[at]
+  account = game.papers(key).accounts[at]
   if not (1 <= number <= account.size) { fail Refusal.no_such_order }
 
   gained_since = if game.phase is :writing { market.allowance } else { 0 }
   coins_left = game.seats.map(seat => seat.purse).map(purse => purse - gained_since)
-  need_text(Hindsight(game.past[at], game.seat_of(key), account, coins_left, game.line), number)
+  known = Hindsight(game.past[at], game.seat_of(key), account, coins_left, game.line)
+  need_text(known.need_of(number - 1), number)
 }
 
-fn need_text(morning: Hindsight, number: Int) -> Text {
-  need = morning.need_of(number - 1)
+fn need_text(need: Need, number: Int) -> Text {
   secret = "could depend on the others' orders, which stay secret"
   enough = need.enough else {
     if need.is_open { return "What order {number} needed {secret}.\n" }
@@ -276,7 +276,7 @@ fn prices_text(past: [Morning]) -> Text {
   columns(rows, [:left, :right, :right, :right, :right, :right])
 }
 
-pub fn dossier(game: Market, key: KeyHash, restaurant: Str) -> Text {
+pub fn study_of(game: Market, key: KeyHash, restaurant: Str) -> Text {
   check_has_past(game)
   seat = game.seats.find_where(each => each.name == restaurant) else fail Refusal.no_such_restaurant
   own = game.papers(key).speciality
@@ -286,11 +286,11 @@ pub fn dossier(game: Market, key: KeyHash, restaurant: Str) -> Text {
     study.possible_specialities(game.past.map(morning => morning.dinners[seat]), own)
   }
 
-  dossier_text(restaurant, game.past, seat, possible)
+  study_text(restaurant, game.past, seat, possible)
 }
 
 // No line starts with the name, which could pass for "ok".
-fn dossier_text(restaurant: Str, past: [Morning], seat: Size, possible: [Menu]) -> Text {
+fn study_text(restaurant: Str, past: [Morning], seat: Size, possible: [Menu]) -> Text {
   var rows = List<List<Text>>()
   for fish in Fish.all {
     paid = study.prices_paid(past, seat, fish).map(price => "{price}")
@@ -317,7 +317,7 @@ fn rehearsal_text(stage: Stage, at: Size, morning: Morning, restaurants: [Name])
   """
     If the others bid as they bought on morning {at + 1}:
     {sales_table(stage.lots, tried.sales, restaurants)}Your orders:
-    {trace_text(tried.account)}You would cook {dinner_text(tried.dinner)}.
+    {fate_lines(tried.account)}You would cook {dinner_text(tried.dinner)}.
 
     """
 }
