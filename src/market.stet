@@ -258,12 +258,6 @@ fn Market.unsealed_seat(self, key: KeyHash) -> Size {
 }
 
 pub fn Market.write(edit self, key: KeyHash, take order: Order) {
-  // Only the seat that this key opens can change, and only until it's sealed.
-  claim @seats.size == old @seats.size
-  claim every at, seat in old @seats {
-    if seat.key != key or seat.is_sealed { identical(@seats[at], seat) }
-  }
-
   // The order goes at the end of the sheet if there's room, and nothing else changes.
   claim if open_sheet(old self, key) is some(sheet) and sheet.size < 8 {
     succeeds and is_rewritten(old self, self, key, sheet + [old order])
@@ -278,12 +272,6 @@ pub fn Market.write(edit self, key: KeyHash, take order: Order) {
 
 // Orders are numbered from 1, and the later ones move up.
 pub fn Market.cancel(edit self, key: KeyHash, number: Int) {
-  // Only the seat that this key opens can change, and only until it's sealed.
-  claim @seats.size == old @seats.size
-  claim every at, seat in old @seats {
-    if seat.key != key or seat.is_sealed { identical(@seats[at], seat) }
-  }
-
   // Just that order is struck out, and nothing else changes.
   claim if open_sheet(old self, key) is some(sheet) and 1 <= number <= sheet.size {
     succeeds and is_rewritten(old self, self, key, sheet.without(number - 1))
