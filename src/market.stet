@@ -302,15 +302,6 @@ pub fn Market.change_limit(edit self, key: KeyHash, number: Int, limit: Price) {
 
 fn Seat.runner(self) -> Runner { Runner { purse: @purse, orders: @papers.orders } }
 
-// Returns what this owner's orders would do if no other runner came.
-pub fn Market.rehearse(self, key: KeyHash) -> List<Entry> {
-  claim never panics
-
-  @check_writing()
-  alone = Auction { lots: @lots, runners: [@seats[@seat_of(key)].runner()], line: [0] }
-  fates.account_of(alone, alone.run().sales, 0)
-}
-
 // An empty sheet needs a `pass`, or a seal that just missed the dawn would waste the next morning.
 pub fn Market.seal(edit self, key: KeyHash, morning: Int?, now: Moment, edit dice: Dice) {
   claim never panics

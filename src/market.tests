@@ -63,16 +63,6 @@ test "a new limit leaves an order's number, fish and conditions, and every other
   expect game.papers(key(0)).orders == sheet
 }
 
-test "a rehearsal gives away nothing about other owners' orders" {
-  var game = started(2, 1)
-  fish = game.lots[0].fish.name
-  game.write(key(0), order("{fish} at 10"))
-  alone = game.rehearse(key(0))
-  expect alone[0].fate is :bought(_, 10, _)
-  for _ in 0..3 { game.write(key(1), order("{fish} at 11")) }
-  expect game.rehearse(key(0)) == alone
-}
-
 // ## Dawn
 
 fn Market.seal_all(edit self) {

@@ -1,5 +1,5 @@
-// Tries an owner's orders against stand-ins, who bid as the rivals bought on a past morning. This
-// is outside `market`, so that it has no way to the rivals' papers.
+// Tries an owner's orders alone, or against stand-ins, who bid as the rivals bought on a past
+// morning. This is outside `market`, so that it has no way to the rivals' papers.
 import ./auction { Auction, Lot, Runner }
 import ./fates { Entry }
 import ./kitchen { Dinner, Menu }
@@ -18,6 +18,8 @@ pub data Stage {
 } where seat < purses.size
 
 pub fn Stage.new(game: Market, key: KeyHash) -> Stage {
+  claim never panics
+
   game.check_writing()
   papers = game.papers(key)
   Stage {
@@ -28,6 +30,15 @@ pub fn Stage.new(game: Market, key: KeyHash) -> Stage {
     sheet: papers.orders,
     speciality: papers.speciality,
   }
+}
+
+// Returns what the owner's orders would do if no other runner came.
+pub fn Stage.rehearse_alone(self) -> List<Entry> {
+  claim never panics
+
+  runner = Runner { purse: @purses[@seat], orders: @sheet }
+  alone = Auction { lots: @lots, runners: [runner], line: [0] }
+  fates.account_of(alone, alone.run().sales, 0)
 }
 
 // The sales that would be made, and how the owner would fare.

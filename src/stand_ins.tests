@@ -2,11 +2,22 @@ import random
 import server/saved_state
 import ./commands { Session }
 import ./helpers {
-  after_dawn, ann_and_bo, key, loaded_dice, random_sheet, Seats, started, write_random_sheets,
+  after_dawn, ann_and_bo, key, loaded_dice, order, random_sheet, Seats, started,
+  write_random_sheets,
 }
 import ./sessions { owner_who_is, resumed, say, Situation }
 import ./state { database }
 import ./views
+
+test "a rehearsal gives away nothing about other owners' orders" {
+  var game = started(2, 1)
+  fish = game.lots[0].fish.name
+  game.write(key(0), order("{fish} at 10"))
+  alone = Stage(game, key(0)).rehearse_alone()
+  expect alone[0].fate is :bought(_, 10, _)
+  for _ in 0..3 { game.write(key(1), order("{fish} at 11")) }
+  expect Stage(game, key(0)).rehearse_alone() == alone
+}
 
 test "a stand-in can take a lot that a plain rehearsal promises" {
   game = ann_and_bo(2)
@@ -75,7 +86,7 @@ fn real_dawn(take game: Market, owner: Int, morning: Int) -> Market {
   for line in published.lines() {
     [_, _, fish, price, buyer, ..] = line.words().list() else continue
     seat = game.seats.find_where(each => each.name == buyer) else continue
-    if seat != owner { game.write(key(seat), helpers.order("{fish} at {price}")) }
+    if seat != owner { game.write(key(seat), order("{fish} at {price}")) }
   }
 
   after_dawn(game)

@@ -131,17 +131,6 @@ fn dinner_text(dinner: Dinner) -> Text {
   "{if titles.is_empty() { "nothing" } else { titles.join(", ") }}, for {dinner.points} points"
 }
 
-pub fn rehearsal(game: Market, key: KeyHash) -> Text {
-  account = game.rehearse(key)
-  basket = account.filter(entry => entry.fate is :bought(_, _, _)).map(entry => entry.order.fish)
-  dinner = Dinner(basket, game.papers(key).speciality)
-  """
-    If no other runner came:
-    {fate_lines(account)}You would cook {dinner_text(dinner)}.
-
-    """
-}
-
 // ## Past mornings
 
 // Returns the position in `past` of the morning with this number, or else of the latest.
@@ -304,7 +293,19 @@ fn study_text(restaurant: Str, past: [Morning], seat: Size, possible: [Menu]) ->
     """
 }
 
-// ## Rehearsing against rivals
+// ## Rehearsing
+
+pub fn rehearsal(game: Market, key: KeyHash) -> Text {
+  stage = Stage(game, key)
+  account = stage.rehearse_alone()
+  basket = account.filter(entry => entry.fate is :bought(_, _, _)).map(entry => entry.order.fish)
+  dinner = Dinner(basket, stage.speciality)
+  """
+    If no other runner came:
+    {fate_lines(account)}You would cook {dinner_text(dinner)}.
+
+    """
+}
 
 pub fn rehearsal_against(game: Market, key: KeyHash, number: Int) -> Text {
   stage = Stage(game, key)
