@@ -47,17 +47,20 @@ pub type Seat {
   pub readonly name: Name,
   pub readonly purse: Size = 0,
   pub readonly is_sealed: Bool = false,
-  key: KeyHash?,  // none if it has no owner, or the owner has left
-  left_after_end: Bool = false,
+  key: KeyHash?,                                      // what opens it, while a player holds it
+  left_after_end: Bool = false,                       // which only `holder` reads
   papers: Papers = Papers { speciality: :fish_pie },  // The real one is dealt at the start.
 }
 
 pub Seat is store.Row
 
-fn Seat.is_vacant(self) -> Bool { @key is none }
+// The house holds the seats of its own rivals, and of owners who left a running game. An owner who
+// left only once the game was over is a `former_player`, since the house never played for them.
+pub type Holder = player | house | former_player
 
-// The house never plays for an owner who stayed until the game was over.
-pub fn Seat.is_house(self) -> Bool { @is_vacant() and not @left_after_end }
+pub fn Seat.holder(self) -> Holder {
+  if @key is not none { :player } else if @left_after_end { :former_player } else { :house }
+}
 
 pub type Phase = gathering | writing | over
 
@@ -83,6 +86,10 @@ pub type Market {
   claim every seat in @seats {
     seat.papers.accounts.size == @past.size
       and seat.purse <= allowance * (@past.size + if @phase is :writing { 1 } else { 0 })
+  }
+  // Until the game is over, the house holds every seat that no player does.
+  claim if @phase is not :over {
+    every seat in @seats { not seat.left_after_end }
   }
   // Whatever anyone does, sealed orders reach the dawn unchanged.
   claim every pub method { keeps_sealed_orders(old self, self) }
@@ -161,7 +168,7 @@ pub fn Market.join(edit self, name: Name, key: KeyHash, password: Str? = none) {
 }
 
 // The earliest seated player who is still here. Only a deserted market has none.
-pub fn Market.host(self) -> Size? { @seats.find_where(seat => not seat.is_vacant()) }
+pub fn Market.host(self) -> Size? { @seats.find_where(seat => seat.holder() is :player) }
 
 fn Market.check_host(self, key: KeyHash) {
   if @phase is not :gathering { fail Refusal.already_started }
@@ -226,7 +233,7 @@ fn Market.begin_morning(edit self, now: Moment, edit dice: Dice) {
   @lots = boats.land_catch(@seats.size, edit dice.board)
   for edit seat in @seats {
     seat.purse += allowance
-    if seat.is_vacant() { seat.let_house_write(@lots, edit dice) }
+    if seat.holder() is :house { seat.let_house_write(@lots, edit dice) }
   }
 }
 
@@ -375,7 +382,7 @@ pub fn Market.leave(edit self, key: KeyHash, now: Moment, edit dice: Dice) {
   }
 }
 
-pub fn Market.is_deserted(self) -> Bool { @seats.all(seat => seat.is_vacant()) }
+pub fn Market.is_deserted(self) -> Bool { @host() is none }
 
 // ## Dawn
 

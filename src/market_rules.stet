@@ -34,7 +34,9 @@ pub spec fn has_same_result(before: Market, after: Market) -> Bool {
     and after.seats.size == before.seats.size
     and every at, seat in after.seats {
       was = before.seats[at]
-      seat.name == was.name and seat.purse == was.purse and seat.is_house() == was.is_house()
+      seat.name == was.name
+        and seat.purse == was.purse
+        and (seat.holder() is :house) == (was.holder() is :house)
     }
 }
 

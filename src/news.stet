@@ -37,7 +37,7 @@ pub fn since(heard: Progress?, game: Market, key: KeyHash, now: Moment) -> Text 
     :writing if is_another_morning(heard, game) => {
       if not game.past.is_empty() { text.add("{views.scores(game)}\n") }
       text.add(views.board(game, key, now))
-      if game.seats.any(seat => seat.is_sealed and not seat.is_house()) {
+      if game.seats.any(seat => seat.is_sealed and seat.holder() is not :house) {
         text.add(still_writing(current))
       }
     }

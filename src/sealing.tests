@@ -46,7 +46,7 @@ test "nobody's sheet is sealed on a morning that they haven't been told of" (
     }
 
     seat = database.state().market("quay").seats[0]
-    expect seat.is_house() or not seat.is_sealed
+    expect seat.holder() is :house or not seat.is_sealed
   }
 }
 

@@ -190,7 +190,7 @@ test "when the host leaves, the earliest player takes over, and never the house"
 type Player = Int where 0 <= it <= 3
 type Deed = join | leave | rival | send(Command)
 
-fn house_seats(game: Market) -> Int { game.seats.count(seat => seat.is_house()) }
+fn house_seats(game: Market) -> Int { game.seats.count(seat => seat.holder() is :house) }
 
 test "however players come and go, just the earliest can start the game or add a rival" (
   deeds: List<(Player, Deed)>,

@@ -90,8 +90,8 @@ pub fn no_news_tells_a_secret(
   has_same_names = views.seat_names(a) == views.seat_names(b)
   prove a.host() == b.host()
   prove has_same_mornings and has_same_scores and has_same_board and has_same_names
-  prove a.seats.any(seat => seat.is_sealed and not seat.is_house())
-    == b.seats.any(seat => seat.is_sealed and not seat.is_house())
+  prove a.seats.any(seat => seat.is_sealed and seat.holder() is not :house)
+    == b.seats.any(seat => seat.is_sealed and seat.holder() is not :house)
 
   news.progress(a) == news.progress(b)
     and answer(() => news.since(heard, a, key, now)) == answer(() => news.since(heard, b, key, now))

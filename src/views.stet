@@ -19,7 +19,7 @@ fn columns(rows: [List<Text>], alignments: [Align]) -> Text {
 }
 
 fn label(seat: Seat) -> Text {
-  if seat.is_house() { "{seat.name} (house)" } else { seat.name }
+  if seat.holder() is :house { "{seat.name} (house)" } else { seat.name }
 }
 
 pub fn seat_names(shown: Market) -> Text { shown.seats.map(seat => label(seat)).join(", ") }
