@@ -468,24 +468,24 @@ pub fn Market.score(self, seat: Size) -> Int {
   @past.sum(morning => morning.dinners[seat].points)
 }
 
-// Points decide, and then the coins that are left.
-pub fn Market.standing(self, seat: Size) -> (Int, Int) { (@score(seat), @seats[seat].purse) }
-
-pub fn Market.leaders(self) -> List<Size> {
-  claim every seat in 0..@seats.size {
-    result.has(seat) == every other in 0..@seats.size { not beats(self, other, seat) }
+// Returns each seat's place, which is 1 for the leaders. Points decide, and then the coins that are
+// left. Restaurants that are level on both share a place.
+pub fn Market.places(self) -> List<Int> {
+  claim result.size == @seats.size
+  claim every seat, place in result {
+    (place == 1) == every other in 0..@seats.size { not beats(self, other, seat) }
   }
 
-  best_placed(List.filled_by(@seats.size, at => @standing(at)))
+  rank(List.filled_by(@seats.size, at => (@score(at), @seats[at].purse)))
 }
 
-fn best_placed(standings: [(Int, Int)]) -> List<Size> {
+fn rank(standings: [(Int, Int)]) -> List<Int> {
+  claim result.size == standings.size
   claim every seat, own in standings {
-    result.has(seat) == every other in standings { other <= own }
+    (result[seat] == 1) == every other in standings { other <= own }
   }
 
-  seats: List<Size> = List.filled_by(standings.size, at => at)
-  seats.filter(seat => standings.all(other => other <= standings[seat]))
+  standings.map(own => 1 + standings.count(other => other > own))
 }
 
 fn Morning.spent_by(self, seat: Size) -> Int {

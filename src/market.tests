@@ -105,7 +105,7 @@ test "a morning charges the buyers, scores their menus and carries the line over
   expect game.seats.map(seat => seat.purse) == [80 - 7, 80 - 21]
   expect game.papers(key(0)).accounts[0].map(entry => entry.fate) == [:lost_tie, :bought(2, 7, 13)]
   expect game.past[0].line == [1, 0]
-  expect game.line == [0, 1] and game.leaders() == [1] and game.books_balance()
+  expect game.line == [0, 1] and game.places() == [2, 1] and game.books_balance()
 
   game.seats[0].purse += 1
   expect not game.books_balance()
@@ -117,7 +117,7 @@ test "the game ends after its last morning, and coins settle a level score" {
   game.write(key(1), order("crab at 5"))
   for _ in 0..3 { game.seal_all() }
   expect game.phase is :over and game.books_balance()
-  expect game.leaders() == [0, 2]
+  expect game.places() == [1, 3, 1]
   expect game.write(key(0), order("cod at 9")) fails :game_over
 }
 

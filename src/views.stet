@@ -363,28 +363,29 @@ test average {
 
 // ## Scores
 
-data Tally { label: Text, points: Int, coins: Size, is_sealed: Bool }
+data Tally { label: Text, place: Int, points: Int, coins: Size, is_sealed: Bool }
 
 pub fn scores(game: Market) -> Text {
+  places = game.places()
   tallies = List.filled_by(game.seats.size, at => Tally {
     label: label(game.seats[at]),
+    place: places[at],
     points: game.score(at),
     coins: game.seats[at].purse,
     is_sealed: game.seats[at].is_sealed,
   })
 
-  scores_text(tallies, game.phase, game.leaders())
+  scores_text(tallies, game.phase)
 }
 
-fn scores_text(tallies: [Tally], phase: Phase, leaders: [Size]) -> Text {
+fn scores_text(take tallies: List<Tally>, phase: Phase) -> Text {
   var rows: List<List<Text>> = [["restaurant", "points", "coins", ""]]
-  seats: List<Size> = List.filled_by(tallies.size, at => at)
-  for at in seats.sorted_by(at => (-tallies[at].points, -tallies[at].coins)) {
-    tally = tallies[at]
+  tallies.sort_by(tally => tally.place)
+  for tally in tallies {
     note = match phase {
       :gathering => ""
       :writing => if tally.is_sealed { "sealed" } else { "writing" }
-      :over => if leaders.has(at) { "wins" } else { "" }
+      :over => if tally.place == 1 { "wins" } else { "" }
     }
 
     rows.push([tally.label, "{tally.points}", "{tally.coins}", note])
