@@ -21,9 +21,8 @@ fn hindsight_of(held: Auction, seat: Size, is_line_saved: Bool = true) -> Hindsi
   sales = outcome.sales
   line: List<Size>? = if is_line_saved { held.line } else { none }
   morning = Morning { lots: held.lots, sales: market.publish(sales), dinners: [], line }
-  coins_left =
-    List.filled_by(held.runners.size, at => held.runners[at].purse - auction.spent(sales, at))
-  Hindsight(morning, seat, fates.account_of(held, sales, seat), coins_left, outcome.line)
+  purses = held.runners.map(each => each.purse)
+  Hindsight(morning, seat, fates.account_of(held, sales, seat), purses, outcome.line)
 }
 
 fn first_need(held: Auction) -> Need { hindsight_of(held, 0).need_of(0) }

@@ -488,11 +488,18 @@ fn rank(standings: [(Int, Int)]) -> List<Int> {
   standings.map(own => 1 + standings.count(other => other > own))
 }
 
-fn Morning.spent_by(self, seat: Size) -> Int {
-  claim never panics
-  claim result == paid_in_public(@sales, seat) and 0 <= result <= 99 * @sales.size
+// ## Purses
 
-  @sales.filter(sale => sale.buyer == seat).sum(sale => sale.price)
+pub fn spent_by(sales: [PublicSale], seat: Size) -> Int {
+  claim never panics
+  claim result == paid_in_public(sales, seat) and 0 <= result <= 99 * sales.size
+
+  sales.filter(sale => sale.buyer == seat).sum(sale => sale.price)
+}
+
+// What a restaurant's purse holds on the morning that follows these.
+pub fn purse_after(past: [Morning], seat: Size) -> Size {
+  allowance * (past.size + 1) - past.sum(morning => spent_by(morning.sales, seat))
 }
 
 // Whether each purse is what it was given, less the public prices of what it bought.
@@ -503,7 +510,7 @@ pub fn Market.books_balance(self) -> Bool {
 
   mornings_begun = @past.size + if @phase is :writing { 1 } else { 0 }
   for at, seat in @seats {
-    paid = @past.sum(morning => morning.spent_by(at))
+    paid = @past.sum(morning => spent_by(morning.sales, at))
     if seat.purse != mornings_begun * allowance - paid { return false }
   }
 

@@ -4,7 +4,7 @@ import unicode { Align }
 import ./auction { Lot }
 import ./fates { Entry }
 import ./fish { Fish }
-import ./hindsight { Hindsight, Need }
+import ./hindsight { Need }
 import ./kitchen { Dinner, Menu }
 import ./market { Market, Morning, Phase, PublicSale, Seat }
 import ./names { KeyHash, Name }
@@ -213,9 +213,7 @@ pub fn needed(game: Market, key: KeyHash, number: Int) -> Text {
   account = game.papers(key).accounts[at]
   if not (1 <= number <= account.size) { fail Refusal.no_such_order }
 
-  gained_since = if game.phase is :writing { market.allowance } else { 0 }
-  coins_left = game.seats.map(seat => seat.purse).map(purse => purse - gained_since)
-  known = Hindsight(game.past[at], game.seat_of(key), account, coins_left, game.line)
+  known = hindsight.of_last_morning(game.past, game.seat_of(key), account, game.line)
   need_text(known.need_of(number - 1), number)
 }
 
