@@ -54,17 +54,9 @@ pub fn no_view_tells_a_secret(a: Market, b: Market, key: KeyHash, view: View) ->
   proved require differ_only_in_secrets(a, b, key)
   claim result
 
-  if view is :rehearsal_against(_) | :forecast | :needed(_) {
+  if view is :rehearsal | :rehearsal_against(_) | :forecast {
     prove a.seats.map(seat => seat.name) == b.seats.map(seat => seat.name)
     prove a.seats.map(seat => seat.purse) == b.seats.map(seat => seat.purse)
-  }
-
-  // Comparing this view by itself spares the prover its longer search.
-  if view is :needed(number) {
-    is_same =
-      answer(() => views.needed(a, key, number)) == answer(() => views.needed(b, key, number))
-    prove is_same
-    return is_same
   }
 
   answer(() => text_of(view, a, key)) == answer(() => text_of(view, b, key))
