@@ -1,6 +1,7 @@
 // One morning's auction. All the prices fall together, and the runners follow their orders.
 part auction_rules
 
+import hint
 import ./fish { Fish, Price }
 import ./orders { Condition, Order }
 
@@ -104,6 +105,7 @@ pub fn Auction.best_lot(
     every lot: Int { not is_eligible(self, sales, tick, runner, order, lot) }
   }
 
+  hint.no_inline()  // An auction takes about a tenth longer with this loop inside `run`.
   var best: (Size, Price)? = none
   for lot in 0..@lots.size {
     price = @bid(sales, tick, runner, order, lot) else continue
