@@ -1,5 +1,5 @@
 import server/scenarios
-import ./scenes { ask, send, with_server }
+import ./scenes { ask, reply_to, send, with_server }
 
 test "a newcomer can follow the rules' first steps" with scenarios {
   with_server(() => {
@@ -9,6 +9,18 @@ test "a newcomer can follow the rules' first steps" with scenarios {
     }
 
     expect ask("ann", "board") == "ok"
+  })
+}
+
+const readme: [u8] = embed "../README.md"
+
+test "a newcomer can play README.md's first morning" with scenarios {
+  section = readme.utf8_lossy().cut_text("send these lines:\n\n").1 else panic("no example")
+  lines = section.cut_text("\n\n").0.lines()
+  expect lines.size >= 3
+  with_server(() => {
+    for line in lines { expect ask("ann", line).starts_with("ok") }
+    expect reply_to("ann", "board").starts_with("Morning 2 of 5.")
   })
 }
 
