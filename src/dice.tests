@@ -31,8 +31,6 @@ RiggedRandom is Random {
 
 with Env = FakeEnv {}, Random = RiggedRandom {}, Fs, Disk, FileInfo, FileControl = FakeDisk()
 
-// ## Secrets
-
 test "studying changes nothing, and draws no number that could decide a later lot" {
   game = ann_and_bo(2)
   command: Command = each(:prices, :study("bo"), :rehearse(1), :rehearse(2), :forecast, :needed(1))

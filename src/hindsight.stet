@@ -79,6 +79,7 @@ fn follow_line(ahead: [Size], sales: [PublicSale], seat: Size, account: [Entry])
     if sale.buyer == seat {
       turns.push(:own_order(order_that_bought(account, sale.lot)))
       if sale.was_tie {
+        // Now every rival is ahead, though only those who buy will be asked about.
         still_ahead = sales.map(each => each.buyer).filter(buyer => buyer != seat)
       }
     } else {

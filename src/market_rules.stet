@@ -77,6 +77,8 @@ proof fn results_keep_the_books(
   claim if has_true_books(before) { has_true_books(after) }
 
   morning = after.past[before.past.size]
+
+  // The books gain just this morning's sales, which are what the purses were charged.
   prove after.past == before.past + [morning]
 }
 
