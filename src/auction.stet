@@ -1,7 +1,6 @@
 // One morning's auction. All the prices fall together, and the runners follow their orders.
 part auction_rules
 
-import hint
 import ./fish { Fish, Price }
 import ./orders { Condition, Order }
 
@@ -105,7 +104,6 @@ pub fn Auction.best_lot(
     every lot: Int { not is_eligible(self, sales, tick, runner, order, lot) }
   }
 
-  hint.no_inline()  // An auction takes about a tenth longer with this loop inside `run`.
   var best: (Size, Price)? = none
   for lot in 0..@lots.size {
     price = @bid(sales, tick, runner, order, lot) else continue
@@ -157,6 +155,9 @@ fn Auction.next_sale(self, sales: [Sale], line: [Size], tick: Size) -> Sale? {
   claim if result is none {
     every runner in line { can_buy_nothing(self, sales, tick, runner) }
   }
+
+  // Most ticks come after the last lot has been withdrawn, and then no order needs to be read.
+  if @lots.all(lot => lot.price_at(tick) is none) { return none }
 
   for runner in line {
     if @purchase(sales, tick, runner) is some(sale) { return sale }
